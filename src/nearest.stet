@@ -1,0 +1,57 @@
+// Pairs the times in one list with the nearest times in another.
+
+// A position in each list.
+pub data Pair { before: Size, after: Size }
+
+type Side = before | after
+data Point { time: Int, side: Side, index: Size }
+
+// Two points from different sides, with no unpaired point between them.
+data Gap { width: Int, left: Size, right: Size }
+
+fn is_narrower(a: Gap, b: Gap) -> Bool { (a.width, a.left) < (b.width, b.left) }
+
+// Pairs the two nearest times, then the nearest of the rest, and so on while they're at most
+// `max_gap` apart. Of equally near pairs, the earlier goes first.
+//
+// The nearest pair are always neighbors in time, so this keeps the unpaired points in a linked list
+// and considers only the gaps between neighbors.
+pub fn pairs(before: [Int], after: [Int], max_gap: Int) -> List<Pair> {
+  var points = List<Point>()
+  for index, time in before { points.push(Point { time, side: :before, index }) }
+  for index, time in after { points.push(Point { time, side: :after, index }) }
+  points.sort_by_int(point => point.time)
+
+  var previous = List.filled_by(points.size, at => at - 1)
+  var next = List.filled_by(points.size, at => at + 1)
+  var is_paired = List.filled(points.size, false)
+  var gaps = Heap<Gap>()
+  for at in 1..points.size { consider(edit gaps, points, at - 1, at) }
+
+  var found = List<Pair>()
+  while gaps.pop(is_narrower) is some(gap) and gap.width <= max_gap {
+    if is_paired[gap.left] or is_paired[gap.right] { continue }
+    is_paired[gap.left] = true
+    is_paired[gap.right] = true
+    found.push(pair_of(points[gap.left], points[gap.right]))
+
+    (left, right) = (previous[gap.left], next[gap.right])
+    if left >= 0 { next[left] = right }
+    if right < points.size { previous[right] = left }
+    if left >= 0 and right < points.size { consider(edit gaps, points, left, right) }
+  }
+
+  found
+}
+
+fn consider(edit gaps: Heap<Gap>, points: [Point], left: Size, right: Size) {
+  if points[left].side == points[right].side { return }
+  gaps.push(Gap { width: points[right].time - points[left].time, left, right }, is_narrower)
+}
+
+fn pair_of(a: Point, b: Point) -> Pair {
+  match a.side {
+    :before => Pair { before: a.index, after: b.index }
+    :after => Pair { before: b.index, after: a.index }
+  }
+}
