@@ -1,0 +1,103 @@
+// The days on which each service runs, from calendar.txt and calendar_dates.txt.
+import time { Date }
+import /src/days { Span }
+import ./tables { Files }
+
+const weekday_columns = [
+  "monday", "tuesday", "wednesday", "thursday", "friday", "saturday", "sunday",
+]
+
+// Bit 0 of `weekdays` is Monday.
+data Weekly { weekdays: u8, span: Span }
+
+// An exception says whether the service runs on its date, whatever `weekly` says.
+pub type Service { weekly: Weekly? = none, exceptions: Map<Date, Bool> = Map() }
+
+fn weekday_bit(day: Date) -> u8 { u8(1) << (day.weekday() - 1) }
+
+pub fn Service.runs_on(self, day: Date) -> Bool {
+  if @exceptions.get(day) is some(runs) { return runs }
+  @weekly is some(weekly) and weekly.span.has(day) and weekly.weekdays & weekday_bit(day) != 0
+}
+
+// The days of the week on which it usually runs. Trips are matched by these and not by their dates,
+// which move on with every export.
+pub fn Service.weekdays(self) -> u8 {
+  if @weekly is some(weekly) and weekly.weekdays != 0 { return weekly.weekdays }
+
+  var weekdays: u8 = 0
+  for day, runs in @exceptions {
+    if runs { weekdays |= weekday_bit(day) }
+  }
+
+  weekdays
+}
+
+// Returns the services by their IDs.
+pub fn load(files: Files) -> Map<Text, Service> {
+  var services = load_weekly(files)
+  var rows = tables.open_optional(files, "calendar_dates.txt")
+  (id, date, kind) = (rows.column("service_id"), rows.column("date"), rows.column("exception_type"))
+  while rows.next() {
+    runs = match rows.required(kind) {
+      "1" => true
+      "2" => false
+      else => fail rows.misread(kind, "1 or 2")
+    }
+
+    edit service = services.get_or_insert(rows.required(id), Service {})
+    if service.exceptions.get_or_insert(rows.date(date), runs) != runs {
+      fail rows.invalid("the date is both added and removed")
+    }
+  }
+
+  services
+}
+
+fn load_weekly(files: Files) -> Map<Text, Service> {
+  var services = Map<Text, Service>()
+  var rows = tables.open_optional(files, "calendar.txt")
+  (id, start, end) = (rows.column("service_id"), rows.column("start_date"), rows.column("end_date"))
+  while rows.next() {
+    var weekdays: u8 = 0
+    for bit, name in weekday_columns {
+      column = rows.column(name)
+      match rows.required(column) {
+        "1" => weekdays |= u8(1) << bit
+        "0" => {}
+        else => fail rows.misread(column, "0 or 1")
+      }
+    }
+
+    (first, last) = (rows.date(start), rows.date(end))
+    if last < first { fail rows.invalid("end_date is before start_date") }
+    if services.has(rows.required(id)) { fail rows.misread(id, "unique") }
+    services[rows.required(id)] = Service {
+      weekly: Weekly { weekdays, span: Span { first, last } },
+    }
+  }
+
+  services
+}
+
+// The first and last days that an export speaks for. They're none if it doesn't say.
+pub data Bounds { first: Date?, last: Date? }
+
+// Takes each bound from feed_info.txt, or else from the dates that the calendars mention.
+pub fn bounds(files: Files) -> Bounds {
+  var dates = List<Date>()
+  for _, service in load(files) {
+    if service.weekly is some(weekly) { dates.extend([weekly.span.first, weekly.span.last]) }
+    dates.append(service.exceptions.keys())
+  }
+
+  var found = Bounds { first: dates.min(), last: dates.max() }
+  var rows = tables.open_optional(files, "feed_info.txt")
+  (start, end) = (rows.column("feed_start_date"), rows.column("feed_end_date"))
+  if rows.next() {
+    if not rows.cell(start).is_empty() { found.first = rows.date(start) }
+    if not rows.cell(end).is_empty() { found.last = rows.date(end) }
+  }
+
+  found
+}

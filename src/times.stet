@@ -1,0 +1,38 @@
+// Times of a service day, as seconds from its midnight. They go past 24:00 for a trip that runs
+// into the next day.
+
+pub const day = 24 * 3600
+
+// GTFS gives the hour two digits.
+pub const latest = 100 * 3600 - 1
+
+// Reads H:MM:SS or HH:MM:SS.
+pub fn parse(text: Str) -> Int? {
+  claim if result is some(time) { 0 <= time <= latest }
+
+  (hours, some(rest)) = text.cut(':') else return none
+  (minutes, some(seconds)) = rest.cut(':') else return none
+  if hours.size > 2 or minutes.size != 2 or seconds.size != 2 { return none }
+  (try below(100, hours)) * 3600 + (try below(60, minutes)) * 60 + (try below(60, seconds))
+}
+
+fn below(limit: Int, digits: Str) -> Int? {
+  number = try digits.parse_digits(10)
+  if number < limit { number } else { none }
+}
+
+// Writes H:MM:SS, which is the end of either spelling that `parse` reads.
+pub fn spell(time: Int) -> Text {
+  "{time / 3600}:{(time / 60 % 60).zero_pad(2)}:{(time % 60).zero_pad(2)}"
+}
+
+expect parse("08:05:09") == 8 * 3600 + 5 * 60 + 9
+expect parse("99:59:59") == latest
+
+expect parse(each("", "8:05", "8:5:00", "8:60:00", "8:00:60", "-1:00:00", "100:00:00", ":00:00"))
+  is none
+
+test "a time reads back" (seconds: u32) {
+  time = Int(seconds) % (latest + 1)
+  expect parse(spell(time)) == time
+}
