@@ -1,0 +1,79 @@
+// All that an export says of its stops and trips, apart from the trips' stop times.
+//
+// Sealed editions are read through this module too, so it mustn't come to refuse what it once took.
+import ./calendar { Service }
+import ./tables { Files }
+
+// `station` is the ID of the station that the stop belongs to, or blank.
+pub data Place { name: Text, station: Text }
+
+// A row of trips.txt. `route` is the name that riders see, and `service` is a key of `services`.
+pub data Label { id: Text, route: Text, headsign: Text, service: Text }
+
+pub data Listing {
+  places: Map<Text, Place>,
+  services: Map<Text, Service>,
+  labels: List<Label>,
+  label_numbers: Map<Text, Size>,  // Each trip ID's position in `labels`.
+}
+
+pub fn load(files: Files) -> Listing {
+  var listing = Listing {
+    places: load_places(files),
+    services: calendar.load(files),
+    labels: [],
+    label_numbers: Map(),
+  }
+
+  routes = load_route_names(files)
+  var rows = tables.open(files, "trips.txt")
+  (id, headsign) = (rows.column("trip_id"), rows.column("trip_headsign"))
+  (route, service) = (rows.column("route_id"), rows.column("service_id"))
+  while rows.next() {
+    label = Label {
+      id: rows.required(id),
+      route: routes.get(rows.required(route)) else fail rows.misread(route, "in routes.txt"),
+      headsign: rows.cell(headsign),
+      service: rows.required(service),
+    }
+
+    if not listing.services.has(label.service) { fail rows.misread(service, "in a calendar") }
+    if listing.label_numbers.has(label.id) { fail rows.misread(id, "unique") }
+    listing.label_numbers[label.id] = listing.labels.size
+    listing.labels.push(label)
+  }
+
+  listing
+}
+
+fn load_places(files: Files) -> Map<Text, Place> {
+  var places = Map<Text, Place>()
+  var rows = tables.open(files, "stops.txt")
+  (id, name, station) =
+    (rows.column("stop_id"), rows.column("stop_name"), rows.column("parent_station"))
+  while rows.next() {
+    if places.has(rows.required(id)) { fail rows.misread(id, "unique") }
+    places[rows.required(id)] = Place { name: rows.cell(name), station: rows.cell(station) }
+  }
+
+  places
+}
+
+fn load_route_names(files: Files) -> Map<Text, Text> {
+  var names = Map<Text, Text>()
+  var rows = tables.open(files, "routes.txt")
+  id = rows.column("route_id")
+  (short, long) = (rows.column("route_short_name"), rows.column("route_long_name"))
+  while rows.next() {
+    if names.has(rows.required(id)) { fail rows.misread(id, "unique") }
+    names[rows.required(id)] = if not rows.cell(short).is_empty() {
+      rows.cell(short)
+    } else if not rows.cell(long).is_empty() {
+      rows.cell(long)
+    } else {
+      rows.cell(id)
+    }
+  }
+
+  names
+}
