@@ -1,0 +1,59 @@
+// Which edition governs a service day.
+import time { Date }
+import ./days { Span }
+
+// Editions are numbered from 1, in the order of their imports.
+pub data Edition { number: Int, published: Date, covers: Span }
+
+// Of two editions that were published on one day, the one imported later counts as later.
+pub fn Edition.is_before(self, other: Edition) -> Bool {
+  (@published, @number) < (other.published, other.number)
+}
+
+pub fn governing(editions: [Edition], day: Date) -> Edition? {
+  // Every day that an edition covers is governed, and by an edition that covers it.
+  claim (result is none)
+    == every edition in editions { day < edition.covers.first or edition.covers.last < day }
+  claim if result is some(chosen) {
+    editions.has(chosen) and chosen.covers.first <= day <= chosen.covers.last
+  }
+
+  // No other that covers it was published later, or on the same day and imported later.
+  claim if result is some(chosen) {
+    every other in editions {
+      if other.covers.first <= day <= other.covers.last {
+        other.published < chosen.published
+          or (other.published == chosen.published and other.number <= chosen.number)
+      }
+    }
+  }
+
+  var latest: Edition? = none
+  for edition in editions {
+    if not edition.covers.has(day) { continue }
+    if latest is some(found) and not found.is_before(edition) { continue }
+    latest = edition
+  }
+
+  latest
+}
+
+// An import takes a day over only if it covers the day, and isn't older than what governs it. So an
+// edition that's published ahead waits for its start, and a late import of an old one does no harm.
+pub proof fn an_import_leaves_other_days_alone(
+  before: [Edition],
+  after: [Edition],
+  new: Edition,
+  day: Date,
+) {
+  require after == before + [new]
+  require every i, edition in after { edition.number == i + 1 }
+
+  claim if day < new.covers.first or new.covers.last < day {
+    governing(after, day) == governing(before, day)
+  }
+
+  claim if governing(before, day) is some(current) and new.published < current.published {
+    governing(after, day) == current
+  }
+}

@@ -1,0 +1,31 @@
+import ./samples { january }
+
+fn edition(number: Int, published: Int, first: Int, last: Int) -> Edition {
+  Edition {
+    number,
+    published: january(published),
+    covers: Span { first: january(first), last: january(last) },
+  }
+}
+
+// The number of the edition that governs each of January's first days, or 0.
+fn governors(editions: [Edition]) -> List<Int> {
+  january(1).through(january(8)).map(day => governing(editions, day)?.number else 0)
+}
+
+test "a short edition interrupts a long one, and leaves the days around it" {
+  expect governors([edition(1, 1, 2, 7), edition(2, 2, 4, 5)]) == [0, 1, 1, 2, 2, 1, 1, 0]
+}
+
+test "the latest published wins, and not the latest to start or to be imported" {
+  expect governors([edition(1, 1, 5, 8), edition(2, 2, 1, 6)]) == [2, 2, 2, 2, 2, 2, 1, 1]
+  expect governors([edition(1, 2, 3, 6), edition(2, 1, 1, 8)]) == [2, 2, 1, 1, 1, 1, 2, 2]
+}
+
+test "a correction on the same day wins, in a list of any order" {
+  editions = [edition(1, 1, 1, 8), edition(2, 1, 1, 4)]
+  expect governors(editions) == [2, 2, 2, 2, 1, 1, 1, 1]
+  expect governors(editions.reversed()) == governors(editions)
+}
+
+expect governing([], january(1)) is none
