@@ -15,6 +15,14 @@ pub fn Bag.of<T: Key + Copy + Owned>(items: [T]) -> Bag<T> {
 
 pub fn Bag.count(self, item: T) -> Int { @copies.get(item) else 0 }
 
+// One of each item. The same additions and removals always give the same order, which sealed
+// editions rely on.
+pub fn Bag.distinct_items(self) -> List<T> { @copies.keys() }
+
+pub fn Bag.items(self) -> List<T> {
+  @copies.entry_list().flat_map(entry => List.filled(entry.value, entry.key))
+}
+
 pub fn Bag.add(edit self, item: T) {
   claim every other: T {
     @count(other) == (old self).count(other) + Int(other == item)

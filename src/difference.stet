@@ -13,6 +13,14 @@ pub fn Difference.is_empty(self) -> Bool {
   @added.is_empty() and @removed.is_empty() and @shifted.is_empty()
 }
 
+pub fn Difference.map<T, U>(self, convert: fn(T) -> U) -> Difference<U> {
+  Difference {
+    added: @added.map(convert),
+    removed: @removed.map(convert),
+    shifted: @shifted.map(shift => Shift { was: convert(shift.was), now: convert(shift.now) }),
+  }
+}
+
 // How many copies of `item` a difference takes away, and how many it brings.
 pub spec fn copies_lost<T: Equal>(difference: Difference<T>, item: T) -> Int {
   copies_in(difference.removed, item) + difference.shifted.count(shift => shift.was == item)

@@ -35,3 +35,34 @@ pub fn town(trips: Str, stop_times: Str) -> Files {
     ("trips.txt", "trip_id,route_id,service_id,trip_headsign\n{trips}"),
   ])
 }
+
+// A generated trip. There are few of them, so that two are often the same or near each other.
+pub type Slot = Int where 0 <= it <= 5
+
+pub table Way | stops: Str {
+  out         | "ABC"
+  back        | "CDA"
+  express     | "AC"
+}
+
+pub data Run { way: Way, is_daily: Bool, is_late: Bool, slot: Slot }
+
+// Late runs start from 23:20 to 25:00, and each stop is ten minutes from the last.
+pub fn Run.minute_at(self, stop: Int) -> Int {
+  (if @is_late { 23 * 60 + 20 } else { 0 }) + @slot * 20 + stop * 10
+}
+
+// An export of these runs, with trip IDs that count up from `first_id`.
+pub fn town_with(runs: [Run], first_id: Int) -> Files {
+  var trips = "", stop_times = ""
+  for index, run in runs {
+    id = first_id + index
+    trips.add("{id},r1,{if run.is_daily { "all" } else { "work" }},{run.way.name}\n")
+    for at, stop in run.way.stops.bytes {
+      time = "{run.minute_at(at) / 60}:{(run.minute_at(at) % 60).zero_pad(2)}:00"
+      stop_times.add("{id},{time},{time},{Char(stop)},{at},\n")
+    }
+  }
+
+  town(trips, stop_times)
+}

@@ -17,6 +17,11 @@ pub data Listing {
   label_numbers: Map<Text, Size>,  // Each trip ID's position in `labels`.
 }
 
+// The files that `load` reads.
+pub const file_names = [
+  "calendar.txt", "calendar_dates.txt", "routes.txt", "stops.txt", "trips.txt",
+]
+
 pub fn load(files: Files) -> Listing {
   var listing = Listing {
     places: load_places(files),

@@ -1,0 +1,132 @@
+// Turns exports into editions, and editions back into timetables and exports.
+import io
+import sha256
+import time { Date }
+import ./archive { Archive, Counts, Damaged, Digest, Header }
+import ./bag { Bag }
+import ./days { Span }
+import ./editions { Edition }
+import ./gtfs/listing { Listing }
+import ./gtfs/stencil
+import ./gtfs/stop_times
+import ./gtfs/tables { Files }
+import ./packing
+import ./trips { Trip }
+
+// An export that has been read and found valid.
+pub type Export { files: Files, trips: List<Trip>, stencil: List<u8> }
+
+pub fn Export.of(take files: Files) -> Export {
+  listed = listing.load(files)
+  found = stop_times.load(files, listed)
+  Export { stencil: stencil.cut(files, listed.labels, found), trips: found.trips, files }
+}
+
+// `trips` has a trip for each of the listing's labels.
+pub data Timetable { listing: Listing, trips: List<Trip> }
+
+pub data Imported { header: Header, is_new: Bool }
+
+// Seals an export as the store's next edition, unless that would only repeat an import.
+pub fn import_export(folder: Path, export: Export, published: Date, covers: Span) -> Imported {
+  io.make_folders(folder)
+  _lock = io.lock("{folder}/")
+  var store = archive.open(folder)
+  export_digest = digest_of(export.files)
+
+  // Only the day's last edition counts, so that a correction can be undone by importing again.
+  if store.editions().last_where(edition => edition.published == published) is some(last) {
+    header = store.header(last.number)
+    if last.covers == covers and header.export_digest == export_digest {
+      io.sync(folder)  // The import that saved it may have been killed before it synced.
+      return Imported { header, is_new: false }
+    }
+  }
+
+  var draft = store.draft(), current = replay(store, store.size())
+  changes = trips.compare(current.items(), export.trips)
+  if not changes.apply_to(edit current) { panic("a difference applies to what it was taken from") }
+
+  var files = Map<Text, archive.Part>()
+  for name, contents in export.files {
+    files[name] = draft.add(if name == stop_times.file { export.stencil[..] } else { contents[..] })
+  }
+
+  header = Header {
+    edition: Edition { number: draft.number, published, covers },
+    counts: Counts {
+      trips: export.trips.size,
+      added: changes.added.size,
+      removed: changes.removed.size,
+      shifted: changes.shifted.size,
+    },
+    export_digest,
+    difference: draft.add(packing.pack_difference(changes)),
+    positions: draft.add(packing.pack_positions(positions_in(current, export.trips))),
+    files,
+  }
+
+  store.stage(header, draft)
+  if rebuild(store, draft.number) != export.files { panic("an edition rebuilds to its export") }
+  store.save()
+  Imported { header, is_new: true }
+}
+
+fn digest_of(files: Files) -> Digest {
+  var hash = sha256.Sha256.new()
+  for name in files.keys().sorted() {
+    hash.add("{name}/{files[name].size}/")
+    hash.add(files[name])
+  }
+
+  hash.digest()
+}
+
+fn positions_in(all: Bag<Trip>, wanted: [Trip]) -> List<Int> {
+  var positions = Map<Trip, Int>()
+  for position, trip in all.distinct_items() { positions[trip] = position }
+  wanted.map(trip => positions[trip])
+}
+
+// Returns the trips of edition `last`, by applying each difference up to its own.
+fn replay(store: Archive, last: Int) -> Bag<Trip> {
+  var current = Bag.of<Trip>([])
+  for number in 1..=last {
+    changes = packing.unpack_difference(store.read(store.header(number).difference))
+      else fail unreadable(number)
+    if not changes.apply_to(edit current) { fail unreadable(number) }
+  }
+
+  current
+}
+
+fn unreadable(number: Int) -> Damaged {
+  Damaged { edition: number, reason: "has trips that can't be read" }
+}
+
+pub fn timetable(store: Archive, number: Int) -> Timetable {
+  header = store.header(number)
+  var files: Files = Map()
+  for name, part in header.files {
+    if listing.file_names.has(name) { files[name] = store.read(part) }
+  }
+
+  all = replay(store, number).distinct_items()
+  positions = packing.unpack_positions(store.read(header.positions)) else fail unreadable(number)
+  Timetable { listing: listing.load(files), trips: positions.map(position => all[position]) }
+}
+
+// Returns the export that an edition was imported from.
+pub fn rebuild(store: Archive, number: Int) -> Files {
+  header = store.header(number)
+  var files: Files = Map()
+  for name, part in header.files { files[name] = store.read(part) }
+
+  found = timetable(store, number)
+  files[stop_times.file] = stencil.fill(files[stop_times.file], found.listing.labels, found.trips)
+  if digest_of(files) != header.export_digest {
+    fail Damaged { edition: number, reason: "doesn't rebuild to its export" }
+  }
+
+  files
+}
