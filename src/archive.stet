@@ -63,6 +63,8 @@ pub fn Archive.size(self) -> Size { @sealed.size }
 
 pub fn Archive.header(self, number: Int) -> read Header { @sealed[number - 1].header }
 
+pub fn Archive.headers(self) -> List<Header> { @sealed.map(each => each.header) }
+
 pub fn Archive.editions(self) -> List<Edition> { @sealed.map(each => each.header.edition) }
 
 fn Archive.read_header(self, number: Int) -> Sealed {
