@@ -1,6 +1,7 @@
 // Which edition governs a service day.
 import time { Date }
 import ./days { Span }
+import ./times
 
 // Editions are numbered from 1, in the order of their imports.
 pub data Edition { number: Int, published: Date, covers: Span }
@@ -56,4 +57,28 @@ pub proof fn an_import_leaves_other_days_alone(
   claim if governing(before, day) is some(current) and new.published < current.published {
     governing(after, day) == current
   }
+}
+
+// The trips that an edition runs on a date, placed `offset` days after the day that's asked about.
+pub data ServiceDay { edition: Int, date: Date, offset: Int }
+
+// A trip can still be running this many days after its service day.
+const longest_overrun = times.latest / times.day
+
+// The service days whose trips can run on `day`, or in the `days_after` it, each with the edition
+// that governs it. Those that no edition covers are left out.
+pub fn service_days(editions: [Edition], day: Date, days_after: Size) -> List<ServiceDay> {
+  claim every each in result {
+    time.days_between(day, each.date) == each.offset
+      and governing(editions, each.date)?.number == each.edition
+  }
+
+  var found = List<ServiceDay>()
+  for offset in -longest_overrun..=days_after {
+    date = day.plus_days(offset) else continue
+    edition = governing(editions, date) else continue
+    found.push(ServiceDay { edition: edition.number, date, offset })
+  }
+
+  found
 }

@@ -6,8 +6,11 @@ import ./archive { Archive }
 import ./days { Span }
 import ./gtfs/calendar
 import ./gtfs/folders
+import ./editions { ServiceDay }
 import ./report
+import ./riders
 import ./store { Export }
+import ./timetable { Timetable }
 
 // Keeps the editions of a GTFS timetable, and tells riders what runs and what changed.
 data Options {
@@ -16,9 +19,10 @@ data Options {
 }
 
 type Command =
-  | import(folder: cli.File, Import)  // seal an unzipped GTFS export as the next edition
-  | editions                          // list the editions
-  | rebuild(edition: Int, Rebuild)    // write out the export that an edition came from
+  | import(folder: cli.File, Import)   // seal an unzipped GTFS export as the next edition
+  | editions                           // list the editions
+  | rebuild(edition: Int, Rebuild)     // write out the export that an edition came from
+  | departures(stop: Text, day: Date)  // print what leaves a stop on a day
 
 data Import {
   published: Date,   // the day on which the export was published
@@ -38,7 +42,12 @@ Import is cli.Cli {
 
 Rebuild is cli.Cli { out as "--out FOLDER" }
 
-type Refusal = no_edition(Int) | no_dates | backward(first: Date, last: Date)
+type Refusal =
+  | no_edition(Int)
+  | no_dates
+  | backward(first: Date, last: Date)
+  | not_covered(Date)
+  | no_stop(Text)
 
 Refusal is Shown {
   fn text(self) -> LogLine {
@@ -46,6 +55,8 @@ Refusal is Shown {
       :no_edition(number) => "there's no edition {number}"
       :no_dates => "the export has no dates, so give --first-day and --last-day"
       :backward(first, last) => "the edition would end on {last}, before it starts on {first}"
+      :not_covered(day) => "no edition covers {day}"
+      :no_stop(name) => "that day's timetable has no stop with the ID or name {name}"
     }
   }
 }
@@ -69,6 +80,28 @@ fn known_edition(sealed: Archive, number: Int) -> Int {
   number
 }
 
+// Loads the timetables for these service days, and checks that they know the rider's stops.
+fn timetables_for(sealed: Archive, days: [ServiceDay], stops: [Str]) -> Map<Int, Timetable> {
+  timetables = store.timetables(sealed, days.map(day => day.edition))
+  for stop in stops {
+    if timetables.all((_, each) => each.stops_called(stop).is_empty()) {
+      fail Refusal.no_stop(stop)
+    }
+  }
+
+  timetables
+}
+
+fn show_departures(sealed: Archive, stop: Str, day: Date) -> Text {
+  days = editions.service_days(sealed.editions(), day, 0)
+  if days.is_empty() { fail Refusal.not_covered(day) }
+
+  found = riders.departures(timetables_for(sealed, days, [stop]), days, stop)
+  edition = editions.governing(sealed.editions(), day)
+  if edition is none and found.is_empty() { fail Refusal.not_covered(day) }
+  report.departures(stop, day, edition?.number, found)
+}
+
 // Returns what to print.
 fn run(options: Options) -> Text {
   store_folder = options.store.path()
@@ -80,6 +113,7 @@ fn run(options: Options) -> Text {
       folders.save(settings.out.path(), store.rebuild(sealed, known_edition(sealed, number)))
       ""
     }
+    :departures(stop, day) => show_departures(archive.open(store_folder), stop, day)
   }
 }
 

@@ -6,11 +6,12 @@ import ./archive { Archive, Counts, Damaged, Digest, Header }
 import ./bag { Bag }
 import ./days { Span }
 import ./editions { Edition }
-import ./gtfs/listing { Listing }
+import ./gtfs/listing
 import ./gtfs/stencil
 import ./gtfs/stop_times
 import ./gtfs/tables { Files }
 import ./packing
+import ./timetable { Timetable }
 import ./trips { Trip }
 
 // An export that has been read and found valid.
@@ -21,9 +22,6 @@ pub fn Export.of(take files: Files) -> Export {
   found = stop_times.load(files, listed)
   Export { stencil: stencil.cut(files, listed.labels, found), trips: found.trips, files }
 }
-
-// `trips` has a trip for each of the listing's labels.
-pub data Timetable { listing: Listing, trips: List<Trip> }
 
 pub data Imported { header: Header, is_new: Bool }
 
@@ -104,7 +102,14 @@ fn unreadable(number: Int) -> Damaged {
   Damaged { edition: number, reason: "has trips that can't be read" }
 }
 
-pub fn timetable(store: Archive, number: Int) -> Timetable {
+// Returns the timetables of these editions, by number.
+pub fn timetables(store: Archive, numbers: [Int]) -> Map<Int, Timetable> {
+  var found = Map<Int, Timetable>()
+  for number in Set.of(numbers) { found[number] = timetable_of(store, number) }
+  found
+}
+
+fn timetable_of(store: Archive, number: Int) -> Timetable {
   header = store.header(number)
   var files: Files = Map()
   for name, part in header.files {
@@ -122,7 +127,7 @@ pub fn rebuild(store: Archive, number: Int) -> Files {
   var files: Files = Map()
   for name, part in header.files { files[name] = store.read(part) }
 
-  found = timetable(store, number)
+  found = timetable_of(store, number)
   files[stop_times.file] = stencil.fill(files[stop_times.file], found.listing.labels, found.trips)
   if digest_of(files) != header.export_digest {
     fail Damaged { edition: number, reason: "doesn't rebuild to its export" }

@@ -26,6 +26,21 @@ pub fn spell(time: Int) -> Text {
   "{time / 3600}:{(time / 60 % 60).zero_pad(2)}:{(time % 60).zero_pad(2)}"
 }
 
+// Writes a time as a clock shows it, and marks one that falls on another day, as in 00:05+1.
+pub fn show(time: Int) -> Text {
+  (days, seconds) = (time.floor_div(day), time.floor_mod(day))
+  var text = "{(seconds / 3600).zero_pad(2)}:{(seconds / 60 % 60).zero_pad(2)}"
+  if seconds % 60 != 0 { text.add(":{(seconds % 60).zero_pad(2)}") }
+  if days != 0 {
+    text.add(if days > 0 { "+{days}" } else { "{days}" })
+  }
+
+  text
+}
+
+expect [0, 3661, day + 300, -600].map(time => show(time))
+  == ["00:00", "01:01:01", "00:05+1", "23:50-1"]
+
 expect parse("08:05:09") == 8 * 3600 + 5 * 60 + 9
 expect parse("99:59:59") == latest
 

@@ -1,0 +1,43 @@
+// One edition's timetable, as it's put together for riders' questions.
+import time { Date }
+import unicode
+import ./gtfs/listing { Listing }
+import ./trips { Trip }
+
+// `trips` has a trip for each of the listing's labels.
+pub data Timetable { listing: Listing, trips: List<Trip> }
+
+// The IDs of the stop with this ID, or else of those with this name. A station stands for its
+// stops.
+pub fn Timetable.stops_called(self, name: Str) -> Set<Text> {
+  var ids = Set<Text>()
+  if @listing.places.has(name) {
+    ids.add(name)
+  } else {
+    key = unicode.name_key(name)
+    for id, place in @listing.places {
+      if unicode.name_key(place.name) == key { ids.add(id) }
+    }
+  }
+
+  ids.extend(@listing.places.filter_map((id, place) => if ids.has(place.station) {
+    id
+  } else {
+    none
+  }))
+
+  ids
+}
+
+// A vehicle that sets out on the trip at position `trip`, `start` seconds into the service day.
+pub data Run { trip: Size, start: Int }
+
+pub fn Timetable.runs_on(self, date: Date) -> List<Run> {
+  var runs = List<Run>()
+  for position, label in @listing.labels {
+    if not @listing.services[label.service].runs_on(date) { continue }
+    runs.push(Run { trip: position, start: @trips[position].start })
+  }
+
+  runs
+}
