@@ -82,3 +82,18 @@ pub fn service_days(editions: [Edition], day: Date, days_after: Size) -> List<Se
 
   found
 }
+
+// What a rider expected of a service day, having seen the editions up to `last_seen`, or else those
+// that were published before the day's own. If none of them covers the date, it's the latest day
+// before it that they cover and that falls on the same day of the week.
+pub fn expected(editions: [Edition], day: ServiceDay, last_seen: Int?) -> ServiceDay? {
+  seen = if last_seen is some(number) {
+    editions.filter(edition => not editions[number - 1].is_before(edition))
+  } else {
+    editions.filter(edition => edition.is_before(editions[day.edition - 1]))
+  }
+
+  date = try seen.filter_map(edition => edition.covers.last_day_like(day.date)).max()
+  edition = governing(seen, date) else panic("one of them covers the date")
+  ServiceDay { edition: edition.number, date, offset: day.offset }
+}
