@@ -7,9 +7,11 @@ import ./days { Span }
 import ./gtfs/calendar
 import ./gtfs/folders
 import ./editions { ServiceDay }
+import ./journeys
 import ./report
 import ./riders
 import ./store { Export }
+import ./times { Window }
 import ./timetable { Timetable }
 
 // Keeps the editions of a GTFS timetable, and tells riders what runs and what changed.
@@ -19,10 +21,11 @@ data Options {
 }
 
 type Command =
-  | import(folder: cli.File, Import)   // seal an unzipped GTFS export as the next edition
-  | editions                           // list the editions
-  | rebuild(edition: Int, Rebuild)     // write out the export that an edition came from
+  | import(folder: cli.File, Import)  // seal an unzipped GTFS export as the next edition
+  | editions  // list the editions
+  | rebuild(edition: Int, Rebuild)  // write out the export that an edition came from
   | departures(stop: Text, day: Date)  // print what leaves a stop on a day
+  | changes(origin: Text, destination: Text, day: Date, Changes)  // print what changed on a journey
 
 data Import {
   published: Date,   // the day on which the export was published
@@ -34,6 +37,11 @@ data Rebuild {
   out: cli.File,  // the folder to create
 }
 
+data Changes {
+  between: Window = times.whole_day,  // when you usually leave
+  since: Int?,                        // the last edition that you saw
+}
+
 Options is cli.Cli { store as "STORE", command as "COMMAND" }
 
 Import is cli.Cli {
@@ -41,6 +49,10 @@ Import is cli.Cli {
 }
 
 Rebuild is cli.Cli { out as "--out FOLDER" }
+
+Changes is cli.Cli {
+  between as "--between HH:MM-HH:MM", since as "--since EDITION"
+}
 
 type Refusal =
   | no_edition(Int)
@@ -102,6 +114,33 @@ fn show_departures(sealed: Archive, stop: Str, day: Date) -> Text {
   report.departures(stop, day, edition?.number, found)
 }
 
+fn show_changes(
+  sealed: Archive,
+  origin: Str,
+  destination: Str,
+  day: Date,
+  options: Changes,
+) -> Text {
+  last_seen = options.since.map(number => known_edition(sealed, number))
+  all = sealed.editions()
+  now = editions.service_days(all, day, journeys.days_after)
+  if now.is_empty() { fail Refusal.not_covered(day) }
+
+  // A service day with nothing to be compared with has no changes.
+  was = now.map(each => editions.expected(all, each, last_seen) else each)
+  timetables = timetables_for(sealed, now + was, [origin, destination])
+  found = journeys.changes(
+    journeys.rides(timetables, was, origin, destination),
+    journeys.rides(timetables, now, origin, destination),
+    options.between,
+  )
+
+  own = now.first_where(each => each.date == day)
+  if own is none and found.is_empty() { fail Refusal.not_covered(day) }
+  baseline = if own is some(service) { editions.expected(all, service, last_seen) } else { none }
+  report.changes("Changes from {origin} to {destination}", day, own?.edition, baseline, found)
+}
+
 // Returns what to print.
 fn run(options: Options) -> Text {
   store_folder = options.store.path()
@@ -114,6 +153,8 @@ fn run(options: Options) -> Text {
       ""
     }
     :departures(stop, day) => show_departures(archive.open(store_folder), stop, day)
+    :changes(origin, destination, day, settings) =>
+      show_changes(archive.open(store_folder), origin, destination, day, settings)
   }
 }
 

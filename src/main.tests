@@ -3,7 +3,7 @@ import server/scenarios {
   CommandResult, check_all_or_nothing, check_concurrent, read_file_bytes, run_command, write_file,
 }
 import ./gtfs/tables { Files }
-import ./samples { town }
+import ./samples { Run, january, town, town_with }
 
 const first_week = town(
   "1,r1,work,Cedar\n2,r1,work,Cedar\n3,r1,work,Cedar\n4,r2,all,Alder\n",
@@ -171,5 +171,67 @@ test "a day without departures differs from an unknown day or stop" with scenari
 
     expect run_command("store departures Elm 2027-01-09")
       == refused("that day's timetable has no stop with the ID or name Elm")
+  })
+}
+
+test "a rider sees what changed on their journey" with scenarios {
+  with_both_weeks(() => {
+    expect output_of("store changes Alder Cedar 2027-01-11") == """
+      Changes from Alder to Cedar on Monday 2027-01-11, edition 2
+      Compared with edition 1
+      Change   Route  Was             Now
+      shifted  1      08:00 to 08:20  08:03 to 08:23
+      removed  1      12:00 to 12:20
+      added    1                      17:00 to 17:20
+
+      """
+
+    expect output_of("store changes Alder Cedar 2027-01-11 --between 08:30-11:00")
+      .ends_with("No changes.\n")
+    expect output_of("store changes Alder Cedar 2027-01-08")
+      .ends_with("edition 1\nNo earlier edition has a Friday to compare with.\n")
+  })
+}
+
+test "a trip that moves across midnight is a shift, on both of its days" with scenarios {
+  with_both_weeks(() => {
+    expect output_of("store changes C A 2027-01-11 --between 23:00-01:00")
+      .ends_with("Now\nshifted  Night Owl  23:50 to 00:20+1  00:05+1 to 00:35+1\n")
+    expect output_of("store changes C A 2027-01-12 --between 00:00-01:00")
+      .ends_with("Now\nshifted  Night Owl  23:50-1 to 00:20  00:05 to 00:35\n")
+
+    // Sunday's night trip is still the first edition's.
+    expect output_of("store changes Birch A 2027-01-11").ends_with("No changes.\n")
+    expect output_of("store changes Birch A 2027-02-01")
+      .ends_with("00:10 to 00:20  00:25 to 00:35\n")
+  })
+}
+
+test "a rider who missed a week can ask for the changes since then" with scenarios {
+  with_both_weeks(() => {
+    _ = output_of("store import second --published 2027-01-13")
+    question = "store changes A C 2027-01-18 --between 08:00-08:00"
+    expect output_of(question).ends_with("Compared with edition 2\nNo changes.\n")
+    expect output_of("{question} --since 1").ends_with("08:00 to 08:20  08:03 to 08:23\n")
+    expect run_command("{question} --since 4") == refused("there's no edition 4")
+    expect run_command("store changes A C 2027-02-02") == refused("no edition covers 2027-02-02")
+    expect run_command("store changes A Elm 2027-01-18").exit_code == 1
+  })
+}
+
+test "renumbering reports no change, whether or not the editions overlap" (
+  runs: List<Run>,
+  overlaps: Bool,
+  day: u8,
+) with scenarios {
+  scenarios.run(main, autostart: false, () => {
+    write_export("first", town_with(runs, 1))
+    write_export("second", town_with(runs.reversed(), 2))
+    _ = output_of(if overlaps { import_first } else { "{import_first} --last-day 2027-01-10" })
+    expect output_of(import_second).ends_with(" 0 added, 0 removed, 0 shifted.\n")
+    for journey in ["A C", "Birch A"] {
+      expect output_of("store changes {journey} {january(11 + day % 21)}")
+        .ends_with("\nNo changes.\n")
+    }
   })
 }

@@ -3,6 +3,9 @@ import printf
 import time { Date }
 import unicode
 import ./archive { Header }
+import ./difference { Difference }
+import ./editions { ServiceDay }
+import ./journeys { Ride }
 import ./riders { Departure }
 import ./store { Imported }
 import ./times
@@ -64,3 +67,51 @@ pub fn departures(stop: Str, day: Date, edition: Int?, found: [Departure]) -> Te
 
   "{title}\n{unicode.format_table(rows, [])}"
 }
+
+// `baseline` is what the day's own service was compared with.
+pub fn changes(
+  subject: Str,
+  day: Date,
+  edition: Int?,
+  baseline: ServiceDay?,
+  found: Difference<Ride>,
+) -> Text {
+  var text = "{heading(subject, day, edition)}\n"
+  if baseline is some(earlier) {
+    text.add(
+      "Compared with edition {earlier.edition}{if earlier.date == day { "" } else { " on {earlier.date}" }}\n"
+    )
+  } else if edition is not none {
+    text.add("No earlier edition has a {weekday_of(day)} to compare with.\n")
+  }
+
+  if not found.is_empty() {
+    text.add(change_table(found))
+  } else if baseline is not none {
+    text.add("No changes.\n")
+  }
+
+  text
+}
+
+fn change_table(found: Difference<Ride>) -> Text {
+  var rows = List<(Int, List<Text>)>()
+  for ride in found.removed {
+    rows.push((ride.leaves, ["removed", ride.route, span_of(ride)]))
+  }
+
+  for ride in found.added {
+    rows.push((ride.leaves, ["added", ride.route, "", span_of(ride)]))
+  }
+
+  for shift in found.shifted {
+    rows.push(
+      (shift.was.leaves, ["shifted", shift.was.route, span_of(shift.was), span_of(shift.now)])
+    )
+  }
+
+  header: List<Text> = ["Change", "Route", "Was", "Now"]
+  unicode.format_table([header] + rows.sorted().map(row => row.1), [])
+}
+
+fn span_of(ride: Ride) -> Text { "{times.show(ride.leaves)} to {times.show(ride.arrives)}" }

@@ -51,3 +51,30 @@ test "a time reads back" (seconds: u32) {
   time = Int(seconds) % (latest + 1)
   expect parse(spell(time)) == time
 }
+
+// A part of a day, which may run on into the next. Both ends are included.
+pub data Window { first: Int, last: Int }
+
+pub const whole_day = Window { first: 0, last: day - 1 }
+
+pub fn Window.has(self, time: Int) -> Bool { @first <= time <= @last }
+
+pub Window is Shown, FromText {
+  misfit = "must be two times of day, as in 07:30-09:00"
+
+  fn text(self) -> Text { "{show(@first)}-{show(@last % day / 60 * 60)}" }
+
+  // The window takes in all of its last minute, and ends on the next day if that's before its
+  // first.
+  fn read(text: Str) -> Window? {
+    (from, some(to)) = text.cut('-') else return none
+    (first, last) = (try parse("{from}:00"), try parse("{to}:59"))
+    if first >= day or last >= day { return none }
+    Window { first, last: if last < first { last + day } else { last } }
+  }
+}
+
+expect Window.read("7:30-09:00") == Window { first: 27_000, last: 32_459 }
+expect Window.read("23:00-00:10") == Window { first: 82_800, last: day + 659 }
+expect Window.read("00:00-23:59") == whole_day
+expect Window.read(each("", "08:00", "8-9", "23:00-24:00", "08:00:00-09:00:00")) is none

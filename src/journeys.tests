@@ -1,0 +1,48 @@
+import ./gtfs/listing
+import ./gtfs/stop_times
+import ./samples { january, town }
+
+// The minutes at which one trip with these rows leaves A and reaches B.
+fn minutes(rows: Str) -> List<(Int, Int)> {
+  var files = town("t,r1,all,", "")
+  files[stop_times.file] = concat([
+    "trip_id,arrival_time,departure_time,stop_id,stop_sequence,pickup_type,drop_off_type\n",
+    rows,
+  ])
+  listed = listing.load(files)
+  timetables =
+    Map.of_pairs([(1, Timetable { trips: stop_times.load(files, listed).trips, listing: listed })])
+  rides(timetables, [ServiceDay { edition: 1, date: january(4), offset: 0 }], "A", "B")
+    .map(ride => (ride.leaves / 60, ride.arrives / 60))
+}
+
+test "a ride goes the right way, from a departure to the next arrival" {
+  expect minutes("t,0:01:00,,B,1,,\nt,0:02:00,,A,2,,") == []
+  expect minutes(
+    "t,0:01:00,0:02:00,A,1,,\nt,0:03:00,0:04:00,B,2,,\nt,0:05:00,,A,3,,\nt,0:06:00,,B,4,,"
+  ) == [(2, 3), (5, 6)]
+}
+
+test "a rider has to be let on and off" {
+  expect minutes("t,0:01:00,,A,1,1,\nt,0:02:00,,B,2,,") == []
+  expect minutes("t,0:01:00,,A,1,,\nt,0:02:00,,B,2,,1\nt,0:03:00,,B,3,,") == [(1, 3)]
+}
+
+const usual = Ride { route: "1", leaves: 600, arrives: 900 }
+
+test "a later arrival is a shift, but another route is another ride" {
+  slower = Ride { ..usual, arrives: 960 }
+  expect changes([usual], [slower], times.whole_day).shifted
+    == [difference.Shift { was: usual, now: slower }]
+  other = Ride { ..usual, route: "2" }
+  expect changes([usual], [other], times.whole_day)
+    == Difference { added: [other], removed: [usual], shifted: [] }
+}
+
+test "a shift is reported if either end is in the window" {
+  later = Ride { ..usual, leaves: 660 }
+  windows = [(0, 599), (0, 600), (601, 659), (660, 700), (661, 700)]
+  expect windows.map(
+    ((first, last)) => changes([usual], [later], Window { first, last }).shifted.size
+  ) == [0, 1, 0, 1, 0]
+}
