@@ -3,7 +3,7 @@ import ./archive
 import ./days { Span }
 import ./gtfs/listing
 import ./gtfs/stop_times
-import ./gtfs/tables { Files }
+import ./gtfs/tables { Files, Invalid }
 import ./samples { Run, january, town, town_with }
 import ./store { Export }
 
@@ -89,4 +89,27 @@ test "departures match a model, for editions that overlap" (a: Issue, b: Issue, 
         == model_departures([a, b, c], stop[0], day)
     }
   }
+}
+
+fn shuttle(frequencies: Str) -> Files {
+  var files = town("t,r1,all,Far", "t,5:00:00,,A,1,\nt,5:10:00,,B,2,\nt,5:20:00,,C,3,")
+  files["frequencies.txt"] = concat(["trip_id,start_time,end_time,headway_secs\n", frequencies])
+  files
+}
+
+test "a trip with a frequency runs at each interval, and not at its own times" {
+  files =
+    shuttle("t,23:00:00,24:30:00,1800\nt,7:00:00,7:00:01,9223372036854775807\nt,8:00:00,8:00:00,60")
+  expect board(files, "B", 4) == ["07:10 Far", "08:10 Far", "23:10 Far", "23:40 Far"]
+  expect board(files, "B", 5) == ["00:10 Far"]
+}
+
+test "a frequency that can't be run is refused" {
+  rows = each(
+    "u,7:00:00,8:00:00,60",
+    "t,7:00:00,8:00:00,0",
+    "t,8:00:00,7:00:00,60",
+    "t,99:00:00,99:50:00,60",
+  )
+  expect Export.of(shuttle(rows)) fails Invalid { file: "frequencies.txt", .. }
 }

@@ -36,7 +36,15 @@ pub fn Timetable.runs_on(self, date: Date) -> List<Run> {
   var runs = List<Run>()
   for position, label in @listing.labels {
     if not @listing.services[label.service].runs_on(date) { continue }
-    runs.push(Run { trip: position, start: @trips[position].start })
+    if label.headways.is_empty() {
+      runs.push(Run { trip: position, start: @trips[position].start })
+    }
+
+    for headway in label.headways {
+      for start in headway.first..=headway.last by headway.interval {
+        runs.push(Run { trip: position, start })
+      }
+    }
   }
 
   runs

@@ -7,8 +7,18 @@ import ./tables { Files }
 // `station` is the ID of the station that the stop belongs to, or blank.
 pub data Place { name: Text, station: Text }
 
+// A row of frequencies.txt: the trip sets out at `first`, and every `interval` seconds up to
+// `last`.
+pub data Headway { first: Int, last: Int, interval: Int }
+
 // A row of trips.txt. `route` is the name that riders see, and `service` is a key of `services`.
-pub data Label { id: Text, route: Text, headsign: Text, service: Text }
+pub data Label {
+  id: Text,
+  route: Text,
+  headsign: Text,
+  service: Text,
+  headways: List<Headway> = [],
+}
 
 pub data Listing {
   places: Map<Text, Place>,
@@ -19,7 +29,7 @@ pub data Listing {
 
 // The files that `load` reads.
 pub const file_names = [
-  "calendar.txt", "calendar_dates.txt", "routes.txt", "stops.txt", "trips.txt",
+  "calendar.txt", "calendar_dates.txt", "frequencies.txt", "routes.txt", "stops.txt", "trips.txt",
 ]
 
 pub fn load(files: Files) -> Listing {
@@ -48,7 +58,24 @@ pub fn load(files: Files) -> Listing {
     listing.labels.push(label)
   }
 
+  add_headways(edit listing, files)
   listing
+}
+
+fn add_headways(edit listing: Listing, files: Files) {
+  var rows = tables.open_optional(files, "frequencies.txt")
+  (id, seconds) = (rows.column("trip_id"), rows.column("headway_secs"))
+  (start, end) = (rows.column("start_time"), rows.column("end_time"))
+  while rows.next() {
+    number = listing.label_numbers.get(rows.required(id)) else fail rows.misread(id, "in trips.txt")
+    (first, until, interval) = (rows.time(start), rows.time(end), rows.number(seconds))
+    if interval == 0 { fail rows.misread(seconds, "above 0") }
+    if until < first { fail rows.invalid("end_time is before start_time") }
+
+    // Nothing sets out at end_time itself, unless that's also start_time.
+    last = first + max(until - first - 1, 0) / interval * interval
+    listing.labels[number].headways.push(Headway { first, last, interval })
+  }
 }
 
 fn load_places(files: Files) -> Map<Text, Place> {

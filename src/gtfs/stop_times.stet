@@ -1,5 +1,6 @@
 // Turns the rows of stop_times.txt, which may come in any order, into trips.
 import /src/pool { Pool }
+import /src/times
 import /src/trips { Offset, Pattern, Stop, Trip }
 import ./listing { Listing }
 import ./tables { Column, Files, Invalid, Table }
@@ -26,6 +27,15 @@ pub fn load(files: Files, listed: Listing) -> StopTimes {
     start = visits.first()?.departs else 0
     offsets =
       visits.map(visit => Offset { arrives: visit.arrives - start, departs: visit.departs - start })
+    duration = offsets.last()?.departs else 0
+    if label.headways.any(headway => headway.last + duration > times.latest) {
+      fail Invalid {
+        file: "frequencies.txt",
+        line: none,
+        reason: "trip {label.id} runs past 99:59:59",
+      }
+    }
+
     pattern = Pattern {
       stops: rows.map(row => row.stop.value),
       weekdays: listed.services[label.service].weekdays(),
