@@ -1,0 +1,71 @@
+#!/usr/bin/env python3
+"""Runs every command on three weeks of a large city's timetable: 100,000 trips of 30 stops each."""
+import filecmp
+import os
+import random
+import subprocess
+import time
+
+TRIPS, STOPS_PER_TRIP, ROUTES, STOPS = 100_000, 30, 500, 8_000
+CLOCK = [f"{m // 60:02}:{m % 60:02}:00" for m in range(30 * 60)]
+
+rng = random.Random(1)
+stops_of = [rng.sample(range(STOPS), STOPS_PER_TRIP) for _ in range(ROUTES)]
+
+
+def export(folder, trips, first_id):
+    """Writes trips, each a route and a starting minute, with IDs that count up from first_id."""
+    def write(name, header, rows):
+        with open(f"{folder}/{name}", "w") as file:
+            file.write(header + "\n")
+            file.writelines(row + "\n" for row in rows)
+
+    os.mkdir(folder)
+    write("stops.txt", "stop_id,stop_name", (f"s{n},Stop {n}" for n in range(STOPS)))
+    write("routes.txt", "route_id,route_short_name", (f"r{n},{n}" for n in range(ROUTES)))
+    write("calendar.txt",
+          "service_id,monday,tuesday,wednesday,thursday,friday,saturday,sunday,start_date,end_date",
+          ["all,1,1,1,1,1,1,1,20270104,20270131"])
+    write("trips.txt", "route_id,service_id,trip_id",
+          (f"r{route},all,{id}" for id, (route, _) in enumerate(trips, first_id)))
+    write("stop_times.txt", "trip_id,arrival_time,departure_time,stop_id,stop_sequence",
+          (f"{id},{CLOCK[start + 2 * at]},{CLOCK[start + 2 * at]},s{stop},{at}"
+           for id, (route, start) in enumerate(trips, first_id)
+           for at, stop in enumerate(stops_of[route])))
+
+
+def run(*arguments):
+    began = time.monotonic()
+    output = subprocess.check_output([os.environ["PROGRAM"], "store", *arguments], text=True)
+    print(f"{time.monotonic() - began:5.2f} s  {' '.join(arguments)}")
+    return output
+
+
+usual = [(n % ROUTES, 300 + n // ROUTES * 6) for n in range(TRIPS)]
+changed = [(route, start + 1 if route < 10 else start) for route, start in usual[:-ROUTES]]
+rng.shuffle(changed)
+
+for week, trips, counts in [
+    (1, usual, "100000 added, 0 removed, 0 shifted"),
+    (2, usual, " 0 added, 0 removed, 0 shifted"),
+    (3, changed, " 0 added, 500 removed, 1990 shifted"),
+]:
+    export(f"week{week}", trips, week * 1_000_000)
+    assert counts in run("import", f"week{week}", "--published", f"2027-01-0{week}")
+    sealed = os.path.getsize(f"store/{week:06}.edition")
+    print(f"         sealed in {sealed} bytes")
+    assert sealed * 100 < os.path.getsize(f"week{week}/stop_times.txt")
+
+for week in [1, 2, 3]:
+    run("rebuild", str(week), "--out", f"rebuilt{week}")
+    names = sorted(os.listdir(f"week{week}"))
+    assert filecmp.cmpfiles(f"week{week}", f"rebuilt{week}", names, shallow=False)[0] == names
+
+stop = stops_of[0][0]
+leaving = [start + 2 * stops_of[route].index(stop) for route, start in changed
+           if stop in stops_of[route][:-1]]
+board = run("departures", f"s{stop}", "2027-01-12").splitlines()[2:]
+assert [line[:5] for line in board] == sorted(CLOCK[minute % 1440][:5] for minute in leaving)
+
+report = run("changes", f"s{stop}", f"s{stops_of[0][-1]}", "2027-01-12")
+assert (report.count("shifted"), report.count("removed"), report.count("added")) == (199, 1, 0)
