@@ -20,7 +20,18 @@ pub fn Bag.count(self, item: T) -> Int { @copies.get(item) else 0 }
 pub fn Bag.distinct_items(self) -> List<T> { @copies.keys() }
 
 pub fn Bag.items(self) -> List<T> {
-  @copies.entry_list().flat_map(entry => List.filled(entry.value, entry.key))
+  claim every item: T { copies_in(result, item) == @count(item) }
+
+  var all = List<T>()
+  for item, count in @copies {
+    invariant every other: T {
+      copies_in(all, other) == if _rest.has(other) { 0 } else { @count(other) }
+    }
+
+    all.append(List.filled(count, item))
+  }
+
+  all
 }
 
 pub fn Bag.add(edit self, item: T) {

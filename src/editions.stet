@@ -73,8 +73,22 @@ pub fn service_days(editions: [Edition], day: Date, days_after: Size) -> List<Se
       and governing(editions, each.date)?.number == each.edition
   }
 
+  // No governed day is missed or repeated, back to one whose trips could run until 99:59:59.
+  claim every offset in -4..=days_after {
+    if day.plus_days(offset) is some(date) and governing(editions, date) is not none {
+      result.count(each => each.offset == offset) == 1
+    }
+  }
+
   var found = List<ServiceDay>()
-  for offset in -longest_overrun..=days_after {
+  for offset in -longest_overrun..days_after + 1 {
+    invariant every each in found { each.offset < offset }
+    invariant every done in -4..offset {
+      if day.plus_days(done) is some(earlier) and governing(editions, earlier) is not none {
+        found.count(each => each.offset == done) == 1
+      }
+    }
+
     date = day.plus_days(offset) else continue
     edition = governing(editions, date) else continue
     found.push(ServiceDay { edition: edition.number, date, offset })

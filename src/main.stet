@@ -14,6 +14,18 @@ import ./store { Export }
 import ./times { Window }
 import ./timetable { Timetable }
 
+// None of these calls can change or remove a file that's already there.
+claim never uses files except [
+  files.read,
+  io.make_folders,
+  io.lock,
+  io.sync,
+  io.save_new,
+  folders.save,
+]
+
+claim never uses io.save_new except [store.import_export]
+
 // Keeps the editions of a GTFS timetable, and tells riders what runs and what changed.
 data Options {
   store: cli.File,  // the folder that holds the editions

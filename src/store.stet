@@ -27,6 +27,9 @@ pub data Imported { header: Header, is_new: Bool }
 
 // Seals an export as the store's next edition, unless that would only repeat an import.
 pub fn import_export(folder: Path, export: Export, published: Date, covers: Span) -> Imported {
+  // An edition is only saved once its own bytes have given the export back.
+  claim before Archive.save(saved) { last last_rebuilds_to(saved, export.files) returned true }
+
   io.make_folders(folder)
   _lock = io.lock("{folder}/")
   var store = archive.open(folder)
@@ -65,10 +68,12 @@ pub fn import_export(folder: Path, export: Export, published: Date, covers: Span
   }
 
   store.stage(header, draft)
-  if rebuild(store, draft.number) != export.files { panic("an edition rebuilds to its export") }
+  if not last_rebuilds_to(store, export.files) { panic("an edition rebuilds to its export") }
   store.save()
   Imported { header, is_new: true }
 }
+
+fn last_rebuilds_to(store: Archive, files: Files) -> Bool { rebuild(store, store.size()) == files }
 
 fn digest_of(files: Files) -> Digest {
   var hash = sha256.Sha256.new()
