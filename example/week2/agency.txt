@@ -1,0 +1,2 @@
+agency_name,agency_url,agency_timezone
+Harbor Transit,https://transit.example,UTC
