@@ -1,6 +1,5 @@
-import ./gtfs/listing
 import ./gtfs/stop_times
-import ./samples { january, town }
+import ./samples { Run, january, timetable_of, town, town_with }
 
 // The minutes at which one trip with these rows leaves A and reaches B.
 fn minutes(rows: Str) -> List<(Int, Int)> {
@@ -9,9 +8,7 @@ fn minutes(rows: Str) -> List<(Int, Int)> {
     "trip_id,arrival_time,departure_time,stop_id,stop_sequence,pickup_type,drop_off_type\n",
     rows,
   ])
-  listed = listing.load(files)
-  timetables =
-    Map.of_pairs([(1, Timetable { trips: stop_times.load(files, listed).trips, listing: listed })])
+  timetables = Map.of_pairs([(1, timetable_of(files))])
   rides(timetables, [ServiceDay { edition: 1, date: january(4), offset: 0 }], "A", "B")
     .map(ride => (ride.leaves / 60, ride.arrives / 60))
 }
@@ -45,4 +42,34 @@ test "a shift is reported if either end is in the window" {
   expect windows.map(
     ((first, last)) => changes([usual], [later], Window { first, last }).shifted.size
   ) == [0, 1, 0, 1, 0]
+}
+
+// Friday the 8th, Saturday and Sunday, as seen from Saturday.
+fn weekend(edition: Int) -> List<ServiceDay> {
+  [-1, 0, 1].map(offset => ServiceDay { edition, date: january(9 + offset), offset })
+}
+
+// How many of these runs leave A for C at a minute of Saturday.
+fn model_count(runs: [Run], minute: Int) -> Int {
+  runs.count(
+    run => run.way != :back
+      and (run.minute_at(0) == minute + 1440 or (run.is_daily and run.minute_at(0) == minute))
+  )
+}
+
+test "a day's changes add up to what a model says" (before: List<Run>, after: List<Run>) {
+  timetables =
+    Map.of_pairs([(1, timetable_of(town_with(before, 1))), (2, timetable_of(town_with(after, 1)))])
+  found = changes(
+    rides(timetables, weekend(1), "A", "C"),
+    rides(timetables, weekend(2), "A", "C"),
+    times.whole_day,
+  )
+  lost = found.removed + found.shifted.map(shift => shift.was)
+  gained = found.added + found.shifted.map(shift => shift.now)
+  for minute in 0..1440 by 20 {
+    expect gained.count(ride => ride.leaves == minute * 60)
+        - lost.count(ride => ride.leaves == minute * 60)
+      == model_count(after, minute) - model_count(before, minute)
+  }
 }

@@ -235,3 +235,27 @@ test "renumbering reports no change, whether or not the editions overlap" (
     }
   })
 }
+
+test "a damaged store gives the right answer or says that it's damaged" (
+  position: u16,
+  is_first: Bool,
+) with scenarios {
+  with_both_weeks(() => {
+    questions = ["store editions", "store departures B 2027-01-11", "store changes A C 2027-01-11"]
+    answers = questions.map(question => output_of(question))
+
+    name = if is_first { "000001.edition" } else { "000002.edition" }
+    var file = read_file_bytes("store/{name}") else panic("both editions were sealed")
+    at = Int(position) * 101 % file.size  // Generated numbers tend to be small.
+    file[at] ^= 1
+    write_file("store/{name}", file)
+
+    for index, question in questions {
+      ran = run_command(question)
+      if ran != CommandResult { stdout: answers[index] } {
+        expect (ran.exit_code, ran.stdout) == (1, "")
+        expect ran.stderr.starts_with("timetable: the store is damaged: {name}")
+      }
+    }
+  })
+}

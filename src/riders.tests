@@ -1,19 +1,11 @@
 import system { FakeDisk }
 import ./archive
 import ./days { Span }
-import ./gtfs/listing
-import ./gtfs/stop_times
 import ./gtfs/tables { Files, Invalid }
-import ./samples { Run, january, town, town_with }
+import ./samples { Run, january, timetable_of, town, town_with }
 import ./store { Export }
 
 with Fs, Disk, FileInfo, FileControl = FakeDisk.new()
-
-// The timetable of an export, as edition 1.
-fn only(files: Files) -> Map<Int, Timetable> {
-  listed = listing.load(files)
-  Map.of_pairs([(1, Timetable { trips: stop_times.load(files, listed).trips, listing: listed })])
-}
 
 // The service days around a day of January, under one edition that covers January 4 alone.
 fn around(day: Int) -> List<ServiceDay> {
@@ -26,7 +18,8 @@ fn around(day: Int) -> List<ServiceDay> {
 }
 
 fn board(files: Files, stop: Str, day: Int) -> List<Text> {
-  departures(only(files), around(day), stop).map(each => "{times.show(each.time)} {each.headsign}")
+  departures(Map.of_pairs([(1, timetable_of(files))]), around(day), stop)
+    .map(each => "{times.show(each.time)} {each.headsign}")
 }
 
 test "a loop departs twice, but not from its end or where nobody may board" {

@@ -1,6 +1,9 @@
 // Helpers for the tests.
 import time { Date }
+import ./gtfs/listing
+import ./gtfs/stop_times
 import ./gtfs/tables { Files }
+import ./timetable { Timetable }
 
 // A day counted from the start of 2027. Day 4 is a Monday.
 pub fn january(day: Int) -> Date {
@@ -20,14 +23,14 @@ pub const stop_times_header =
   "trip_id,arrival_time,departure_time,stop_id,stop_sequence,pickup_type\n"
 
 // An export with these rows in trips.txt and stop_times.txt. It covers January 4 to 31.
-pub fn town(trips: Str, stop_times: Str) -> Files {
+pub fn town(trips: Str, rows: Str) -> Files {
   files_of([
     (
       "calendar.txt",
       "{calendar_header}work,1,1,1,1,1,0,0,20270104,20270131\nall,1,1,1,1,1,1,1,20270104,20270131\n",
     ),
     ("routes.txt", "route_id,route_short_name,route_long_name\nr1,1,Harbor Line\nr2,,Night Owl\n"),
-    ("stop_times.txt", "{stop_times_header}{stop_times}"),
+    ("stop_times.txt", "{stop_times_header}{rows}"),
     (
       "stops.txt",
       "stop_id,stop_name,parent_station\nA,Alder,\nB,Birch 1,S\nC,Cedar,\nD,Birch 2,S\nS,Birch,\n",
@@ -54,15 +57,20 @@ pub fn Run.minute_at(self, stop: Int) -> Int {
 
 // An export of these runs, with trip IDs that count up from `first_id`.
 pub fn town_with(runs: [Run], first_id: Int) -> Files {
-  var trips = "", stop_times = ""
+  var trips = "", rows = ""
   for index, run in runs {
     id = first_id + index
     trips.add("{id},r1,{if run.is_daily { "all" } else { "work" }},{run.way.name}\n")
     for at, stop in run.way.stops.bytes {
       time = "{run.minute_at(at) / 60}:{(run.minute_at(at) % 60).zero_pad(2)}:00"
-      stop_times.add("{id},{time},{time},{Char(stop)},{at},\n")
+      rows.add("{id},{time},{time},{Char(stop)},{at},\n")
     }
   }
 
-  town(trips, stop_times)
+  town(trips, rows)
+}
+
+pub fn timetable_of(files: Files) -> Timetable {
+  listed = listing.load(files)
+  Timetable { trips: stop_times.load(files, listed).trips, listing: listed }
 }
