@@ -112,7 +112,8 @@ pub fn Difference.apply_to<T: Key + Copy + Owned>(self, edit items: Bag<T>) -> B
   missing.is_empty()
 }
 
-// Applying the difference between two lists to the first gives the second.
+// Applying the difference between two lists to the first gives the second. This is here for its
+// claim, and nothing calls it.
 pub fn leads_to_after<T: Key + Copy + Owned, K: Key + Copy + Owned>(
   before: [T],
   after: [T],

@@ -4,9 +4,9 @@ import io
 import time { Date }
 import ./archive { Archive }
 import ./days { Span }
+import ./editions { ServiceDay }
 import ./gtfs/calendar
 import ./gtfs/folders
-import ./editions { ServiceDay }
 import ./journeys
 import ./report
 import ./riders
@@ -93,10 +93,8 @@ fn import_folder(store_folder: Path, folder: Path, options: Import) -> Text {
   last = options.last_day else bounds.last else fail Refusal.no_dates
   if last < first { fail Refusal.backward(first, last) }
 
-  report.imported(store.import_export(store_folder, export, options.published, Span {
-    first,
-    last,
-  }))
+  covers = Span { first, last }
+  report.imported(store.import_export(store_folder, export, options.published, covers))
 }
 
 fn known_edition(sealed: Archive, number: Int) -> Int {
