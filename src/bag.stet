@@ -47,13 +47,7 @@ pub fn Bag.add_all(edit self, items: [T]) {
     @count(other) == (old self).count(other) + copies_in(items, other)
   }
 
-  for at, item in items {
-    invariant every other: T {
-      @count(other) == (old self).count(other) + copies_in(items[..at], other)
-    }
-
-    @add(item)
-  }
+  for item in items { @add(item) }
 }
 
 // Removes one copy, and returns false if there was none.
@@ -82,10 +76,6 @@ pub fn Bag.remove_all(edit self, items: [T]) -> List<T> {
   for at, item in items {
     invariant every other: T {
       @count(other) == max((old self).count(other) - copies_in(items[..at], other), 0)
-    }
-
-    invariant every other: T {
-      copies_in(missing, other) == max(copies_in(items[..at], other) - (old self).count(other), 0)
     }
 
     if not @remove(item) { missing.push(item) }
