@@ -13,3 +13,27 @@
 5. Each service day is governed by the latest published edition that covers it, so one that's published ahead changes nothing before it starts.
 6. A trip that runs past midnight follows the edition of the day on which its service began.
 7. A damaged store gives me an error, and never a wrong timetable.
+
+## Other rules
+Importing
+- The publication date only orders editions. It isn't compared with today's, and an edition counts from its import.
+- An import seals nothing if its files and dates are those of the last edition with its publication date.
+- An export is refused if it has a subfolder, a link that leads out of it, an unknown or repeated ID, or a trip that goes back in time or runs past 99:59:59.
+- Trips are matched if they have the same stops, with the same rules for boarding and alighting, and the same days of the week. Identical ones go first, and then the nearest starts, up to 30 minutes apart.
+- An import's counts are of trips' stops, weekdays and times. A change to holidays, frequencies or a trip's route isn't counted there, but riders' questions do see it.
+- `rebuild` refuses a folder that already exists.
+- A store that has lost its newest files reads as it did before those imports.
+
+Departures
+- A day runs from midnight to midnight. Times are the export's own, with no allowance for a change of clocks.
+- An edition governs a day that it covers even if it runs nothing then.
+- A day that no edition covers is an error, unless a trip from an earlier day runs into it.
+- Nothing departs from a trip's last stop, or where nobody may board.
+- Blank times are estimated evenly between the timed stops, and rounded down to whole minutes from the earlier one.
+- A trip in frequencies.txt is shown at every interval, even if its times aren't exact.
+
+Changes
+- A journey is one ride, with no transfer. Rides are matched by their route's name and nearest times, up to 30 minutes apart.
+- If no earlier edition covers the day, it's compared with the last such weekday that one covers, even if that was a holiday.
+- `--between` includes both ends, and goes on into the next day if its end is before its start. A shift is shown if its old or its new time is inside.
+- Each edition is asked for a stop by the name that the rider gave, so a stop that was renamed has to be given by its ID.
