@@ -74,7 +74,7 @@ fn model_departures(issues: [Issue], stop: u8, day: Int) -> List<Int> {
 
 test "departures match a model, for editions that overlap" (a: Issue, b: Issue, c: Issue) {
   sealed = publish([a, b, c])
-  timetables = store.timetables(sealed, [1, 2, 3])
+  timetables = store.timetables(sealed, sealed.editions().map(edition => edition.number))
   for day in 6..=15 {
     found = editions.service_days(sealed.editions(), january(day), 0)
     for stop in ["A", "B", "C", "D"] {
