@@ -50,7 +50,7 @@ On a generated feed of 100,000 trips (105 MB), an import takes about 3 seconds a
 - Given a journey's rides before and after, no change is reported if they're the same, and every ride that was lost or gained within the rider's hours is reported.
 - A day is governed by the latest published edition that covers it. An import never takes over a day that it doesn't cover, or one that a later published edition governs.
 - The service days that are searched for a date include each covered one up to four days before it, under that day's own edition.
-- The program writes files only by calls that can't replace one.
+- Apart from `rebuild`, the program writes files only by calls that can't replace or remove one. That `rebuild` refuses an existing folder is only tested.
 
 ## What's checked as it runs
 - Before an edition is saved, it's rebuilt from its own bytes and compared with the export. It's proved that no import skips this.

@@ -14,7 +14,8 @@ import ./store { Export }
 import ./times { Window }
 import ./timetable { Timetable }
 
-// None of these calls can change or remove a file that's already there.
+// None of these calls can change or remove a file that's already there. `folders.save` is let off
+// whole, so a test checks that of it.
 claim never uses files except [
   files.read,
   io.make_folders,
