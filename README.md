@@ -43,7 +43,7 @@ Build it with `stet build -o tmp/timetable`, and put tmp/ on your PATH. `store` 
 ## The store
 Each edition is one checksummed file. It has the difference from the trips of the previous import, and what it takes to spell the export again: its IDs, its order of rows and its other files, compressed. A file that an earlier edition holds isn't stored twice. Reading an edition replays the differences up to it.
 
-On a generated feed of 100,000 trips (105 MB), an import takes about 3 seconds and 350 MB of memory, and a question under half a second. Its editions take from 35 KB, if only renumbered, to 900 KB, if also shuffled.
+On a generated feed of 100,000 trips (105 MB), an import takes about 4 seconds and 400 MB of memory, and a question about half a second. Its editions take from 10 KB, if only renumbered, to 900 KB, if also shuffled.
 
 ## What's proved
 - The difference between two lists of trips has all that changed and nothing else, and applying it to the first gives the second. It's empty exactly when they have the same trips, in any order. Trips hold no trip IDs.
@@ -58,6 +58,6 @@ On a generated feed of 100,000 trips (105 MB), an import takes about 3 seconds a
 - No trip or ride is matched twice.
 
 ## What's only tested
-- Reading GTFS, choosing the nearest times for a shift, and choosing the edition to compare with.
+- Reading GTFS, compressing, choosing the nearest times for a shift, and choosing the edition to compare with.
 - Finding a stop's departures and a journey's rides, past midnight too, and printing them. Both are compared with simple models.
 - That an import which is killed, loses power or meets a failing disk leaves all of its edition or none, and that commands can run at the same time.

@@ -6,8 +6,9 @@ import bytes { Bytes }
 import io
 import sha256
 import system
-import zstd
 import ./editions { Edition }
+import ./entropy
+import ./repeats
 
 const magic = "timetable edition, format 1\n"
 const header_at = magic.size + 4
@@ -16,7 +17,16 @@ const digest_size = 32
 pub type Digest = [u8; digest_size]
 
 // Where some contents are kept. `at` counts from the first part in the file of edition `owner`.
-pub data Part { owner: Int, at: Size, stored_size: Size, size: Size, digest: Digest }
+// The contents' `size` shrinks to `steps_size` by `repeats`, and then to `stored_size` by
+// `entropy`.
+pub data Part {
+  owner: Int,
+  at: Size,
+  stored_size: Size,
+  steps_size: Size,
+  size: Size,
+  digest: Digest,
+}
 
 pub data Counts { trips: Size, added: Size, removed: Size, shifted: Size }
 
@@ -92,7 +102,8 @@ pub fn Archive.read(self, part: Part) -> List<u8> {
 
   stored = @read_bytes(part.owner, @sealed[part.owner - 1].parts_at + part.at, part.stored_size)
   damaged = Damaged { edition: part.owner, reason: "fails its checksum" }
-  contents = zstd.decompress(stored, part.size) catch _ { fail damaged }
+  steps = entropy.decode(stored, part.steps_size) else fail damaged
+  contents = repeats.decode(steps, part.size) else fail damaged
   if sha256.sha256(contents) != part.digest { fail damaged }
   contents
 }
@@ -127,11 +138,13 @@ pub fn Draft.add(edit self, contents: [u8]) -> Part {
   digest = sha256.sha256(contents)
   if @known.get(digest) is some(part) { return part }
 
-  stored = zstd.compress(contents)
+  steps = repeats.encode(contents)
+  stored = entropy.encode(steps)
   part = Part {
     owner: @number,
     at: @parts.size,
     stored_size: stored.size,
+    steps_size: steps.size,
     size: contents.size,
     digest,
   }
