@@ -43,7 +43,7 @@ Build it with `stet build -o tmp/timetable`, and put tmp/ on your PATH. `store` 
 ## The store
 Each edition is one checksummed file. It has the difference from the trips of the previous import, and what it takes to spell the export again: its IDs, its order of rows and its other files, compressed. A file that an earlier edition holds isn't stored twice. Reading an edition replays the differences up to it.
 
-On a generated feed of 100,000 trips (105 MB), an import takes about 4 seconds and 400 MB of memory, and a question about half a second. Its editions take from 10 KB, if only renumbered, to 900 KB, if also shuffled.
+On a generated feed of 100,000 trips (105 MB), an import takes about 4 seconds and 450 MB of memory, and a question about half a second. Its editions take from 10 KB, if only renumbered, to 900 KB, if also shuffled.
 
 ## What's proved
 - The difference between two lists of trips has all that changed and nothing else, and applying it to the first gives the second. It's empty exactly when they have the same trips, in any order. Trips hold no trip IDs.
