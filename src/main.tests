@@ -3,7 +3,7 @@ import server/scenarios {
   CommandResult, check_all_or_nothing, check_concurrent, read_file_bytes, run_command, write_file,
 }
 import ./gtfs/tables { Files }
-import ./samples { Run, january, town, town_with }
+import ./samples { Run, calendar_of, exceptions_of, january, town, town_with }
 
 const first_week = town(
   "1,r1,work,Cedar\n2,r1,work,Cedar\n3,r1,work,Cedar\n4,r2,all,Alder\n",
@@ -257,5 +257,52 @@ test "a damaged store gives the right answer or says that it's damaged" (
         expect ran.stderr.starts_with("timetable: the store is damaged: {name}")
       }
     }
+  })
+}
+
+// Weekday buses from Alder to Cedar, which leave at these minutes past 08:00. The calendar runs
+// between two days of January, and the trip IDs depend on the first.
+fn weekday_buses(first: Int, last: Int, minutes: [Int] = [0, 30, 60]) -> Files {
+  var trips = "", rows = ""
+  for minute in minutes {
+    id = first * 100 + minute
+    leaves = (8 * 60 + minute) * 60
+    trips.add("{id},r1,work,\n")
+    rows.add("{id},{times.spell(leaves)},,A,1,\n{id},{times.spell(leaves + 1200)},,C,2,\n")
+  }
+
+  var files = town(trips, rows)
+  files["calendar.txt"] = calendar_of(first, last)
+  files
+}
+
+// Imports an export that was published on a day of January, and returns what that prints.
+fn publish(files: Files, published: Int) -> Text {
+  write_export("export{published}", files)
+  output_of("store import export{published} --published {january(published)}")
+}
+
+const three_departures = """
+  Time   Route  To     From
+  08:00  1      Cedar  Alder
+  08:30  1      Cedar  Alder
+  09:00  1      Cedar  Alder
+
+  """
+
+test "a list of holidays doesn't wipe out this week's buses" with scenarios {
+  scenarios.run(main, autostart: false, () => {
+    var first = weekday_buses(4, 10), second = weekday_buses(11, 17)
+    holidays = exceptions_of([("work", 1, false), ("work", 151, false)])  // Day 151 is May 31.
+    first["calendar_dates.txt"] = holidays
+    second["calendar_dates.txt"] = holidays
+    sealed = [publish(first, 1), publish(second, 5)]
+
+    expect output_of("store departures Alder 2027-01-06")
+      == "Departures from Alder on Wednesday 2027-01-06, edition 1\n{three_departures}"
+    expect output_of("store changes Alder Cedar 2027-01-12")
+      .ends_with("\nCompared with edition 1 on 2027-01-05\nNo changes.\n")
+    expect sealed[0].starts_with("Sealed edition 1, covering 2027-01-04 to 2027-01-10.\n")
+    expect sealed[1].starts_with("Sealed edition 2, covering 2027-01-11 to 2027-01-17.\n")
   })
 }

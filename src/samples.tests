@@ -19,6 +19,25 @@ pub fn files_of(texts: [(Str, Str)]) -> Files {
 pub const calendar_header =
   "service_id,monday,tuesday,wednesday,thursday,friday,saturday,sunday,start_date,end_date\n"
 
+fn gtfs_date(day: Int) -> Text { "{january(day)}".replace("-", "") }
+
+// A calendar.txt in which "work" runs on weekdays and "all" on every day, between two days of
+// January.
+pub fn calendar_of(first: Int, last: Int) -> List<u8> {
+  dates = "{gtfs_date(first)},{gtfs_date(last)}"
+  concat([calendar_header, "work,1,1,1,1,1,0,0,{dates}\nall,1,1,1,1,1,1,1,{dates}\n"])
+}
+
+// A calendar_dates.txt. Each row is a service, a day of January and whether it runs then.
+pub fn exceptions_of(rows: [(Str, Int, Bool)]) -> List<u8> {
+  var text = "service_id,date,exception_type\n"
+  for (service, day, runs) in rows {
+    text.add("{service},{gtfs_date(day)},{if runs { 1 } else { 2 }}\n")
+  }
+
+  text.into_bytes()
+}
+
 pub const stop_times_header =
   "trip_id,arrival_time,departure_time,stop_id,stop_sequence,pickup_type\n"
 
