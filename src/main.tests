@@ -3,7 +3,9 @@ import server/scenarios {
   CommandResult, check_all_or_nothing, check_concurrent, read_file_bytes, run_command, write_file,
 }
 import ./gtfs/tables { Files }
-import ./samples { Run, calendar_of, exceptions_of, january, town, town_with }
+import ./samples {
+  Exception, Run, calendar_of, exceptions_from, exceptions_of, january, town, town_with,
+}
 
 const first_week = town(
   "1,r1,work,Cedar\n2,r1,work,Cedar\n3,r1,work,Cedar\n4,r2,all,Alder\n",
@@ -304,5 +306,24 @@ test "a list of holidays doesn't wipe out this week's buses" with scenarios {
       .ends_with("\nCompared with edition 1 on 2027-01-05\nNo changes.\n")
     expect sealed[0].starts_with("Sealed edition 1, covering 2027-01-04 to 2027-01-10.\n")
     expect sealed[1].starts_with("Sealed edition 2, covering 2027-01-11 to 2027-01-17.\n")
+  })
+}
+
+test "an export published ahead changes no answer before it starts, whatever holidays it lists" (
+  runs: List<Run>,
+  exceptions: List<Exception>,
+) with scenarios {
+  scenarios.run(main, autostart: false, () => {
+    _ = publish(weekday_buses(4, 10), 1)
+    questions = january(1)
+      .through(january(10))
+      .flat_map(day => ["store departures Alder {day}", "store changes Alder Cedar {day}"].list())
+    answers = questions.map(question => run_command(question))
+
+    var ahead = town_with(runs, 1)
+    ahead["calendar.txt"] = calendar_of(11, 17)
+    ahead["calendar_dates.txt"] = exceptions_from(exceptions)
+    _ = publish(ahead, 2)
+    for index, question in questions { expect run_command(question) == answers[index] }
   })
 }

@@ -19,7 +19,7 @@ pub fn files_of(texts: [(Str, Str)]) -> Files {
 pub const calendar_header =
   "service_id,monday,tuesday,wednesday,thursday,friday,saturday,sunday,start_date,end_date\n"
 
-fn gtfs_date(day: Int) -> Text { "{january(day)}".replace("-", "") }
+pub fn gtfs_date(day: Int) -> Text { "{january(day)}".replace("-", "") }
 
 // A calendar.txt in which "work" runs on weekdays and "all" on every day, between two days of
 // January.
@@ -36,6 +36,22 @@ pub fn exceptions_of(rows: [(Str, Int, Bool)]) -> List<u8> {
   }
 
   text.into_bytes()
+}
+
+// A generated row of calendar_dates.txt.
+pub type ServiceId = work | all | extra
+pub type Day = Int where 1 <= it <= 21
+pub data Exception { service: ServiceId, day: Day, runs: Bool }
+
+// The first row for each service and day, since an export can't both add and remove one.
+pub fn consistent(rows: [Exception]) -> List<Exception> {
+  var firsts = Map<(ServiceId, Day), Exception>()
+  for row in rows { _ = firsts.get_or_insert((row.service, row.day), row) }
+  firsts.values()
+}
+
+pub fn exceptions_from(rows: [Exception]) -> List<u8> {
+  exceptions_of(consistent(rows).map(row => (row.service.name, Int(row.day), row.runs)))
 }
 
 pub const stop_times_header =

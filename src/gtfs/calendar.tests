@@ -1,4 +1,6 @@
-import /src/samples { calendar_header, files_of, january }
+import /src/samples {
+  Day, Exception, calendar_header, exceptions_from, files_of, gtfs_date, january,
+}
 
 fn calendars(weekly: Str, dates: Str) -> Files {
   files_of([
@@ -30,6 +32,26 @@ test "feed_info.txt has the last word on the days that are covered" {
   files["feed_info.txt"] = copy "feed_start_date,feed_end_date\n20270105,\n".bytes
   expect bounds(files) == Bounds { first: january(5), last: january(16) }
   expect bounds(Map()) == Bounds { first: none, last: none }
+}
+
+test "an export covers calendar.txt's dates, or calendar_dates.txt's if it has no rows" (
+  rows: List<(Day, Day)>,
+  exceptions: List<Exception>,
+) {
+  var weekly = ""
+  for index, (a, b) in rows {
+    weekly.add("s{index},1,1,1,1,1,0,0,{gtfs_date(min(a, b))},{gtfs_date(max(a, b))}\n")
+  }
+
+  var files = calendars(weekly, "")
+  files["calendar_dates.txt"] = exceptions_from(exceptions)
+  dates = if rows.is_empty() {
+    exceptions.map(row => january(row.day))
+  } else {
+    rows.map(row => january(row.0)) + rows.map(row => january(row.1))
+  }
+
+  expect bounds(files) == Bounds { first: dates.min(), last: dates.max() }
 }
 
 fn refusal(weekly: Str, dates: Str) -> Text {
