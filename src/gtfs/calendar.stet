@@ -83,12 +83,17 @@ fn load_weekly(files: Files) -> Map<Text, Service> {
 // The first and last days that an export speaks for. They're none if it doesn't say.
 pub data Bounds { first: Date?, last: Date? }
 
-// Takes each bound from feed_info.txt, or else from the dates that the calendars mention.
+// Takes each bound from feed_info.txt, or else from calendar.txt. calendar_dates.txt only counts if
+// calendar.txt has no rows, since it may list holidays far outside the timetable.
 pub fn bounds(files: Files) -> Bounds {
+  services = load(files)
   var dates = List<Date>()
-  for _, service in load(files) {
+  for _, service in services {
     if service.weekly is some(weekly) { dates.extend([weekly.span.first, weekly.span.last]) }
-    dates.append(service.exceptions.keys())
+  }
+
+  if dates.is_empty() {
+    for _, service in services { dates.append(service.exceptions.keys()) }
   }
 
   var found = Bounds { first: dates.min(), last: dates.max() }

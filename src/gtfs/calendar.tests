@@ -28,9 +28,11 @@ test "a service that's only a list of dates has those dates' weekdays" {
 
 test "feed_info.txt has the last word on the days that are covered" {
   var files = calendars(weekdays, "work,20270116,1\n")
-  expect bounds(files) == Bounds { first: january(4), last: january(16) }
+  expect bounds(files) == Bounds { first: january(4), last: january(12) }
   files["feed_info.txt"] = copy "feed_start_date,feed_end_date\n20270105,\n".bytes
-  expect bounds(files) == Bounds { first: january(5), last: january(16) }
+  expect bounds(files) == Bounds { first: january(5), last: january(12) }
+  files["feed_info.txt"] = copy "feed_start_date,feed_end_date\n,20270116\n".bytes
+  expect bounds(files) == Bounds { first: january(4), last: january(16) }
   expect bounds(Map()) == Bounds { first: none, last: none }
 }
 
