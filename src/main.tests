@@ -327,3 +327,21 @@ test "an export published ahead changes no answer before it starts, whatever hol
     for index, question in questions { expect run_command(question) == answers[index] }
   })
 }
+
+test "the week after a holiday doesn't hide a cancelled bus" with scenarios {
+  scenarios.run(main, autostart: false, () => {
+    var first = weekday_buses(4, 10)
+    first["calendar_dates.txt"] = exceptions_of([("work", 4, false)])
+    _ = publish(first, 1) + publish(weekday_buses(11, 17, [0, 60]), 5)
+
+    expect output_of("store changes Alder Cedar 2027-01-11") == """
+      Changes from Alder to Cedar on Monday 2027-01-11, edition 2
+      Compared with edition 1 on 2027-01-04, as if it weren't a holiday
+      Change   Route  Was             Now
+      removed  1      08:30 to 08:50
+
+      """
+
+    expect output_of("store departures Alder 2027-01-04").ends_with("\nNo departures.\n")
+  })
+}
