@@ -2,9 +2,11 @@
 import server/scenarios {
   CommandResult, check_all_or_nothing, check_concurrent, read_file_bytes, run_command, write_file,
 }
+import system { FakeDisk }
 import ./gtfs/tables { Files }
 import ./samples {
-  Exception, Run, calendar_of, exceptions_from, exceptions_of, january, town, town_with,
+  Exception, Run, ServiceId, calendar_of, consistent, exceptions_from, exceptions_of, january, town,
+  town_with,
 }
 
 const first_week = town(
@@ -344,4 +346,155 @@ test "the week after a holiday doesn't hide a cancelled bus" with scenarios {
 
     expect output_of("store departures Alder 2027-01-04").ends_with("\nNo departures.\n")
   })
+}
+
+// An export of these runs between two days of January. If its exceptions mention the service
+// "extra", that has a trip from Alder at 24:10.
+data Week { runs: List<Run>, exceptions: List<Exception> }
+
+fn Week.export(self, first: Int, last: Int) -> Files {
+  var files = town_with(@runs, first * 1000)
+  files["calendar.txt"] = calendar_of(first, last)
+  files["calendar_dates.txt"] = exceptions_from(@exceptions)
+  if @exceptions.any(row => row.service == :extra) {
+    files["trips.txt"].extend("x,r1,extra,\n")
+    files["stop_times.txt"].extend("x,24:10:00,,A,1,\nx,24:20:00,,C,2,\n")
+  }
+
+  files
+}
+
+type Weekday = Int where 4 <= it <= 8
+
+test "last week's holidays neither invent nor hide a change" (
+  before: Week,
+  after: List<Run>,
+  holidays: List<Weekday>,
+) with scenarios {
+  // Each holiday loses the weekday service, and may have other exceptions too.
+  exceptions = holidays.map(day => Exception { service: :work, day, runs: false })
+    + before.exceptions.filter(row => holidays.any(day => day == row.day))
+
+  scenarios.run(main, autostart: false, () => {
+    write_export("plain", Week { ..before, exceptions: [] }.export(4, 10))
+    write_export("festive", Week { ..before, exceptions }.export(4, 10))
+    write_export("next", Week { runs: after, exceptions: [] }.export(11, 17))
+    for folder in ["plain", "festive"] {
+      _ = output_of("{folder}-store import {folder} --published 2027-01-01")
+      _ = output_of("{folder}-store import next --published 2027-01-05")
+    }
+
+    for day in january(11).through(january(17)) {
+      expect output_of("festive-store changes A C {day}").replace(as_usual, "")
+        == output_of("plain-store changes A C {day}")
+    }
+  })
+}
+
+const as_usual = ", as if it weren't a holiday"
+
+// A model of the calendars. Its days are within the week's calendar.
+fn runs_weekly(service: ServiceId, day: Int) -> Bool {
+  service == :all or (service == :work and (day - 4) % 7 < 5)
+}
+
+fn Week.is_holiday(self, day: Int) -> Bool {
+  consistent(@exceptions)
+    .any(row => row.day == day and not row.runs and runs_weekly(row.service, day))
+}
+
+fn Week.has_service(self, service: ServiceId, day: Int) -> Bool {
+  @exceptions.first_where(row => row.service == service and row.day == day)?.runs
+    else runs_weekly(service, day)
+}
+
+// The minutes of a service day at which a bus leaves Alder for Cedar, if these services run.
+fn Week.minutes(self, is_running: fn(ServiceId) -> Bool) -> List<Int> {
+  var minutes = @runs
+    .filter(run => run.way != :back and is_running(if run.is_daily { :all } else { :work }))
+    .map(run => run.minute_at(0))
+  if is_running(:extra) { minutes.push(24 * 60 + 10) }
+  minutes
+}
+
+// How many more buses a report of changes has leaving at a minute of its day.
+fn gained_at(printed: Str, minute: Int) -> Int {
+  clock = times.show(minute * 60)
+  printed.lines().sum(line => match line.words().list() {
+    ["added", _, now, ..] if now == clock => 1
+    ["removed", _, was, ..] if was == clock => -1
+    ["shifted", _, was, _, _, now, ..] =>
+      (if now == clock { 1 } else { 0 }) - (if was == clock { 1 } else { 0 })
+    else => 0
+  })
+}
+
+fn seal(files: Files, published: Int, first: Int, last: Int) {
+  covers = Span { first: january(first), last: january(last) }
+  _ = store.import_export("store", Export.of(files), january(published), covers)
+}
+
+// Checks each day of `after`'s week. If the rider `missed_one`, they look past it with --since.
+fn check_changes(before: Week, after: Week, overlaps: Bool, missed_one: Bool) {
+  last_before = if overlaps { 13 } else { 10 }
+  seal(before.export(4, last_before), 1, 4, last_before)
+  if missed_one { seal(weekday_buses(11, 17), 2, 11, 17) }
+  seal(after.export(11, 17), 3, 11, 17)
+  sealed = archive.open("store")
+  options = Changes { since: if missed_one { 1 } else { none } }
+
+  // The minutes from midnight of the buses that were expected, and of those that run.
+  var was = List<Int>(), now = List<Int>()
+  for day in 11..=17 {
+    date = if day <= last_before { day } else { day - 7 }
+    is_usual = date < day and before.is_holiday(date) and not after.is_holiday(day)
+    was = was.map(minute => minute - 1440) + before.minutes(service => if is_usual {
+      runs_weekly(service, date)
+    } else {
+      before.has_service(service, date)
+    })
+
+    now = now.map(minute => minute - 1440)
+      + after.minutes(service => after.has_service(service, day))
+
+    printed = show_changes(sealed, "A", "C", january(day), options)
+    for minute in 0..1440 by 10 {
+      expect gained_at(printed, minute)
+        == now.count(each => each == minute) - was.count(each => each == minute)
+    }
+
+    on_date = if date < day { " on {january(date)}" } else { "" }
+    expect printed.lines()[1]
+      == "Compared with edition 1{on_date}{if is_usual { as_usual } else { "" }}"
+  }
+}
+
+test "changes match a model, whichever days are holidays" (
+  before: Week,
+  after: Week,
+  overlaps: Bool,
+  missed_one: Bool,
+) with Fs, Disk, FileInfo, FileControl = FakeDisk.new() {
+  check_changes(before, after, overlaps, missed_one)
+}
+
+// Each service runs by day and past midnight, and has one of the kinds of exception on `day`.
+fn each_week(day: Int) -> Week {
+  runs = [(false, false, 0), (true, false, 1), (false, true, 4), (true, true, 5)].list()
+    .map(((is_daily, is_late, slot)) => Run { way: :out, is_daily, is_late, slot })
+  removal = Exception {
+    service: each(ServiceId.work, ServiceId.all, ServiceId.extra),
+    day,
+    runs: false,
+  }
+
+  addition = Exception { service: each(ServiceId.work, ServiceId.extra), day, runs: true }
+  Week { runs, exceptions: [removal, addition] }
+}
+
+// Drawn exceptions seldom fall exactly a week apart, or on one date in both editions.
+test "changes match a model, when both editions have exceptions"
+    with Fs, Disk, FileInfo, FileControl = FakeDisk.new() {
+  (earlier, later) = each((4, 11), (10, 17), (11, 11))
+  check_changes(each_week(earlier), each_week(later), earlier == later, each(false, true))
 }
