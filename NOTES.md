@@ -14,6 +14,7 @@
 5. Each service day is governed by the latest published edition that covers it, so one that's published ahead changes nothing before its timetable starts, whatever holidays it lists.
 6. A trip that runs past midnight follows the edition of the day on which its service began.
 7. A damaged store gives me an error, and never a wrong timetable.
+8. Last week's holiday neither invents nor hides a change to my regular weekday bus.
 
 ## Other rules
 Importing
@@ -35,6 +36,7 @@ Departures
 
 Changes
 - A journey is one ride, with no transfer. Rides are matched by their route's name and nearest times, up to 30 minutes apart.
-- If no earlier edition covers the day, it's compared with the last such weekday that one covers, even if that was a holiday.
+- If no earlier edition covers the day, it's compared with the last such weekday that one covers.
+- A day that's itself a holiday, or that's compared with the same date in an earlier edition, is compared with what really ran. One removed service makes a holiday, even if it has no trips on the rider's journey.
 - `--between` includes both ends, and goes on into the next day if its end is before its start. A shift is shown if its old or its new time is inside.
 - Each edition is asked for a stop by the name that the rider gave, so a stop that was renamed has to be given by its ID.

@@ -60,7 +60,8 @@ pub proof fn an_import_leaves_other_days_alone(
 }
 
 // The trips that an edition runs on a date, placed `offset` days after the day that's asked about.
-pub data ServiceDay { edition: Int, date: Date, offset: Int }
+// With `as_usual`, they're those that its calendar.txt alone runs, as if it weren't a holiday.
+pub data ServiceDay { edition: Int, date: Date, offset: Int, as_usual: Bool = false }
 
 // A trip can still be running this many days after its service day.
 const longest_overrun = times.latest / times.day

@@ -11,6 +11,19 @@ pub const days_after = 2
 // One way to make the journey without changing vehicles. It holds nothing that an export numbers.
 pub data Ride { route: Text, leaves: Int, arrives: Int }
 
+// What `day` is compared with, given the `earlier` service day that a rider expected. A holiday on
+// another date says nothing of an ordinary day, so it's set aside.
+pub fn baseline(
+  timetables: Map<Int, Timetable>,
+  day: ServiceDay,
+  earlier: ServiceDay,
+) -> ServiceDay {
+  as_usual = earlier.date != day.date
+    and timetables[earlier.edition].is_holiday(earlier.date)
+    and not timetables[day.edition].is_holiday(day.date)
+  ServiceDay { ..earlier, as_usual }
+}
+
 // The rides on these service days. `timetables` is by edition.
 pub fn rides(
   timetables: Map<Int, Timetable>,
@@ -28,7 +41,7 @@ pub fn rides(
 fn rides_of(source: Timetable, day: ServiceDay, origin: Str, destination: Str) -> List<Ride> {
   (origins, destinations) = (source.stops_called(origin), source.stops_called(destination))
   var found = List<Ride>()
-  for run in source.runs_on(day.date) {
+  for run in source.runs_on(day) {
     trip = source.trips[run.trip]
     start = day.offset * times.day + run.start
 

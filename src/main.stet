@@ -138,8 +138,9 @@ fn show_changes(
   if now.is_empty() { fail Refusal.not_covered(day) }
 
   // A service day with nothing to be compared with has no changes.
-  was = now.map(each => editions.expected(all, each, last_seen) else each)
-  timetables = timetables_for(sealed, now + was, [origin, destination])
+  expected = now.map(each => editions.expected(all, each, last_seen) else each)
+  timetables = timetables_for(sealed, now + expected, [origin, destination])
+  was = List.filled_by(now.size, at => journeys.baseline(timetables, now[at], expected[at]))
   found = journeys.changes(
     journeys.rides(timetables, was, origin, destination),
     journeys.rides(timetables, now, origin, destination),
@@ -148,7 +149,13 @@ fn show_changes(
 
   own = now.first_where(each => each.date == day)
   if own is none and found.is_empty() { fail Refusal.not_covered(day) }
-  baseline = if own is some(service) { editions.expected(all, service, last_seen) } else { none }
+  baseline = if own is some(service)
+      and editions.expected(all, service, last_seen) is some(earlier) {
+    journeys.baseline(timetables, service, earlier)
+  } else {
+    none
+  }
+
   report.changes("Changes from {origin} to {destination}", day, own?.edition, baseline, found)
 }
 

@@ -78,9 +78,10 @@ pub fn changes(
 ) -> Text {
   var text = "{heading(subject, day, edition)}\n"
   if baseline is some(earlier) {
-    text.add(
-      "Compared with edition {earlier.edition}{if earlier.date == day { "" } else { " on {earlier.date}" }}\n"
-    )
+    text.add("Compared with edition {earlier.edition}")
+    if earlier.date != day { text.add(" on {earlier.date}") }
+    if earlier.as_usual { text.add(", as if it weren't a holiday") }
+    text.add("\n")
   } else if edition is not none {
     text.add("No earlier edition has a {weekday_of(day)} to compare with.\n")
   }

@@ -24,7 +24,7 @@ fn departures_of(source: Timetable, day: ServiceDay, stop: Str) -> List<Departur
   wanted = source.stops_called(stop)
   places = source.listing.places
   var found = List<Departure>()
-  for run in source.runs_on(day.date) {
+  for run in source.runs_on(day) {
     (trip, label) = (source.trips[run.trip], source.listing.labels[run.trip])
     stops = trip.pattern.stops
 

@@ -1,6 +1,7 @@
 // One edition's timetable, as it's put together for riders' questions.
 import time { Date }
 import unicode
+import ./editions { ServiceDay }
 import ./gtfs/listing { Listing }
 import ./trips { Trip }
 
@@ -29,13 +30,25 @@ pub fn Timetable.stops_called(self, name: Str) -> Set<Text> {
   ids
 }
 
+// Whether calendar_dates.txt removes a service that calendar.txt runs on this date.
+pub fn Timetable.is_holiday(self, date: Date) -> Bool {
+  @listing.services.any((_, service) => service.usually_runs_on(date) and not service.runs_on(date))
+}
+
 // A vehicle that sets out on the trip at position `trip`, `start` seconds into the service day.
 pub data Run { trip: Size, start: Int }
 
-pub fn Timetable.runs_on(self, date: Date) -> List<Run> {
+pub fn Timetable.runs_on(self, day: ServiceDay) -> List<Run> {
   var runs = List<Run>()
   for position, label in @listing.labels {
-    if not @listing.services[label.service].runs_on(date) { continue }
+    service = @listing.services[label.service]
+    is_running = if day.as_usual {
+      service.usually_runs_on(day.date)
+    } else {
+      service.runs_on(day.date)
+    }
+
+    if not is_running { continue }
     if label.headways.is_empty() {
       runs.push(Run { trip: position, start: @trips[position].start })
     }

@@ -15,8 +15,10 @@ pub type Service { weekly: Weekly? = none, exceptions: Map<Date, Bool> = Map() }
 
 fn weekday_bit(day: Date) -> u8 { u8(1) << (day.weekday() - 1) }
 
-pub fn Service.runs_on(self, day: Date) -> Bool {
-  if @exceptions.get(day) is some(runs) { return runs }
+pub fn Service.runs_on(self, day: Date) -> Bool { @exceptions.get(day) else @usually_runs_on(day) }
+
+// Whether calendar.txt alone runs it.
+pub fn Service.usually_runs_on(self, day: Date) -> Bool {
   @weekly is some(weekly) and weekly.span.has(day) and weekly.weekdays & weekday_bit(day) != 0
 }
 
