@@ -498,3 +498,37 @@ test "changes match a model, when both editions have exceptions"
   (earlier, later) = each((4, 11), (10, 17), (11, 11))
   check_changes(each_week(earlier), each_week(later), earlier == later, each(false, true))
 }
+
+// Gives a stop of the sample town another name.
+fn rename(edit files: Files, was: Str, now: Str) {
+  files["stops.txt"] = files["stops.txt"].replace(",{was},", ",{now},")
+}
+
+test "a renamed stop keeps its buses, under either name" with scenarios {
+  scenarios.run(main, autostart: false, () => {
+    var second = weekday_buses(11, 17)
+    rename(edit second, "Alder", "Alder Road")
+    _ = publish(weekday_buses(4, 17), 1) + publish(second, 5)
+
+    for name in ["Alder", "Alder Road"] {
+      expect output_of("store changes '{name}' Cedar 2027-01-12") == """
+        Changes from {name} to Cedar on Tuesday 2027-01-12, edition 2
+        Compared with edition 1
+        No changes.
+
+        """
+    }
+
+    expect output_of("store departures Alder 2027-01-12") == """
+      Departures from Alder on Tuesday 2027-01-12, edition 2
+      Time   Route  To     From
+      08:00  1      Cedar  Alder Road
+      08:30  1      Cedar  Alder Road
+      09:00  1      Cedar  Alder Road
+
+      """
+
+    expect output_of("store departures 'Alder Road' 2027-01-06")
+      == "Departures from Alder Road on Wednesday 2027-01-06, edition 1\n{three_departures}"
+  })
+}
