@@ -532,3 +532,135 @@ test "a renamed stop keeps its buses, under either name" with scenarios {
       == "Departures from Alder Road on Wednesday 2027-01-06, edition 1\n{three_departures}"
   })
 }
+
+// Seals a week of January, where week 0 begins on the 4th.
+fn seal_week(take files: Files, week: Int, published: Int) {
+  (first, last) = (4 + 7 * week, 10 + 7 * week)
+  files["calendar.txt"] = calendar_of(first, last)
+  seal(files, published, first, last)
+}
+
+table Place   | first_name: Str {
+  origin      | "Alder"
+  destination | "Cedar"
+  platform    | "Birch 1"
+  station     | "Birch"
+}
+
+test "new names never tell a rider that their buses changed" (
+  runs: List<Run>,
+  renamed: [List<Place>; 2],
+) with Fs, Disk, FileInfo, FileControl = FakeDisk.new() {
+  var files = town_with(runs, 1), names = Place.all.map(place => ["{place.first_name}"].list())
+  seal_week(files, 0, 1)
+  for index, places in renamed {
+    for place in Place.all.filter(each => places.has(each)) {
+      edit had = names[Int(place)]
+      had.push("{place.first_name} Road {index}")
+      rename(edit files, had[had.size - 2], had[had.size - 1])
+    }
+
+    seal_week(files, index + 1, index + 2)
+  }
+
+  sealed = archive.open("store")
+  for place in [Place.origin, Place.platform, Place.station] {
+    for origin in names[Int(place)] {
+      for destination in names[Int(Place.destination)] {
+        for (day, since) in [(12, 1), (19, 1), (19, 2)] {
+          expect show_changes(sealed, origin, destination, january(day), Changes { since })
+            .ends_with("\nNo changes.\n")
+        }
+      }
+    }
+  }
+}
+
+// A week's stops, which may be missing. A bus leaves the stop "elm" for C at 08:00, and one leaves
+// "B" at 10:00. The station "S" holds B. One of the names is also an ID.
+type Name = elm | oak | ash
+type Published = Int where 1 <= it <= 3
+data Stops { elm: Name?, b: Name?, station: Name?, published: Published }
+
+fn Stops.places(self) -> List<(Text, Name)> {
+  var places = List<(Text, Name)>()
+  if @elm is some(name) { places.push(("elm", name)) }
+  if @b is some(name) { places.push(("B", name)) }
+  if @station is some(name) { places.push(("S", name)) }
+  places
+}
+
+fn hour_from(id: Str) -> Str {
+  if id == "B" { "10" } else { "08" }
+}
+
+fn Stops.export(self) -> Files {
+  var stops = "stop_id,stop_name,parent_station\nC,Cedar,\n", trips = "", rows = ""
+  for (id, name) in @places() {
+    stops.add(
+      "{id},{name.name.upper_ascii()},{if id == "B" and @station is not none { "S" } else { "" }}\n"
+    )
+    if id == "S" { continue }
+    trips.add("{id},r1,work,\n")
+    rows.add("{id},{hour_from(id)}:00:00,,{id},1,\n{id},{hour_from(id)}:20:00,,C,2,\n")
+  }
+
+  var files = town(trips, rows)
+  files["stops.txt"] = stops.into_bytes()
+  files
+}
+
+fn Stops.bearing(self, wanted: Name) -> List<Text> {
+  @places().filter(((_, name)) => name == wanted).map(((id, _)) => id)
+}
+
+// A model of the places that a name means in one of these weeks.
+fn meant_by(weeks: [Stops], week: Stops, name: Name) -> List<(Text, Name)> {
+  ids: List<Text> = if name == :elm and week.elm is not none {
+    ["elm"]
+  } else if not week.bearing(name).is_empty() {
+    week.bearing(name)
+  } else {
+    latest = weeks
+        .sorted_by(each => each.published)
+        .last_where(each => not each.bearing(name).is_empty())
+      else return []
+    latest.bearing(name)
+  }
+
+  week.places()
+    .filter(((id, _)) => ids.has(id) or (id == "B" and week.station is not none and ids.has("S")))
+}
+
+test "stops are found as a model says, as their names come, go and move" (weeks: [Stops; 3])
+    with Fs, Disk, FileInfo, FileControl = FakeDisk.new() {
+  for index, week in weeks { seal_week(week.export(), index, week.published) }
+
+  sealed = archive.open("store")
+  for name in Name.all {
+    for index, week in weeks {
+      // Friday's service days are all in its own week.
+      friday = january(8 + 7 * index)
+      places = meant_by(weeks, week, name)
+      if places.is_empty() {
+        expect show_departures(sealed, name.name, friday) fails Refusal.no_stop(_)
+        continue
+      }
+
+      leaving = places.filter(((id, _)) => id != "S")
+      expect show_departures(sealed, name.name, friday)
+          .lines()[2..]
+          .map(line => line.words().list().join(" "))
+        == leaving.map(((id, own)) => "{hour_from(id)}:00 1 Cedar {own.name.upper_ascii()}")
+
+      // A week is only compared with the one before if that was published first.
+      if index == 0 or week.published < weeks[index - 1].published { continue }
+      was = meant_by(weeks, weeks[index - 1], name)
+      printed = show_changes(sealed, name.name, "Cedar", friday, Changes { since: none })
+      for (stop, minute) in [("elm", 8 * 60), ("B", 10 * 60)] {
+        expect gained_at(printed, minute)
+          == places.count(((id, _)) => id == stop) - was.count(((id, _)) => id == stop)
+      }
+    }
+  }
+}
