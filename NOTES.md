@@ -1,6 +1,7 @@
 # Notes
 
 ## Open questions about the spec
+- **Should an edition that hasn't started say what a stop's name means?** It does, since the owner asked for the store's latest published edition with that name. So next week's name already works this week. But if that edition gives a name to another stop ID, this week's answers under that name change wherever an edition lacks it, against rules 5 and 9. Preferring the editions that have started would prevent that.
 - **Should a removal in calendar_dates.txt count toward the dates of an export with no rows in calendar.txt?** It does, as the owner asked. So such an export that lists an earlier holiday still takes over days before its timetable starts, against rule 5, unless its dates are overridden.
 - **What does an export look like?** The spec doesn't say. It's taken to be an unzipped GTFS feed, which is what transit authorities publish.
 - **When is an edition published?** On the date given at its import, so an old export can be added late without displacing a newer one. Of two with the same date, the later import counts as later.
@@ -15,6 +16,7 @@
 6. A trip that runs past midnight follows the edition of the day on which its service began.
 7. A damaged store gives me an error, and never a wrong timetable.
 8. Last week's holiday neither invents nor hides a change to my regular weekday bus.
+9. Giving my stop a new name that no other stop has had never tells me that my buses changed.
 
 ## Other rules
 Importing
@@ -39,4 +41,8 @@ Changes
 - If no earlier edition covers the day, it's compared with the last such weekday that one covers.
 - A day that's itself a holiday, or that's compared with the same date in an earlier edition, is compared with what really ran. One removed service makes a holiday, even if it has no trips on the rider's journey.
 - `--between` includes both ends, and goes on into the next day if its end is before its start. A shift is shown if its old or its new time is inside.
-- Each edition is asked for a stop by the name that the rider gave, so a stop that was renamed has to be given by its ID.
+
+Stops
+- Headings repeat what the rider typed, and the From column gives each edition's own name.
+- A stop is refused if none of the editions that the question uses has it, under its name or its IDs. One that lacks it, when another has it, runs nothing from there, so its rides show as added or removed.
+- Only the latest published edition with a name says which IDs it means, even if those IDs are gone and an older edition's aren't.

@@ -3,7 +3,7 @@ import ./bag { copies_in }
 import ./difference { Difference, copies_gained, copies_lost }
 import ./editions { ServiceDay }
 import ./times { Window }
-import ./timetable { Timetable }
+import ./timetable { Sought, Timetable }
 
 // A window can reach into the next day, and a ride can be shifted into it from the day after that.
 pub const days_after = 2
@@ -28,8 +28,8 @@ pub fn baseline(
 pub fn rides(
   timetables: Map<Int, Timetable>,
   days: [ServiceDay],
-  origin: Str,
-  destination: Str,
+  origin: Sought,
+  destination: Sought,
 ) -> List<Ride> {
   var found = days.flat_map(day => rides_of(timetables[day.edition], day, origin, destination))
 
@@ -38,7 +38,7 @@ pub fn rides(
   found
 }
 
-fn rides_of(source: Timetable, day: ServiceDay, origin: Str, destination: Str) -> List<Ride> {
+fn rides_of(source: Timetable, day: ServiceDay, origin: Sought, destination: Sought) -> List<Ride> {
   (origins, destinations) = (source.stops_called(origin), source.stops_called(destination))
   var found = List<Ride>()
   for run in source.runs_on(day) {

@@ -9,8 +9,12 @@ fn minutes(rows: Str) -> List<(Int, Int)> {
     rows,
   ])
   timetables = Map.of_pairs([(1, timetable_of(files))])
-  rides(timetables, [ServiceDay { edition: 1, date: january(4), offset: 0 }], "A", "B")
-    .map(ride => (ride.leaves / 60, ride.arrives / 60))
+  rides(
+    timetables,
+    [ServiceDay { edition: 1, date: january(4), offset: 0 }],
+    Sought { text: "A" },
+    Sought { text: "B" },
+  ).map(ride => (ride.leaves / 60, ride.arrives / 60))
 }
 
 test "a ride goes the right way, from a departure to the next arrival" {
@@ -60,9 +64,10 @@ fn model_count(runs: [Run], minute: Int) -> Int {
 test "a day's changes add up to what a model says" (before: List<Run>, after: List<Run>) {
   timetables =
     Map.of_pairs([(1, timetable_of(town_with(before, 1))), (2, timetable_of(town_with(after, 1)))])
+  (origin, destination) = (Sought { text: "A" }, Sought { text: "C" })
   found = changes(
-    rides(timetables, weekend(1), "A", "C"),
-    rides(timetables, weekend(2), "A", "C"),
+    rides(timetables, weekend(1), origin, destination),
+    rides(timetables, weekend(2), origin, destination),
     times.whole_day,
   )
   lost = found.removed + found.shifted.map(shift => shift.was)

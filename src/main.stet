@@ -12,7 +12,7 @@ import ./report
 import ./riders
 import ./store { Export }
 import ./times { Window }
-import ./timetable { Timetable }
+import ./timetable { Sought, Timetable }
 
 // None of these calls can change or remove a file that's already there. `folders.save` is let off
 // whole, so a test checks that of it.
@@ -103,23 +103,27 @@ fn known_edition(sealed: Archive, number: Int) -> Int {
   number
 }
 
-// Loads the timetables for these service days, and checks that they know the rider's stops.
-fn timetables_for(sealed: Archive, days: [ServiceDay], stops: [Str]) -> Map<Int, Timetable> {
-  timetables = store.timetables(sealed, days.map(day => day.edition))
-  for stop in stops {
-    if timetables.all((_, each) => each.stops_called(stop).is_empty()) {
-      fail Refusal.no_stop(stop)
-    }
+fn timetables_for(sealed: Archive, days: [ServiceDay]) -> Map<Int, Timetable> {
+  store.timetables(sealed, days.map(day => day.edition))
+}
+
+// Checks that one of the timetables has a rider's stop. If any lacks it, it may have been renamed.
+fn known_stop(sealed: Archive, timetables: Map<Int, Timetable>, text: Str) -> Sought {
+  var stop = Sought { text }
+  if timetables.any((_, each) => each.stops_called(stop).is_empty()) {
+    stop.known_ids = store.latest_ids_named(sealed, text)
   }
 
-  timetables
+  if timetables.all((_, each) => each.stops_called(stop).is_empty()) { fail Refusal.no_stop(text) }
+  stop
 }
 
 fn show_departures(sealed: Archive, stop: Str, day: Date) -> Text {
   days = editions.service_days(sealed.editions(), day, 0)
   if days.is_empty() { fail Refusal.not_covered(day) }
 
-  found = riders.departures(timetables_for(sealed, days, [stop]), days, stop)
+  timetables = timetables_for(sealed, days)
+  found = riders.departures(timetables, days, known_stop(sealed, timetables, stop))
   edition = editions.governing(sealed.editions(), day)
   if edition is none and found.is_empty() { fail Refusal.not_covered(day) }
   report.departures(stop, day, edition?.number, found)
@@ -139,11 +143,13 @@ fn show_changes(
 
   // A service day with nothing to be compared with has no changes.
   expected = now.map(each => editions.expected(all, each, last_seen) else each)
-  timetables = timetables_for(sealed, now + expected, [origin, destination])
+  timetables = timetables_for(sealed, now + expected)
+  (start, end) =
+    (known_stop(sealed, timetables, origin), known_stop(sealed, timetables, destination))
   was = List.filled_by(now.size, at => journeys.baseline(timetables, now[at], expected[at]))
   found = journeys.changes(
-    journeys.rides(timetables, was, origin, destination),
-    journeys.rides(timetables, now, origin, destination),
+    journeys.rides(timetables, was, start, end),
+    journeys.rides(timetables, now, start, end),
     options.between,
   )
 

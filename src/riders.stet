@@ -2,7 +2,7 @@
 // about.
 import ./editions { ServiceDay }
 import ./times
-import ./timetable { Timetable }
+import ./timetable { Sought, Timetable }
 
 pub data Departure { time: Int, route: Text, headsign: Text, stop: Text, service_day: ServiceDay }
 
@@ -10,7 +10,7 @@ pub data Departure { time: Int, route: Text, headsign: Text, stop: Text, service
 pub fn departures(
   timetables: Map<Int, Timetable>,
   days: [ServiceDay],
-  stop: Str,
+  stop: Sought,
 ) -> List<Departure> {
   var found = days.flat_map(day => departures_of(timetables[day.edition], day, stop))
   found.retain(departure => 0 <= departure.time < times.day)
@@ -20,7 +20,7 @@ pub fn departures(
   found
 }
 
-fn departures_of(source: Timetable, day: ServiceDay, stop: Str) -> List<Departure> {
+fn departures_of(source: Timetable, day: ServiceDay, stop: Sought) -> List<Departure> {
   wanted = source.stops_called(stop)
   places = source.listing.places
   var found = List<Departure>()

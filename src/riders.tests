@@ -18,7 +18,7 @@ fn around(day: Int) -> List<ServiceDay> {
 }
 
 fn board(files: Files, stop: Str, day: Int) -> List<Text> {
-  departures(Map.of_pairs([(1, timetable_of(files))]), around(day), stop)
+  departures(Map.of_pairs([(1, timetable_of(files))]), around(day), Sought { text: stop })
     .map(each => "{times.show(each.time)} {each.headsign}")
 }
 
@@ -78,7 +78,7 @@ test "departures match a model, for editions that overlap" (a: Issue, b: Issue, 
   for day in 6..=15 {
     found = editions.service_days(sealed.editions(), january(day), 0)
     for stop in ["A", "B", "C", "D"] {
-      expect departures(timetables, found, stop).map(each => each.time / 60)
+      expect departures(timetables, found, Sought { text: stop }).map(each => each.time / 60)
         == model_departures([a, b, c], stop[0], day)
     }
   }

@@ -126,6 +126,25 @@ fn timetable_of(store: Archive, number: Int) -> Timetable {
   Timetable { listing: listing.load(files), trips: positions.map(position => all[position]) }
 }
 
+// The IDs of the stops that bear a name in the latest published edition that has it, if any does.
+pub fn latest_ids_named(store: Archive, name: Str) -> Set<Text> {
+  var latest_first = store.editions(), searched = Set<Digest>()
+  latest_first.sort_with((a, b) => b.is_before(a))
+  for edition in latest_first {
+    // Editions tend to share their stops, and a name that's mistyped is looked for in all of them.
+    part = store.header(edition.number).files[listing.stops_file]
+    if searched.has(part.digest) { continue }
+    searched.add(part.digest)
+
+    var files: Files = Map()
+    files[listing.stops_file] = store.read(part)
+    ids = listing.ids_named(listing.load_places(files), name)
+    if not ids.is_empty() { return ids }
+  }
+
+  Set()
+}
+
 // Returns the export that an edition was imported from.
 pub fn rebuild(store: Archive, number: Int) -> Files {
   header = store.header(number)

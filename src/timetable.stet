@@ -1,6 +1,5 @@
 // One edition's timetable, as it's put together for riders' questions.
 import time { Date }
-import unicode
 import ./editions { ServiceDay }
 import ./gtfs/listing { Listing }
 import ./trips { Trip }
@@ -8,17 +7,22 @@ import ./trips { Trip }
 // `trips` has a trip for each of the listing's labels.
 pub data Timetable { listing: Listing, trips: List<Trip> }
 
-// The IDs of the stop with this ID, or else of those with this name. A station stands for its
-// stops.
-pub fn Timetable.stops_called(self, name: Str) -> Set<Text> {
+// A stop as a rider gave it, by ID or by name. An edition that has no such stop uses `known_ids`,
+// which bear the name in another edition.
+pub data Sought { text: Text, known_ids: Set<Text> = Set() }
+
+// The IDs of the stop with this ID, or else of those with this name, or else those of its known IDs
+// that this edition has. A station stands for its stops.
+pub fn Timetable.stops_called(self, stop: Sought) -> Set<Text> {
   var ids = Set<Text>()
-  if @listing.places.has(name) {
-    ids.add(name)
+  if @listing.places.has(stop.text) {
+    ids.add(stop.text)
   } else {
-    key = unicode.name_key(name)
-    for id, place in @listing.places {
-      if unicode.name_key(place.name) == key { ids.add(id) }
-    }
+    ids = listing.ids_named(@listing.places, stop.text)
+  }
+
+  if ids.is_empty() {
+    ids.extend(stop.known_ids.keys().filter(id => @listing.places.has(id)))
   }
 
   ids.extend(@listing.places.filter_map((id, place) => if ids.has(place.station) {

@@ -1,6 +1,7 @@
 // All that an export says of its stops and trips, apart from the trips' stop times.
 //
 // Sealed editions are read through this module too, so it mustn't come to refuse what it once took.
+import unicode
 import ./calendar { Service }
 import ./tables { Files }
 
@@ -27,9 +28,16 @@ pub data Listing {
   label_numbers: Map<Text, Size>,  // Each trip ID's position in `labels`.
 }
 
+pub const stops_file = "stops.txt"
+
 // The files that `load` reads.
 pub const file_names = [
-  "calendar.txt", "calendar_dates.txt", "frequencies.txt", "routes.txt", "stops.txt", "trips.txt",
+  "calendar.txt",
+  "calendar_dates.txt",
+  "frequencies.txt",
+  "routes.txt",
+  stops_file,
+  "trips.txt",
 ]
 
 pub fn load(files: Files) -> Listing {
@@ -78,9 +86,9 @@ fn add_headways(edit listing: Listing, files: Files) {
   }
 }
 
-fn load_places(files: Files) -> Map<Text, Place> {
+pub fn load_places(files: Files) -> Map<Text, Place> {
   var places = Map<Text, Place>()
-  var rows = tables.open(files, "stops.txt")
+  var rows = tables.open(files, stops_file)
   (id, name, station) =
     (rows.column("stop_id"), rows.column("stop_name"), rows.column("parent_station"))
   while rows.next() {
@@ -89,6 +97,17 @@ fn load_places(files: Files) -> Map<Text, Place> {
   }
 
   places
+}
+
+// The IDs of the places that bear this name.
+pub fn ids_named(places: Map<Text, Place>, name: Str) -> Set<Text> {
+  key = unicode.name_key(name)
+  var ids = Set<Text>()
+  for id, place in places {
+    if unicode.name_key(place.name) == key { ids.add(id) }
+  }
+
+  ids
 }
 
 fn load_route_names(files: Files) -> Map<Text, Text> {
