@@ -5,8 +5,8 @@ import server/scenarios {
 import system { FakeDisk }
 import ./gtfs/tables { Files }
 import ./samples {
-  Exception, Run, ServiceId, calendar_of, consistent, exceptions_from, exceptions_of, january, town,
-  town_with,
+  Exception, Run, ServiceId, calendar_header, calendar_of, consistent, exceptions_from,
+  exceptions_of, gtfs_date, january, town, town_with,
 }
 
 const first_week = town(
@@ -501,6 +501,7 @@ test "changes match a model, when both editions have exceptions"
 
 // Gives a stop of the sample town another name.
 fn rename(edit files: Files, was: Str, now: Str) {
+  expect files["stops.txt"].contains(",{was},")
   files["stops.txt"] = files["stops.txt"].replace(",{was},", ",{now},")
 }
 
@@ -663,4 +664,111 @@ test "stops are found as a model says, as their names come, go and move" (weeks:
       }
     }
   }
+}
+
+// One of two weeks that run a Sunday's bus on their holidays, and list each other's. Its weekday
+// buses leave at these minutes past 08:00.
+fn holiday_week(first: Int, minutes: [Int]) -> Files {
+  var trips = "", rows = ""
+  for minute in minutes + [120] {
+    id = first * 1000 + minute
+    trips.add("{id},r1,{if minute == 120 { "sunday" } else { "work" }},\n")
+    for at, stop in ["A", "B", "C"] {
+      rows.add("{id},{times.spell((8 * 60 + minute + 10 * at) * 60)},,{stop},{at},\n")
+    }
+  }
+
+  var files = town(trips, rows)
+  dates = "{gtfs_date(first)},{gtfs_date(first + 6)}"
+  files["calendar.txt"] =
+    concat([calendar_header, "work,1,1,1,1,1,0,0,{dates}\nsunday,0,0,0,0,0,0,1,{dates}\n"])
+  files["calendar_dates.txt"] = exceptions_of(
+    [4, 7, 13, 14, 151].flat_map(day => [("work", day, false), ("sunday", day, true)].list())
+  )
+  files["routes.txt"] = copy "route_id,route_short_name\nr1,4\n".bytes
+  files["stops.txt"] = copy "stop_id,stop_name,parent_station\nA,Alder,\nB,Birch,\nC,Cedar,\n".bytes
+  files
+}
+
+test "holidays, a cancelled bus and a renamed stop in one fortnight" with scenarios {
+  scenarios.run(main, autostart: false, () => {
+    var second = holiday_week(11, [0, 60])
+    rename(edit second, "Birch", "Birch Road")
+    expect publish(holiday_week(4, [0, 30, 60]), 1) == """
+      Sealed edition 1, covering 2027-01-04 to 2027-01-10.
+      4 trips: 4 added, 0 removed, 0 shifted.
+
+      """
+
+    expect publish(second, 5) == """
+      Sealed edition 2, covering 2027-01-11 to 2027-01-17.
+      3 trips: 0 added, 1 removed, 0 shifted.
+
+      """
+
+    expect output_of("store departures Alder 2027-01-06") == """
+      Departures from Alder on Wednesday 2027-01-06, edition 1
+      Time   Route  To     From
+      08:00  4      Cedar  Alder
+      08:30  4      Cedar  Alder
+      09:00  4      Cedar  Alder
+
+      """
+
+    expect output_of("store changes Alder Cedar 2027-01-11") == """
+      Changes from Alder to Cedar on Monday 2027-01-11, edition 2
+      Compared with edition 1 on 2027-01-04, as if it weren't a holiday
+      Change   Route  Was             Now
+      removed  4      08:30 to 08:50
+
+      """
+
+    expect output_of("store changes Alder Cedar 2027-01-13") == """
+      Changes from Alder to Cedar on Wednesday 2027-01-13, edition 2
+      Compared with edition 1 on 2027-01-06
+      Change   Route  Was             Now
+      removed  4      08:00 to 08:20
+      removed  4      08:30 to 08:50
+      removed  4      09:00 to 09:20
+      added    4                      10:00 to 10:20
+
+      """
+
+    expect output_of("store changes Alder Cedar 2027-01-14") == """
+      Changes from Alder to Cedar on Thursday 2027-01-14, edition 2
+      Compared with edition 1 on 2027-01-07
+      No changes.
+
+      """
+
+    expect output_of("store changes 'Birch Road' Cedar 2027-01-12") == """
+      Changes from Birch Road to Cedar on Tuesday 2027-01-12, edition 2
+      Compared with edition 1 on 2027-01-05
+      Change   Route  Was             Now
+      removed  4      08:40 to 08:50
+
+      """
+
+    expect output_of("store departures Birch 2027-01-15") == """
+      Departures from Birch on Friday 2027-01-15, edition 2
+      Time   Route  To     From
+      08:10  4      Cedar  Birch Road
+      09:10  4      Cedar  Birch Road
+
+      """
+  })
+}
+
+test "a store that's cut short while a name is followed says that it's damaged"
+    with Fs, Disk, FileInfo, FileControl = FakeDisk.new() {
+  var second = weekday_buses(11, 17)
+  rename(edit second, "Alder", "Alder Road")
+  seal_week(weekday_buses(4, 10), 0, 1)
+  seal_week(second, 1, 5)
+  sealed = archive.open("store")
+  Fs.files["store/000002.edition"].clear()
+
+  // Only a name that the day's own edition lacks needs the other one.
+  expect show_departures(sealed, "Alder", january(6)).ends_with(three_departures)
+  expect show_departures(sealed, "Alder Road", january(6)) fails archive.Damaged { edition: 2, .. }
 }

@@ -13,7 +13,7 @@ rng = random.Random(1)
 stops_of = [rng.sample(range(STOPS), STOPS_PER_TRIP) for _ in range(ROUTES)]
 
 
-def export(folder, trips, first_id):
+def export(folder, trips, first_id, stop_word):
     """Writes trips, each a route and a starting minute, with IDs that count up from first_id."""
     def write(name, header, rows):
         with open(f"{folder}/{name}", "w") as file:
@@ -21,7 +21,7 @@ def export(folder, trips, first_id):
             file.writelines(row + "\n" for row in rows)
 
     os.mkdir(folder)
-    write("stops.txt", "stop_id,stop_name", (f"s{n},Stop {n}" for n in range(STOPS)))
+    write("stops.txt", "stop_id,stop_name", (f"s{n},{stop_word} {n}" for n in range(STOPS)))
     write("routes.txt", "route_id,route_short_name", (f"r{n},{n}" for n in range(ROUTES)))
     write("calendar.txt",
           "service_id,monday,tuesday,wednesday,thursday,friday,saturday,sunday,start_date,end_date",
@@ -50,7 +50,7 @@ for week, trips, counts in [
     (2, usual, " 0 added, 0 removed, 0 shifted"),
     (3, changed, " 0 added, 500 removed, 1990 shifted"),
 ]:
-    export(f"week{week}", trips, week * 1_000_000)
+    export(f"week{week}", trips, week * 1_000_000, "Halt" if week == 3 else "Stop")
     assert counts in run("import", f"week{week}", "--published", f"2027-01-0{week}")
     sealed = os.path.getsize(f"store/{week:06}.edition")
     print(f"         sealed in {sealed} bytes")
@@ -69,3 +69,10 @@ assert [line[:5] for line in board] == sorted(CLOCK[minute % 1440][:5] for minut
 
 report = run("changes", f"s{stop}", f"s{stops_of[0][-1]}", "2027-01-12")
 assert (report.count("shifted"), report.count("removed"), report.count("added")) == (199, 1, 0)
+
+# Week 3 renamed every stop, and either name gives what the ID does.
+for word in ["Stop", "Halt"]:
+    origin, destination = f"{word} {stop}", f"{word} {stops_of[0][-1]}"
+    assert run("departures", origin, "2027-01-12").splitlines()[2:] == board
+    by_name = run("changes", origin, destination, "2027-01-12")
+    assert by_name.splitlines()[1:] == report.splitlines()[1:]
