@@ -60,5 +60,6 @@ On a generated feed of 100,000 trips (105 MB), an import takes about 4 seconds a
 
 ## What's only tested
 - Reading GTFS, compressing, choosing the nearest times for a shift, and choosing the edition to compare with.
+- Finding the dates that an export covers, setting a holiday aside, and following a renamed stop. Each is compared with a simple model.
 - Finding a stop's departures and a journey's rides, past midnight too, and printing them. Both are compared with simple models.
 - That an import which is killed, loses power or meets a failing disk leaves all of its edition or none, and that commands can run at the same time.
