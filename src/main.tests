@@ -1,8 +1,10 @@
 // These tests run the real main on a simulated machine.
+import random
 import server/scenarios {
   CommandResult, check_all_or_nothing, check_concurrent, read_file_bytes, run_command, write_file,
 }
 import system { FakeDisk }
+import ./feeds { Feed }
 import ./gtfs/tables { Files }
 import ./samples {
   Exception, Run, ServiceId, calendar_header, calendar_of, consistent, exceptions_from,
@@ -238,6 +240,27 @@ test "renumbering reports no change, whether or not the editions overlap" (
         .ends_with("\nNo changes.\n")
     }
   })
+}
+
+test "new trip, route and service IDs, stop sequences and orders of rows change no answer" (
+  seed: u64,
+) with Fs, Disk, FileInfo, FileControl = FakeDisk.new() {
+  var rng = random.new(seed)
+  feed = Feed.draw(edit rng)
+  seal(feed.export(edit rng), 1, 4, 24)
+  before = archive.open("store")
+  seal(feed.export(edit rng), 2, 4, 24)
+  after = archive.open("store")
+  expect after.header(2).counts
+    == archive.Counts { trips: feed.buses.size, added: 0, removed: 0, shifted: 0 }
+
+  for (origin, destination) in [("A", "C"), ("Birch", "C"), ("C", "A")] {
+    day = january(4 + rng.below(21))
+    expect show_changes(after, origin, destination, day, Changes { since: none })
+      .ends_with("\nCompared with edition 1\nNo changes.\n")
+    expect show_departures(after, origin, day)
+      == show_departures(before, origin, day).replace("edition 1", "edition 2")
+  }
 }
 
 test "a damaged store gives the right answer or says that it's damaged" (
