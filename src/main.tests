@@ -1,11 +1,12 @@
 // These tests run the real main on a simulated machine.
-import random
+import random { Rng }
 import server/scenarios {
   CommandResult, check_all_or_nothing, check_concurrent, read_file_bytes, run_command, write_file,
 }
 import system { FakeDisk }
 import ./feeds { Feed }
 import ./gtfs/tables { Files }
+import ./model { Issue, Question }
 import ./samples {
   Exception, Run, ServiceId, calendar_header, calendar_of, consistent, exceptions_from,
   exceptions_of, gtfs_date, january, town, town_with,
@@ -794,4 +795,64 @@ test "a store that's cut short while a name is followed says that it's damaged"
   // Only a name that the day's own edition lacks needs the other one.
   expect show_departures(sealed, "Alder", january(6)).ends_with(three_departures)
   expect show_departures(sealed, "Alder Road", january(6)) fails archive.Damaged { edition: 2, .. }
+}
+
+// Imports four revisions of a feed, which may overlap, leave gaps and be published in any order.
+fn import_drawn(edit rng: Rng) -> List<Issue> {
+  var feed = Feed.draw(edit rng), issues = List<Issue>()
+  for number in 1..=4 {
+    (published, first) = (number + rng.below(3), 2 * number + rng.below(8))
+    last = first + rng.below(14)
+    write_export("export", feed.export(edit rng))
+    dates = "--first-day {january(first)} --last-day {january(last)}"
+    _ = output_of("store import export --published {january(published)} {dates}")
+    issues.push(Issue { number, feed, published, first, last })
+    feed.revise(edit rng)
+  }
+
+  issues
+}
+
+// A minute of the day around which drawn buses leave.
+fn draw_minute(edit rng: Rng) -> Int {
+  ([0, 8, 23][rng.below(3)] * 60 + 5 * rng.below(13) - rng.below(2)).floor_mod(1440)
+}
+
+// Returns the question, and the command that asks it.
+fn draw_question(edit rng: Rng, day: Int) -> (Question, Text) {
+  (origin, destination) = [("A", "C"), ("A", "Birch"), ("Birch", "C"), ("C", "A")][rng.below(4)]
+  var question = Question { origin, destination, day, first: 0, last: 1439, since: none }
+  var command = "store changes {origin} {destination} {january(day)}"
+  if rng.below(2) == 0 {
+    (first, last) = (draw_minute(edit rng), draw_minute(edit rng))
+    (question.first, question.last) = (first, first + (last - first).floor_mod(1440))
+    command.add(" --between {model.clock(first)}-{model.clock(last)}")
+  }
+
+  if rng.below(3) == 0 {
+    number = 1 + rng.below(4)
+    question.since = number
+    command.add(" --since {number}")
+  }
+
+  (question, command)
+}
+
+fn outcome(answer: Text?, day: Int) -> CommandResult {
+  stdout = answer else return refused("no edition covers {january(day)}")
+  CommandResult { stdout }
+}
+
+test "both questions print exactly what a model does, on every day" (seed: u64) with scenarios {
+  scenarios.run(main, autostart: false, () => {
+    var rng = random.new(seed)
+    issues = import_drawn(edit rng)
+    for day in 1..=31 {
+      (question, command) = draw_question(edit rng, day)
+      expect (command, run_command(command))
+        == (command, outcome(model.changes(issues, question), day))
+      expect run_command("store departures {question.origin} {january(day)}")
+        == outcome(model.departures(issues, question.origin, day), day)
+    }
+  })
 }

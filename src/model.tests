@@ -1,0 +1,218 @@
+// A slow, plain version of riders' questions, from SPEC.md, README.md and NOTES.md. It works on the
+// drawn feeds themselves, and shares no code with the program.
+import unicode
+import ./feeds { Bus, Calendar, Feed, route_names }
+import ./samples { january }
+
+// An import. `number` is the edition's.
+pub data Issue { number: Int, feed: Feed, published: Int, first: Int, last: Int }
+
+fn Issue.rank(self) -> (Int, Int) { (@published, @number) }
+
+fn governor(issues: [Issue], day: Int) -> Issue? {
+  issues.filter(issue => issue.first <= day <= issue.last).max_by(issue => issue.rank())
+}
+
+// Monday is 0.
+fn weekday(day: Int) -> Int { (day - 4).floor_mod(7) }
+
+fn weekday_name(day: Int) -> Str {
+  ["Monday", "Tuesday", "Wednesday", "Thursday", "Friday", "Saturday", "Sunday"][weekday(day)]
+}
+
+fn runs_weekly(calendar: Calendar, day: Int) -> Bool {
+  calendar.weekly is some(row) and row.first <= day <= row.last and row.weekdays[weekday(day)]
+}
+
+fn Issue.is_holiday(self, day: Int) -> Bool {
+  @feed.calendars.any(each => runs_weekly(each, day) and each.exceptions.get(day) == false)
+}
+
+// Each bus that sets out on a service day, and the minute at which it does.
+fn Issue.buses_on(self, day: Int, as_usual: Bool) -> List<(Bus, Int)> {
+  var found = List<(Bus, Int)>()
+  for bus in @feed.buses {
+    calendar = @feed.calendars[bus.calendar]
+    exception = if as_usual { none } else { calendar.exceptions.get(day) }
+    if not (exception else runs_weekly(calendar, day)) { continue }
+    if bus.frequencies.is_empty() { found.push((bus, bus.start)) }
+    for row in bus.frequencies {
+      found.push((bus, row.from))
+      for start in row.from + row.interval..row.until by row.interval { found.push((bus, start)) }
+    }
+  }
+
+  found
+}
+
+fn is_meant(id: Str, asked: Str) -> Bool { id == asked or (asked == "Birch" and id is "B" | "D") }
+
+table stop_name(id: Str) -> Str {
+  "A"  => "Alder"
+  "B"  => "Birch 1"
+  "C"  => "Cedar"
+  else => "Birch 2"
+}
+
+pub fn clock(minute: Int) -> Text {
+  mark = ["-1", "", "+1", "+2"][minute.floor_div(1440) + 1]
+  "{(minute.floor_mod(1440) / 60).zero_pad(2)}:{minute.floor_mod(60).zero_pad(2)}{mark}"
+}
+
+fn heading(issues: [Issue], day: Int) -> Text {
+  source = if governor(issues, day) is some(own) {
+    "edition {own.number}"
+  } else {
+    "which no edition covers"
+  }
+
+  "on {weekday_name(day)} {january(day)}, {source}\n"
+}
+
+// What `departures` prints, or none if it refuses the day.
+pub fn departures(issues: [Issue], stop: Str, day: Int) -> Text? {
+  var rows = List<List<Text>>()
+  for service_day in day - 7..=day + 1 {
+    issue = governor(issues, service_day) else continue
+    for (bus, start) in issue.buses_on(service_day, false) {
+      end = bus.calls.size - 1
+      for call in bus.calls[..end].filter(call => call.can_board and is_meant(call.stop, stop)) {
+        minute = (service_day - day) * 1440 + start + call.departs
+        if not 0 <= minute < 1440 { continue }
+        sign: Text = if bus.headsign == "" { stop_name(bus.calls[end].stop) } else { bus.headsign }
+        var row: List<Text> = [clock(minute), route_names[bus.route], sign, stop_name(call.stop)]
+        if service_day != day {
+          row.push("({weekday_name(service_day)}'s service, edition {issue.number})")
+        }
+
+        rows.push(row)
+      }
+    }
+  }
+
+  if rows.is_empty() and governor(issues, day) is none { return none }
+  title = "Departures from {stop} {heading(issues, day)}"
+  if rows.is_empty() { return "{title}No departures.\n" }
+  rows.sort_by(row => copy row[..4])
+  rows.insert(0, ["Time", "Route", "To", "From"])
+  title + unicode.format_table(rows, [])
+}
+
+// A rider who leaves between two minutes, both included. `last` may be on the next day.
+pub data Question { origin: Text, destination: Text, day: Int, first: Int, last: Int, since: Int? }
+
+data Ride { leaves: Int, arrives: Int, route: Text }
+
+// A service day in one edition.
+data Source { issue: Issue, day: Int, as_usual: Bool = false }
+
+// Its rides, if its day begins at the minute `midnight`.
+fn Source.rides(self, question: Question, midnight: Int) -> List<Ride> {
+  var found = List<Ride>()
+  for (bus, start) in @issue.buses_on(@day, @as_usual) {
+    for at, on in bus.calls {
+      if not (on.can_board and is_meant(on.stop, question.origin)) { continue }
+      off = bus.calls[at + 1..].first_where(
+        call => call.can_alight and is_meant(call.stop, question.destination)
+      ) else continue
+      found.push(Ride {
+        leaves: midnight + start + on.departs,
+        arrives: midnight + start + off.arrives,
+        route: route_names[bus.route],
+      })
+    }
+  }
+
+  found
+}
+
+// Goes back a week at a time, until an edition that the rider has seen covers the day.
+fn compared_with(issues: [Issue], day: Int, since: Int?) -> Source? {
+  own = try governor(issues, day)
+  seen = issues.filter(issue => match since {
+    some(number) => issue.rank() <= issues[number - 1].rank()
+    none => issue.rank() < own.rank()
+  })
+
+  for weeks in 0..10 {
+    earlier = day - 7 * weeks
+    issue = governor(seen, earlier) else continue
+    as_usual = weeks > 0 and issue.is_holiday(earlier) and not own.is_holiday(day)
+    return Source { issue, day: earlier, as_usual }
+  }
+
+  none
+}
+
+// Lower is matched first: rides that are the same, then the nearest, and then the earliest. The
+// arrivals settle a tie between rides that leave together, as NOTES.md describes.
+fn distance(was: Ride, now: Ride) -> List<Int> {
+  (first, second) = if was.leaves <= now.leaves { (was, now) } else { (now, was) }
+  gap = if was == now { -1 } else { second.leaves - first.leaves }
+  [gap, first.leaves, -first.arrives, second.arrives]
+}
+
+// Removes the best match from both lists, and returns it.
+fn take_match(edit before: List<Ride>, edit after: List<Ride>) -> (Ride, Ride)? {
+  var pairs = List<(Int, Int)>()
+  for i, was in before {
+    for j, now in after {
+      if was.route == now.route and (was.leaves - now.leaves).abs() <= 30 { pairs.push((i, j)) }
+    }
+  }
+
+  best = try pairs.min_by(((i, j)) => distance(before[i], after[j]))
+  (before.remove(best.0), after.remove(best.1))
+}
+
+fn Ride.span(self) -> Text { "{clock(@leaves)} to {clock(@arrives)}" }
+
+fn change_rows(issues: [Issue], question: Question) -> List<List<Text>> {
+  var before = List<Ride>(), after = List<Ride>()
+  for day in question.day - 7..=question.day + 3 {
+    issue = governor(issues, day) else continue
+    earlier = compared_with(issues, day, question.since) else continue
+    before.append(earlier.rides(question, (day - question.day) * 1440))
+    after.append(Source { issue, day }.rides(question, (day - question.day) * 1440))
+  }
+
+  var rows = List<(Int, List<Text>)>()
+  while take_match(edit before, edit after) is some((was, now)) {
+    if was != now and (question.wants(was) or question.wants(now)) {
+      rows.push((was.leaves, ["shifted", was.route, was.span(), now.span()]))
+    }
+  }
+
+  for ride in before.filter(each => question.wants(each)) {
+    rows.push((ride.leaves, ["removed", ride.route, ride.span()]))
+  }
+
+  for ride in after.filter(each => question.wants(each)) {
+    rows.push((ride.leaves, ["added", ride.route, "", ride.span()]))
+  }
+
+  rows.sorted().map(row => row.1)
+}
+
+fn Question.wants(self, ride: Ride) -> Bool { @first <= ride.leaves <= @last }
+
+// What `changes` prints, or none if it refuses the day.
+pub fn changes(issues: [Issue], question: Question) -> Text? {
+  Question { origin, destination, day, since, .. } = question
+  var text = "Changes from {origin} to {destination} {heading(issues, day)}"
+  var rows = change_rows(issues, question)
+  if compared_with(issues, day, since) is some(earlier) {
+    text.add("Compared with edition {earlier.issue.number}")
+    if earlier.day < day { text.add(" on {january(earlier.day)}") }
+    text.add(if earlier.as_usual { ", as if it weren't a holiday\n" } else { "\n" })
+    if rows.is_empty() { text.add("No changes.\n") }
+  } else if governor(issues, day) is not none {
+    text.add("No earlier edition has a {weekday_name(day)} to compare with.\n")
+  } else if rows.is_empty() {
+    return none
+  }
+
+  if rows.is_empty() { return text }
+  rows.insert(0, ["Change", "Route", "Was", "Now"])
+  text + unicode.format_table(rows, [])
+}
