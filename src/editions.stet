@@ -1,6 +1,6 @@
 // Which edition governs a service day.
 import time { Date }
-import ./days { Span }
+import ./days { Span, is_like }
 import ./times
 
 // Editions are numbered from 1, in the order of their imports.
@@ -98,10 +98,47 @@ pub fn service_days(editions: [Edition], day: Date, days_after: Size) -> List<Se
   found
 }
 
+// Whether a rider knew an edition: it was published no later than the last that they saw, or else
+// before the day's own.
+pub spec fn was_seen(
+  edition: Edition,
+  editions: [Edition],
+  day: ServiceDay,
+  last_seen: Int?,
+) -> Bool {
+  limit = editions.get((last_seen else day.edition) - 1) else return false
+  if edition.published != limit.published { return edition.published < limit.published }
+  edition.number < limit.number or (edition.number == limit.number and last_seen is not none)
+}
+
 // What a rider expected of a service day, having seen the editions up to `last_seen`, or else those
 // that were published before the day's own. If none of them covers the date, it's the latest day
 // before it that they cover and that falls on the same day of the week.
 pub fn expected(editions: [Edition], day: ServiceDay, last_seen: Int?) -> ServiceDay? {
+  // It's never a later day or another day of the week, and it takes the day's place.
+  claim if result is some(earlier) {
+    is_like(earlier.date, day.date) and earlier.offset == day.offset and not earlier.as_usual
+  }
+
+  // If the rider has seen any such day, there's one to compare with, and it's the latest.
+  claim every edition in editions {
+    every date: Date {
+      if was_seen(edition, editions, day, last_seen)
+          and edition.covers.has(date)
+          and is_like(date, day.date) {
+        result is some(earlier) and date <= earlier.date
+      }
+    }
+  }
+
+  // Its edition is the one that would govern it, if there were only those that the rider has seen.
+  claim if result is some(earlier) {
+    governing(
+      editions.filter(each => was_seen(each, editions, day, last_seen)),
+      earlier.date,
+    )?.number == earlier.edition
+  }
+
   seen = if last_seen is some(number) {
     editions.filter(edition => not editions[number - 1].is_before(edition))
   } else {

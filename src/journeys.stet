@@ -18,6 +18,16 @@ pub fn baseline(
   day: ServiceDay,
   earlier: ServiceDay,
 ) -> ServiceDay {
+  require timetables.has(day.edition), timetables.has(earlier.edition)
+  claim result == ServiceDay { ..earlier, as_usual: result.as_usual }
+
+  // A holiday, or a date that's compared with itself, is compared with what really ran.
+  claim if earlier.date == day.date or timetables[day.edition].is_holiday(day.date) {
+    not result.as_usual
+  } else {
+    result.as_usual == timetables[earlier.edition].is_holiday(earlier.date)
+  }
+
   as_usual = earlier.date != day.date
     and timetables[earlier.edition].is_holiday(earlier.date)
     and not timetables[day.edition].is_holiday(day.date)

@@ -36,6 +36,10 @@ pub fn Timetable.stops_called(self, stop: Sought) -> Set<Text> {
 
 // Whether calendar_dates.txt removes a service that calendar.txt runs on this date.
 pub fn Timetable.is_holiday(self, date: Date) -> Bool {
+  claim result == any _, service in @listing.services {
+    service.usually_runs_on(date) and service.is_removed_on(date)
+  }
+
   @listing.services.any((_, service) => service.usually_runs_on(date) and not service.runs_on(date))
 }
 

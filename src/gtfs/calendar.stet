@@ -13,12 +13,24 @@ data Weekly { weekdays: u8, span: Span }
 // An exception says whether the service runs on its date, whatever `weekly` says.
 pub type Service { weekly: Weekly? = none, exceptions: Map<Date, Bool> = Map() }
 
+pub spec fn Service.is_added_on(self, day: Date) -> Bool { @exceptions.get(day) == true }
+pub spec fn Service.is_removed_on(self, day: Date) -> Bool { @exceptions.get(day) == false }
+
 fn weekday_bit(day: Date) -> u8 { u8(1) << (day.weekday() - 1) }
 
-pub fn Service.runs_on(self, day: Date) -> Bool { @exceptions.get(day) else @usually_runs_on(day) }
+pub fn Service.runs_on(self, day: Date) -> Bool {
+  claim result == (@is_added_on(day) or (@usually_runs_on(day) and not @is_removed_on(day)))
+
+  @exceptions.get(day) else @usually_runs_on(day)
+}
 
 // Whether calendar.txt alone runs it.
 pub fn Service.usually_runs_on(self, day: Date) -> Bool {
+  claim result
+    == (@weekly is some(row)
+      and row.span.first <= day <= row.span.last
+      and (row.weekdays >> (day.weekday() - 1)) % 2 == 1)
+
   @weekly is some(weekly) and weekly.span.has(day) and weekly.weekdays & weekday_bit(day) != 0
 }
 
