@@ -1,7 +1,8 @@
 // One edition's timetable, as it's put together for riders' questions.
 import time { Date }
+import ./bag { copies_in }
 import ./editions { ServiceDay }
-import ./gtfs/listing { Listing }
+import ./gtfs/listing { Headway, Listing }
 import ./trips { Trip }
 
 // `trips` has a trip for each of the listing's labels.
@@ -46,9 +47,32 @@ pub fn Timetable.is_holiday(self, date: Date) -> Bool {
 // A vehicle that sets out on the trip at position `trip`, `start` seconds into the service day.
 pub data Run { trip: Size, start: Int }
 
+// How many vehicles make a run on a service day. A trip whose service runs sets out at every
+// interval of its frequencies, or else once, at its own time.
+pub spec fn Timetable.vehicles(self, day: ServiceDay, run: Run) -> Int {
+  label = @listing.labels.get(run.trip) else return 0
+  service = @listing.services.get(label.service) else return 0
+  if day.as_usual and not service.usually_runs_on(day.date) { return 0 }
+  if not day.as_usual and not service.runs_on(day.date) { return 0 }
+  if label.headways.is_empty() { return Int(@trips.get(run.trip)?.start == run.start) }
+  label.headways.count(headway => sets_out_at(headway, run.start))
+}
+
+pub spec fn sets_out_at(headway: Headway, time: Int) -> Bool {
+  headway.first <= time <= headway.last
+    and headway.interval > 0
+    and (time - headway.first) % headway.interval == 0
+}
+
 pub fn Timetable.runs_on(self, day: ServiceDay) -> List<Run> {
+  claim every run: Run { copies_in(result, run) == @vehicles(day, run) }
+
   var runs = List<Run>()
   for position, label in @listing.labels {
+    invariant every run: Run {
+      copies_in(runs, run) == if run.trip < position { @vehicles(day, run) } else { 0 }
+    }
+
     service = @listing.services[label.service]
     is_running = if day.as_usual {
       service.usually_runs_on(day.date)
@@ -59,13 +83,47 @@ pub fn Timetable.runs_on(self, day: ServiceDay) -> List<Run> {
     if not is_running { continue }
     if label.headways.is_empty() {
       runs.push(Run { trip: position, start: @trips[position].start })
+    } else {
+      runs.append(frequent_runs(position, label.headways))
+    }
+  }
+
+  runs
+}
+
+fn frequent_runs(trip: Size, headways: [Headway]) -> List<Run> {
+  claim every run: Run {
+    copies_in(result, run)
+      == if run.trip == trip {
+        headways.count(headway => sets_out_at(headway, run.start))
+      } else {
+        0
+      }
+  }
+
+  var runs = List<Run>()
+  for headway in headways { runs.append(runs_at_intervals(trip, headway)) }
+  runs
+}
+
+fn runs_at_intervals(trip: Size, headway: Headway) -> List<Run> {
+  claim every run: Run {
+    copies_in(result, run) == Int(run.trip == trip and sets_out_at(headway, run.start))
+  }
+
+  var runs = List<Run>()
+  for start in headway.first..=headway.last by headway.interval {
+    invariant (start - headway.first) % headway.interval == 0
+    invariant every run: Run {
+      copies_in(runs, run)
+        == Int(run.trip == trip and run.start < start and sets_out_at(headway, run.start))
     }
 
-    for headway in label.headways {
-      for start in headway.first..=headway.last by headway.interval {
-        runs.push(Run { trip: position, start })
-      }
+    prove every time: Int {
+      if start < time < start + headway.interval { not sets_out_at(headway, time) }
     }
+
+    runs.push(Run { trip, start })
   }
 
   runs
