@@ -1,5 +1,6 @@
 // Which edition governs a service day.
 import time { Date }
+import ./bag { copies_in }
 import ./days { Span, is_like }
 import ./times
 
@@ -63,15 +64,23 @@ pub proof fn an_import_leaves_other_days_alone(
 // With `as_usual`, they're those that its calendar.txt alone runs, as if it weren't a holiday.
 pub data ServiceDay { edition: Int, date: Date, offset: Int, as_usual: Bool = false }
 
+// Whether a service day is what really runs on its date, as seen from `day`.
+pub spec fn is_in_force(service: ServiceDay, editions: [Edition], day: Date) -> Bool {
+  time.days_between(day, service.date) == service.offset
+    and governing(editions, service.date)?.number == service.edition
+    and not service.as_usual
+}
+
 // A trip can still be running this many days after its service day.
 const longest_overrun = times.latest / times.day
 
 // The service days whose trips can run on `day`, or in the `days_after` it, each with the edition
 // that governs it. Those that no edition covers are left out.
 pub fn service_days(editions: [Edition], day: Date, days_after: Size) -> List<ServiceDay> {
-  claim every each in result {
-    time.days_between(day, each.date) == each.offset
-      and governing(editions, each.date)?.number == each.edition
+  claim every each in result { is_in_force(each, editions, day) }
+  claim every each: ServiceDay {
+    copies_in(result, each)
+      == Int(is_in_force(each, editions, day) and -4 <= each.offset <= days_after)
   }
 
   // No governed day is missed or repeated, back to one whose trips could run until 99:59:59.
@@ -84,6 +93,10 @@ pub fn service_days(editions: [Edition], day: Date, days_after: Size) -> List<Se
   var found = List<ServiceDay>()
   for offset in -longest_overrun..days_after + 1 {
     invariant every each in found { each.offset < offset }
+    invariant every each: ServiceDay {
+      copies_in(found, each) == Int(is_in_force(each, editions, day) and -4 <= each.offset < offset)
+    }
+
     invariant every done in -4..offset {
       if day.plus_days(done) is some(earlier) and governing(editions, earlier) is not none {
         found.count(each => each.offset == done) == 1

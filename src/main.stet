@@ -119,6 +119,18 @@ fn known_stop(sealed: Archive, timetables: Map<Int, Timetable>, text: Str) -> So
 }
 
 fn show_departures(sealed: Archive, stop: Str, day: Date) -> Text {
+  // Each departure is shown once, on the day that it leaves, under its own service day's edition.
+  claim if succeeds {
+    last timetables_for returned loaded
+      and last known_stop(text: stop) returned sought
+      and last report.departures(_, _, number, shown) returned text
+      and result == text
+      and number == editions.governing(sealed.editions(), day)?.number
+      and riders.is_board(shown, sealed.editions(), loaded, sought, day)
+  }
+
+  claim if fails Refusal.not_covered(_) { editions.governing(sealed.editions(), day) is none }
+
   days = editions.service_days(sealed.editions(), day, 0)
   if days.is_empty() { fail Refusal.not_covered(day) }
 

@@ -47,6 +47,10 @@ pub fn Timetable.is_holiday(self, date: Date) -> Bool {
 // A vehicle that sets out on the trip at position `trip`, `start` seconds into the service day.
 pub data Run { trip: Size, start: Int }
 
+pub spec fn Timetable.stop_count(self, run: Run) -> Int {
+  if @trips.get(run.trip) is some(trip) { trip.pattern.stops.size } else { 0 }
+}
+
 // How many vehicles make a run on a service day. A trip whose service runs sets out at every
 // interval of its frequencies, or else once, at its own time.
 pub spec fn Timetable.vehicles(self, day: ServiceDay, run: Run) -> Int {
