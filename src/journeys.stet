@@ -4,6 +4,7 @@ import ./difference { Difference, copies_gained, copies_lost }
 import ./editions { ServiceDay }
 import ./times { Window }
 import ./timetable { Sought, Timetable }
+import ./trips { Offset, Trip }
 
 // A window can reach into the next day, and a ride can be shifted into it from the day after that.
 pub const days_after = 2
@@ -34,6 +35,63 @@ pub fn baseline(
   ServiceDay { ..earlier, as_usual }
 }
 
+// How many times a service day offers a ride from `origin` to `destination`.
+pub spec fn offered(
+  timetables: Map<Int, Timetable>,
+  day: ServiceDay,
+  origin: Sought,
+  destination: Sought,
+  ride: Ride,
+) -> Int {
+  source = timetables.get(day.edition) else return 0
+  (origins, destinations) = (source.stops_called(origin), source.stops_called(destination))
+  source.runs_on(day).sum(run => times_given(source, day, run, origins, destinations, ride))
+}
+
+// How many times a run gives a ride. One that loops may leave the origin more than once.
+pub spec fn times_given(
+  source: Timetable,
+  day: ServiceDay,
+  run: timetable.Run,
+  origins: Set<Text>,
+  destinations: Set<Text>,
+  ride: Ride,
+) -> Int {
+  trip = source.trips.get(run.trip) else return 0
+  if source.listing.labels.get(run.trip)?.route != ride.route { return 0 }
+  start = day.offset * 86_400 + run.start
+  range_list(0, trip.pattern.stops.size)
+    .count(at => boards_at(trip, start, at, origins, destinations, ride))
+}
+
+// Whether a rider who boards at position `at`, and gets off as soon as they can, has a ride's
+// times.
+pub spec fn boards_at(
+  trip: Trip,
+  start: Int,
+  at: Int,
+  origins: Set<Text>,
+  destinations: Set<Text>,
+  ride: Ride,
+) -> Bool {
+  stop = trip.pattern.stops.get(at) else return false
+  on = trip.offsets.value.get(at) else return false
+  off = first_arrival(trip, at + 1, destinations) else return false
+  stop.can_board
+    and origins.has(stop.id)
+    and ride.leaves == start + on.departs
+    and ride.arrives == start + off.arrives
+}
+
+// When a trip first lets riders off at one of `destinations`, from position `at` on.
+pub spec fn first_arrival(trip: Trip, at: Int, destinations: Set<Text>) -> Offset? {
+  decreases trip.pattern.stops.size - at
+
+  stop = try trip.pattern.stops.get(at)
+  if stop.can_alight and destinations.has(stop.id) { return trip.offsets.value.get(at) }
+  first_arrival(trip, at + 1, destinations)
+}
+
 // The rides on these service days. `timetables` is by edition.
 pub fn rides(
   timetables: Map<Int, Timetable>,
@@ -41,31 +99,84 @@ pub fn rides(
   origin: Sought,
   destination: Sought,
 ) -> List<Ride> {
-  var found = days.flat_map(day => rides_of(timetables[day.edition], day, origin, destination))
+  claim every ride: Ride {
+    copies_in(result, ride) == days.sum(day => offered(timetables, day, origin, destination, ride))
+  }
+
+  var found = List<Ride>()
+  for done, day in days {
+    invariant every ride: Ride {
+      copies_in(found, ride)
+        == days[..done].sum(each => offered(timetables, each, origin, destination, ride))
+    }
+
+    found.append(rides_on(timetables, day, origin, destination))
+  }
 
   // The order settles ties in matching, so it mustn't be the export's.
   found.sort_by(ride => (ride.leaves, ride.arrives, ride.route[..]))
   found
 }
 
-fn rides_of(source: Timetable, day: ServiceDay, origin: Sought, destination: Sought) -> List<Ride> {
+fn rides_on(
+  timetables: Map<Int, Timetable>,
+  day: ServiceDay,
+  origin: Sought,
+  destination: Sought,
+) -> List<Ride> {
+  claim every ride: Ride {
+    copies_in(result, ride) == offered(timetables, day, origin, destination, ride)
+  }
+
+  source = timetables[day.edition]
   (origins, destinations) = (source.stops_called(origin), source.stops_called(destination))
+  runs = source.runs_on(day)
   var found = List<Ride>()
-  for run in source.runs_on(day) {
-    trip = source.trips[run.trip]
-    start = day.offset * times.day + run.start
-
-    // Going backward, this is the next arrival at the destination.
-    var arrival: Int? = none
-    for at, stop in reverse trip.pattern.stops {
-      offset = trip.offsets.value[at]
-      if arrival is some(arrives) and stop.can_board and origins.has(stop.id) {
-        route = source.listing.labels[run.trip].route
-        found.push(Ride { route, leaves: start + offset.departs, arrives })
-      }
-
-      if stop.can_alight and destinations.has(stop.id) { arrival = start + offset.arrives }
+  for done, run in runs {
+    invariant every ride: Ride {
+      copies_in(found, ride)
+        == runs[..done].sum(each => times_given(source, day, each, origins, destinations, ride))
     }
+
+    found.append(rides_of(source, day, run, origins, destinations))
+  }
+
+  found
+}
+
+fn rides_of(
+  source: Timetable,
+  day: ServiceDay,
+  run: timetable.Run,
+  origins: Set<Text>,
+  destinations: Set<Text>,
+) -> List<Ride> {
+  claim every ride: Ride {
+    copies_in(result, ride) == times_given(source, day, run, origins, destinations, ride)
+  }
+
+  (trip, route) = (source.trips[run.trip], source.listing.labels[run.trip].route)
+  start = day.offset * times.day + run.start
+  var found = List<Ride>()
+
+  // Going backward, this is the next arrival at the destination.
+  var arrival: Offset? = none
+  for at, stop in reverse trip.pattern.stops {
+    invariant arrival == first_arrival(trip, at, destinations)
+    invariant every ride: Ride {
+      so_far = range_list(at, trip.pattern.stops.size)
+        .count(later => boards_at(trip, start, later, origins, destinations, ride))
+      copies_in(found, ride) == if ride.route == route { so_far } else { 0 }
+    }
+
+    prove range_list(at, trip.pattern.stops.size)
+      == [at] + range_list(at + 1, trip.pattern.stops.size)
+    offset = trip.offsets.value[at]
+    if arrival is some(off) and stop.can_board and origins.has(stop.id) {
+      found.push(Ride { route, leaves: start + offset.departs, arrives: start + off.arrives })
+    }
+
+    if stop.can_alight and destinations.has(stop.id) { arrival = offset }
   }
 
   found
