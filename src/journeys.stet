@@ -1,7 +1,8 @@
 // The changes to a rider's journey. Times are in seconds from the midnight that begins their day.
+import time { Date }
 import ./bag { copies_in }
 import ./difference { Difference, copies_gained, copies_lost }
-import ./editions { ServiceDay }
+import ./editions { Edition, ServiceDay }
 import ./times { Window }
 import ./timetable { Sought, Timetable }
 import ./trips { Offset, Trip }
@@ -182,6 +183,32 @@ fn rides_of(
   found
 }
 
+// What a service day is compared with. One with nothing to be compared with stands for itself.
+pub fn compared_with(
+  all: [Edition],
+  timetables: Map<Int, Timetable>,
+  day: ServiceDay,
+  last_seen: Int?,
+) -> ServiceDay {
+  claim match editions.expected(all, day, last_seen) {
+    some(earlier) => result == baseline(timetables, day, earlier)
+    none => result == ServiceDay { ..day, as_usual: false }
+  }
+
+  baseline(timetables, day, editions.expected(all, day, last_seen) else day)
+}
+
+// Whether `found` tells of a ride that now runs `more` times than it did, or fewer if that's
+// negative. Outside the window it may say less, but it never says more.
+pub spec fn tells_of(found: Difference<Ride>, window: Window, ride: Ride, more: Int) -> Bool {
+  (lost, gained) = (copies_lost(found, ride), copies_gained(found, ride))
+  if window.first <= ride.leaves <= window.last {
+    lost == max(-more, 0) and gained == max(more, 0)
+  } else {
+    lost <= max(-more, 0) and gained <= max(more, 0)
+  }
+}
+
 // The changes to rides that leave, or used to leave, within the window. Rides are matched before
 // the window is applied, so one that crosses its edge is still a shift.
 pub fn changes(before: [Ride], after: [Ride], window: Window) -> Difference<Ride> {
@@ -192,10 +219,14 @@ pub fn changes(before: [Ride], after: [Ride], window: Window) -> Difference<Ride
 
   // Each ride in the window is reported as lost or gained exactly as often as it was.
   claim every ride: Ride {
-    if window.first <= ride.leaves <= window.last {
-      copies_lost(result, ride) == max(copies_in(before, ride) - copies_in(after, ride), 0)
-        and copies_gained(result, ride) == max(copies_in(after, ride) - copies_in(before, ride), 0)
-    }
+    tells_of(result, window, ride, copies_in(after, ride) - copies_in(before, ride))
+  }
+
+  // Nothing is reported that's wholly outside it.
+  claim every ride in result.added + result.removed { window.first <= ride.leaves <= window.last }
+  claim every shift in result.shifted {
+    window.first <= shift.was.leaves <= window.last
+      or window.first <= shift.now.leaves <= window.last
   }
 
   all = difference.between(before, after, ride => ride.route, ride => ride.leaves)
@@ -206,4 +237,33 @@ pub fn changes(before: [Ride], after: [Ride], window: Window) -> Difference<Ride
       shift => window.has(shift.was.leaves) or window.has(shift.now.leaves)
     ),
   }
+}
+
+// The changes to a journey on `day`, for a rider who has seen the editions up to `last_seen`.
+pub fn changes_on(
+  all: [Edition],
+  timetables: Map<Int, Timetable>,
+  origin: Sought,
+  destination: Sought,
+  day: Date,
+  window: Window,
+  last_seen: Int?,
+) -> Difference<Ride> {
+  // It has every change that the timetables make to the journey, and no other.
+  claim every ride: Ride {
+    days = editions.service_days(all, day, 2)
+    runs = days.sum(each => offered(timetables, each, origin, destination, ride))
+    ran = days
+      .map(each => compared_with(all, timetables, each, last_seen))
+      .sum(each => offered(timetables, each, origin, destination, ride))
+    tells_of(result, window, ride, runs - ran)
+  }
+
+  now = editions.service_days(all, day, days_after)
+  was = now.map(each => compared_with(all, timetables, each, last_seen))
+  changes(
+    rides(timetables, was, origin, destination),
+    rides(timetables, now, origin, destination),
+    window,
+  )
 }

@@ -123,8 +123,9 @@ fn show_departures(sealed: Archive, stop: Str, day: Date) -> Text {
   claim if succeeds {
     last timetables_for returned loaded
       and last known_stop(text: stop) returned sought
-      and last report.departures(_, _, number, shown) returned text
+      and last report.departures(_, date, number, shown) returned text
       and result == text
+      and date == day
       and number == editions.governing(sealed.editions(), day)?.number
       and riders.is_board(shown, sealed.editions(), loaded, sought, day)
   }
@@ -148,22 +149,44 @@ fn show_changes(
   day: Date,
   options: Changes,
 ) -> Text {
+  // What's printed is the report of the changes that the rider asked for.
+  claim if succeeds {
+    last timetables_for returned loaded
+      and last known_stop(text: destination) returned to
+      and last report.changes(_, date, number, _, told) returned text
+      and result == text
+      and date == day
+      and number == editions.governing(sealed.editions(), day)?.number
+      and any known_stop(_, _, name) returned from {
+        name == origin
+          and told == journeys.changes_on(
+            sealed.editions(),
+            loaded,
+            from,
+            to,
+            day,
+            options.between,
+            options.since,
+          )
+      }
+  }
+
+  claim if fails Refusal.not_covered(_) { editions.governing(sealed.editions(), day) is none }
+
   last_seen = options.since.map(number => known_edition(sealed, number))
   all = sealed.editions()
   now = editions.service_days(all, day, journeys.days_after)
   if now.is_empty() { fail Refusal.not_covered(day) }
 
-  // A service day with nothing to be compared with has no changes.
-  expected = now.map(each => editions.expected(all, each, last_seen) else each)
+  expected = now.filter_map(each => editions.expected(all, each, last_seen))
   timetables = timetables_for(sealed, now + expected)
   (start, end) =
     (known_stop(sealed, timetables, origin), known_stop(sealed, timetables, destination))
-  was = List.filled_by(now.size, at => journeys.baseline(timetables, now[at], expected[at]))
-  found = journeys.changes(
-    journeys.rides(timetables, was, start, end),
-    journeys.rides(timetables, now, start, end),
-    options.between,
-  )
+  found = journeys.changes_on(all, timetables, start, end, day, options.between, last_seen)
+
+  prove if editions.governing(all, day) is some(edition) {
+    now.has(ServiceDay { edition: edition.number, date: day, offset: 0 })
+  }
 
   own = now.first_where(each => each.date == day)
   if own is none and found.is_empty() { fail Refusal.not_covered(day) }
