@@ -49,6 +49,11 @@ pub fn between<T: Key + Copy + Owned, K: Key + Copy + Owned>(
   // It's empty exactly when the lists are the same but for their order.
   claim result.is_empty() == every item: T { copies_in(before, item) == copies_in(after, item) }
 
+  // A shift stays in its series, and is of half an hour at most.
+  claim every shift in result.shifted {
+    series(shift.was) == series(shift.now) and -1800 <= start(shift.now) - start(shift.was) <= 1800
+  }
+
   gone = bag.without(before, after)
   fresh = bag.without(after, before)
   shifted = nearest_shifts(gone, fresh, series, start)
@@ -71,6 +76,11 @@ fn nearest_shifts<T: Copy + Owned, K: Key + Copy + Owned>(
   series: pure fn(T) -> K,
   start: pure fn(T) -> Int,
 ) -> List<Shift<T>> {
+  claim every shift in result {
+    series(shift.was) == series(shift.now)
+      and -max_shift <= start(shift.now) - start(shift.was) <= max_shift
+  }
+
   fresh_by_series = fresh.group_by(series)
   var shifts = List<Shift<T>>()
   for key, was in gone.group_by(series) {

@@ -229,6 +229,10 @@ pub fn changes(before: [Ride], after: [Ride], window: Window) -> Difference<Ride
       or window.first <= shift.now.leaves <= window.last
   }
 
+  claim every shift in result.shifted {
+    shift.was.route == shift.now.route and -1800 <= shift.now.leaves - shift.was.leaves <= 1800
+  }
+
   all = difference.between(before, after, ride => ride.route, ride => ride.leaves)
   Difference {
     added: all.added.filter(ride => window.has(ride.leaves)),

@@ -11,25 +11,56 @@ data Gap { width: Int, left: Size, right: Size }
 
 fn is_narrower(a: Gap, b: Gap) -> Bool { (a.width, a.left) < (b.width, b.left) }
 
+pub spec fn is_within(pair: Pair, before: [Int], after: [Int], max_gap: Int) -> Bool {
+  before.get(pair.before) is some(a)
+    and after.get(pair.after) is some(b)
+    and -max_gap <= a - b <= max_gap
+}
+
+spec fn is_from(point: Point, before: [Int], after: [Int]) -> Bool {
+  (if point.side == :before { before } else { after }).get(point.index) == point.time
+}
+
+spec fn lies_between(gap: Gap, points: [Point]) -> Bool {
+  points.get(gap.left) is some(a)
+    and points.get(gap.right) is some(b)
+    and a.side != b.side
+    and gap.width == b.time - a.time
+    and gap.left < gap.right
+}
+
 // Pairs the two nearest times, then the nearest of the rest, and so on while they're at most
 // `max_gap` apart. Of equally near pairs, the earlier goes first.
 //
 // The nearest pair are always neighbors in time, so this keeps the unpaired points in a linked list
 // and considers only the gaps between neighbors.
 pub fn pairs(before: [Int], after: [Int], max_gap: Int) -> List<Pair> {
+  claim every pair in result { is_within(pair, before, after, max_gap) }
+
   var points = List<Point>()
   for index, time in before { points.push(Point { time, side: :before, index }) }
   for index, time in after { points.push(Point { time, side: :after, index }) }
+  prove every point in points { is_from(point, before, after) }
   points.sort_by_int(point => point.time)
+  prove every point in points { is_from(point, before, after) }
 
   var previous = List.filled_by(points.size, at => at - 1)
   var next = List.filled_by(points.size, at => at + 1)
   var is_paired = List.filled(points.size, false)
   var gaps = Heap<Gap>()
-  for at in 1..points.size { consider(edit gaps, points, at - 1, at) }
+  for at in 1..points.size {
+    invariant every each in gaps.items() { lies_between(each, points) }
+
+    consider(edit gaps, points, at - 1, at)
+  }
 
   var found = List<Pair>()
   while gaps.pop(is_narrower) is some(gap) and gap.width <= max_gap {
+    invariant every each in gaps.items() { lies_between(each, points) }
+    invariant every pair in found { is_within(pair, before, after, max_gap) }
+    invariant previous.size == points.size and next.size == points.size
+    invariant every at in 0..points.size { previous[at] < at < next[at] }
+
     if is_paired[gap.left] or is_paired[gap.right] { continue }
     is_paired[gap.left] = true
     is_paired[gap.right] = true
@@ -45,6 +76,9 @@ pub fn pairs(before: [Int], after: [Int], max_gap: Int) -> List<Pair> {
 }
 
 fn consider(edit gaps: Heap<Gap>, points: [Point], left: Size, right: Size) {
+  require left < right
+  claim every gap in gaps.items() { (old gaps).items().has(gap) or lies_between(gap, points) }
+
   if points[left].side == points[right].side { return }
   gaps.push(Gap { width: points[right].time - points[left].time, left, right }, is_narrower)
 }

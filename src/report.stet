@@ -46,11 +46,29 @@ fn heading(subject: Str, day: Date, edition: Int?) -> Text {
 }
 
 pub fn departures(stop: Str, day: Date, edition: Int?, found: [Departure]) -> Text {
+  claim if found.is_empty() {
+    result.ends_with("No departures.\n")
+  } else {
+    result.ends_with(departure_table(day, found))
+  }
+
   title = heading("Departures from {stop}", day, edition)
   if found.is_empty() { return "{title}\nNo departures.\n" }
+  "{title}\n{departure_table(day, found)}"
+}
+
+fn departure_table(day: Date, found: [Departure]) -> Text {
+  // Below its header, it has a row for each departure, in order.
+  claim last unicode.format_table(cells, _) returned text
+    and result == text
+    and cells.size == 1 + found.size
+    and every at, each in found { shows(cells[at + 1], times.show(each.time), each) }
 
   var rows: List<List<Text>> = [["Time", "Route", "To", "From"]]
-  for departure in found {
+  for done, departure in found {
+    invariant rows.size == 1 + done
+    invariant every at in 0..done { shows(rows[at + 1], times.show(found[at].time), found[at]) }
+
     var row: List<Text> = [
       times.show(departure.time),
       departure.route,
@@ -65,7 +83,15 @@ pub fn departures(stop: Str, day: Date, edition: Int?, found: [Departure]) -> Te
     rows.push(row)
   }
 
-  "{title}\n{unicode.format_table(rows, [])}"
+  unicode.format_table(rows, [])
+}
+
+spec fn shows(row: [Text], clock: Str, each: Departure) -> Bool {
+  row.size >= 4
+    and row[0] == clock
+    and row[1] == each.route
+    and row[2] == each.headsign
+    and row[3] == each.stop
 }
 
 // `baseline` is what the day's own service was compared with.
@@ -76,6 +102,9 @@ pub fn changes(
   baseline: ServiceDay?,
   found: Difference<Ride>,
 ) -> Text {
+  claim if not found.is_empty() { result.ends_with(change_table(found)) }
+  claim if found.is_empty() and baseline is not none { result.ends_with("No changes.\n") }
+
   var text = "{heading(subject, day, edition)}\n"
   if baseline is some(earlier) {
     text.add("Compared with edition {earlier.edition}")
@@ -96,23 +125,39 @@ pub fn changes(
 }
 
 fn change_table(found: Difference<Ride>) -> Text {
-  var rows = List<(Int, List<Text>)>()
-  for ride in found.removed {
-    rows.push((ride.leaves, ["removed", ride.route, span_of(ride)]))
-  }
-
-  for ride in found.added {
-    rows.push((ride.leaves, ["added", ride.route, "", span_of(ride)]))
-  }
-
-  for shift in found.shifted {
-    rows.push(
-      (shift.was.leaves, ["shifted", shift.was.route, span_of(shift.was), span_of(shift.now)])
-    )
-  }
+  // Below its header, it has a row for each change, and no other.
+  claim last unicode.format_table(cells, _) returned text
+    and result == text
+    and cells.size > 0
+    and is_permutation(cells[1..], change_rows(found).map(row => row.1))
 
   header: List<Text> = ["Change", "Route", "Was", "Now"]
-  unicode.format_table([header] + rows.sorted().map(row => row.1), [])
+  unicode.format_table([header] + change_rows(found).sorted().map(row => row.1), [])
 }
+
+fn change_rows(found: Difference<Ride>) -> List<(Int, List<Text>)> {
+  claim result.size == found.removed.size + found.added.size + found.shifted.size
+  claim every at, ride in found.removed { result[at].1 == ["removed", ride.route, span_of(ride)] }
+  claim every at, ride in found.added {
+    result[found.removed.size + at].1 == ["added", ride.route, "", span_of(ride)]
+  }
+
+  claim every at, shift in found.shifted {
+    result[found.removed.size + found.added.size + at].1
+      == ["shifted", shift.was.route, span_of(shift.was), span_of(shift.now)]
+  }
+
+  found.removed.map(ride => row_at(ride, ["removed", ride.route, span_of(ride)]))
+    + found.added.map(ride => row_at(ride, ["added", ride.route, "", span_of(ride)]))
+    + found.shifted.map(shift => row_at(shift.was, [
+      "shifted",
+      shift.was.route,
+      span_of(shift.was),
+      span_of(shift.now),
+    ]))
+}
+
+// Rows are in the order of their rides' departures.
+fn row_at(ride: Ride, take cells: List<Text>) -> (Int, List<Text>) { (ride.leaves, cells) }
 
 fn span_of(ride: Ride) -> Text { "{times.show(ride.leaves)} to {times.show(ride.arrives)}" }
