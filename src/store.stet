@@ -15,12 +15,16 @@ import ./timetable { Timetable }
 import ./trips { Trip }
 
 // An export that has been read and found valid.
-pub type Export { files: Files, trips: List<Trip>, stencil: List<u8> }
+pub type Export { files: Files, timetable: Timetable, stencil: List<u8> }
 
 pub fn Export.of(take files: Files) -> Export {
   listed = listing.load(files)
   found = stop_times.load(files, listed)
-  Export { stencil: stencil.cut(files, listed.labels, found), trips: found.trips, files }
+  Export {
+    stencil: stencil.cut(files, listed.labels, found),
+    timetable: Timetable { listing: listed, trips: found.trips },
+    files,
+  }
 }
 
 pub data Imported { header: Header, is_new: Bool }
@@ -28,7 +32,15 @@ pub data Imported { header: Header, is_new: Bool }
 // Seals an export as the store's next edition, unless that would only repeat an import.
 pub fn import_export(folder: Path, export: Export, published: Date, covers: Span) -> Imported {
   // An edition is only saved once its own bytes have given the export back.
-  claim before Archive.save(saved) { last last_rebuilds_to(saved, export.files) returned true }
+  claim before Archive.save(saved) {
+    last rebuild_from(saved, saved.size(), _) returned rebuilt and rebuilt == export.files
+  }
+
+  // They have to give riders the export's timetable too. A rebuild doesn't show that, since it
+  // takes boarding rules from the stencil, and needs no estimated times, calendars or frequencies.
+  claim before Archive.save(saved) {
+    last timetable_of(saved, saved.size()) returned shown and shown == export.timetable
+  }
 
   io.make_folders(folder)
   _lock = io.lock("{folder}/")
@@ -45,7 +57,7 @@ pub fn import_export(folder: Path, export: Export, published: Date, covers: Span
   }
 
   var draft = store.draft(), current = replay(store, store.size())
-  changes = trips.compare(current.items(), export.trips)
+  changes = trips.compare(current.items(), export.timetable.trips)
   if not changes.apply_to(edit current) { panic("a difference applies to what it was taken from") }
 
   var files = Map<Text, archive.Part>()
@@ -56,24 +68,30 @@ pub fn import_export(folder: Path, export: Export, published: Date, covers: Span
   header = Header {
     edition: Edition { number: draft.number, published, covers },
     counts: Counts {
-      trips: export.trips.size,
+      trips: export.timetable.trips.size,
       added: changes.added.size,
       removed: changes.removed.size,
       shifted: changes.shifted.size,
     },
     export_digest,
     difference: draft.add(packing.pack_difference(changes)),
-    positions: draft.add(packing.pack_positions(positions_in(current, export.trips))),
+    positions: draft.add(packing.pack_positions(positions_in(current, export.timetable.trips))),
     files,
   }
 
   store.stage(header, draft)
-  if not last_rebuilds_to(store, export.files) { panic("an edition rebuilds to its export") }
+  check_last(store, export)
   store.save()
   Imported { header, is_new: true }
 }
 
-fn last_rebuilds_to(store: Archive, files: Files) -> Bool { rebuild(store, store.size()) == files }
+fn check_last(store: Archive, export: Export) {
+  found = timetable_of(store, store.size())
+  if found != export.timetable { panic("an edition has its export's timetable") }
+  if rebuild_from(store, store.size(), found) != export.files {
+    panic("an edition rebuilds to its export")
+  }
+}
 
 fn digest_of(files: Files) -> Digest {
   var hash = sha256.Sha256.new()
@@ -147,11 +165,16 @@ pub fn latest_ids_named(store: Archive, name: Str) -> Set<Text> {
 
 // Returns the export that an edition was imported from.
 pub fn rebuild(store: Archive, number: Int) -> Files {
+  rebuild_from(store, number, timetable_of(store, number))
+}
+
+fn rebuild_from(store: Archive, number: Int, found: Timetable) -> Files {
+  claim if succeeds { digest_of(result) == store.header(number).export_digest }
+
   header = store.header(number)
   var files: Files = Map()
   for name, part in header.files { files[name] = store.read(part) }
 
-  found = timetable_of(store, number)
   files[stop_times.file] = stencil.fill(files[stop_times.file], found.listing.labels, found.trips)
   if digest_of(files) != header.export_digest {
     fail Damaged { edition: number, reason: "doesn't rebuild to its export" }

@@ -1,4 +1,6 @@
+import random
 import system { FakeDisk }
+import ./feeds { Feed }
 import ./samples { Run, january, town_with }
 
 with Fs, Disk, FileInfo, FileControl = FakeDisk.new()
@@ -19,6 +21,25 @@ test "every edition is rebuilt exactly, whatever came after it" (
   numbers = exports.map(files => add(files).header.edition.number)
   store = archive.open("store")
   for index, files in exports { expect rebuild(store, numbers[index]) == files }
+}
+
+test "every edition gives riders its export's timetable, whatever came after it" (seed: u64) {
+  var rng = random.new(seed), feed = Feed.draw(edit rng), exports = List<Files>()
+  for _ in 0..4 {
+    exports.push(feed.export(edit rng))
+    feed.revise(edit rng)
+  }
+
+  // Going back to the first export brings back trips that were removed.
+  exports.push(exports[0])
+  for files in exports { _ = add(files) }
+
+  store = archive.open("store")
+  found = timetables(store, [5, 1, 4, 2, 3, 1])
+  for index, files in exports {
+    expect found[index + 1] == samples.timetable_of(files)
+    expect rebuild(store, index + 1) == files
+  }
 }
 
 test "renumbering and reordering trips seals no change" (runs: List<Run>) {
