@@ -121,7 +121,7 @@ fn known_stop(sealed: Archive, timetables: Map<Int, Timetable>, text: Str) -> So
 fn show_departures(sealed: Archive, stop: Str, day: Date) -> Text {
   // Each departure is shown once, on the day that it leaves, under its own service day's edition.
   claim if succeeds {
-    last timetables_for returned loaded
+    last store.timetables returned loaded
       and last known_stop(text: stop) returned sought
       and last report.departures(_, date, number, shown) returned text
       and result == text
@@ -151,7 +151,7 @@ fn show_changes(
 ) -> Text {
   // What's printed is the report of the changes that the rider asked for.
   claim if succeeds {
-    last timetables_for returned loaded
+    last store.timetables returned loaded
       and last known_stop(text: destination) returned to
       and last report.changes(_, date, number, _, told) returned text
       and result == text

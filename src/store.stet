@@ -2,7 +2,7 @@
 import io
 import sha256
 import time { Date }
-import ./archive { Archive, Counts, Damaged, Digest, Header }
+import ./archive { Archive, Damaged, Digest, Header }
 import ./bag { Bag }
 import ./days { Span }
 import ./editions { Edition }
@@ -10,7 +10,7 @@ import ./gtfs/listing
 import ./gtfs/stencil
 import ./gtfs/stop_times
 import ./gtfs/tables { Files }
-import ./packing
+import ./history { Step }
 import ./timetable { Timetable }
 import ./trips { Trip }
 
@@ -56,26 +56,18 @@ pub fn import_export(folder: Path, export: Export, published: Date, covers: Span
     }
   }
 
-  var draft = store.draft(), current = replay(store, store.size())
-  changes = trips.compare(current.items(), export.timetable.trips)
-  if not changes.apply_to(edit current) { panic("a difference applies to what it was taken from") }
-
-  var files = Map<Text, archive.Part>()
+  (step, counts) = history.step_to(replay(store, store.size()), export.timetable.trips)
+  var draft = store.draft(), files = Map<Text, archive.Part>()
   for name, contents in export.files {
     files[name] = draft.add(if name == stop_times.file { export.stencil[..] } else { contents[..] })
   }
 
   header = Header {
     edition: Edition { number: draft.number, published, covers },
-    counts: Counts {
-      trips: export.timetable.trips.size,
-      added: changes.added.size,
-      removed: changes.removed.size,
-      shifted: changes.shifted.size,
-    },
+    counts,
     export_digest,
-    difference: draft.add(packing.pack_difference(changes)),
-    positions: draft.add(packing.pack_positions(positions_in(current, export.timetable.trips))),
+    difference: draft.add(step.difference),
+    positions: draft.add(step.positions),
     files,
   }
 
@@ -103,19 +95,35 @@ fn digest_of(files: Files) -> Digest {
   hash.digest()
 }
 
-fn positions_in(all: Bag<Trip>, wanted: [Trip]) -> List<Int> {
-  var positions = Map<Trip, Int>()
-  for position, trip in all.distinct_items() { positions[trip] = position }
-  wanted.map(trip => positions[trip])
+// Whether each read so far, of one of the first editions' steps, gave what `steps` has for it.
+spec fn reads_gave(store: Archive, steps: [Step]) -> Bool {
+  steps.size <= store.size()
+    and every Archive.read(_, part) returned contents {
+      every at, step in steps {
+        (part != store.header(at + 1).difference or contents == step.difference)
+          and (part != store.header(at + 1).positions or contents == step.positions)
+      }
+    }
 }
 
 // Returns the trips of edition `last`, by applying each difference up to its own.
 fn replay(store: Archive, last: Int) -> Bag<Trip> {
-  var current = Bag.of<Trip>([])
-  for number in 1..=last {
-    changes = packing.unpack_difference(store.read(store.header(number).difference))
-      else fail unreadable(number)
-    if not changes.apply_to(edit current) { fail unreadable(number) }
+  claim every steps: List<Step> {
+    if succeeds and last <= steps.size and reads_gave(store, steps) {
+      identical(history.replayed(steps, last), some(result))
+    }
+  }
+
+  var current = history.no_trips()
+  for number in 1..last + 1 {
+    invariant every steps: List<Step> {
+      if last <= steps.size and reads_gave(store, steps) {
+        identical(history.replayed(steps, number - 1), some(current))
+      }
+    }
+
+    difference = store.read(store.header(number).difference)
+    current = history.advanced(current, difference) else fail unreadable(number)
   }
 
   current
@@ -127,21 +135,50 @@ fn unreadable(number: Int) -> Damaged {
 
 // Returns the timetables of these editions, by number.
 pub fn timetables(store: Archive, numbers: [Int]) -> Map<Int, Timetable> {
+  claim if succeeds {
+    every number in numbers { result.has(number) } and every number, kept in result {
+      any timetable_of(_, asked) returned loaded { asked == number and identical(loaded, kept) }
+    }
+  }
+
   var found = Map<Int, Timetable>()
-  for number in Set.of(numbers) { found[number] = timetable_of(store, number) }
+  for done, number in numbers {
+    invariant every each in numbers[..done] { found.has(each) }
+    invariant every each, kept in found {
+      any timetable_of(_, asked) returned loaded { asked == each and identical(loaded, kept) }
+    }
+
+    if not found.has(number) { found[number] = timetable_of(store, number) }
+  }
+
   found
 }
 
 fn timetable_of(store: Archive, number: Int) -> Timetable {
+  // It has the trips that were imported, in their order, if the files give back the steps that were
+  // saved up to then. Later editions make no difference.
+  claim every steps: List<Step> {
+    every imported: List<Trip> {
+      if succeeds
+          and steps.size == number
+          and reads_gave(store, steps)
+          and history.replayed(steps, number - 1) is some(earlier)
+          and history.step_to(earlier, imported) returns made
+          and steps.last() == made.0 {
+        result.trips == imported
+      }
+    }
+  }
+
   header = store.header(number)
   var files: Files = Map()
   for name, part in header.files {
     if listing.file_names.has(name) { files[name] = store.read(part) }
   }
 
-  all = replay(store, number).distinct_items()
-  positions = packing.unpack_positions(store.read(header.positions)) else fail unreadable(number)
-  Timetable { listing: listing.load(files), trips: positions.map(position => all[position]) }
+  found = history.in_order(replay(store, number), store.read(header.positions))
+    else fail unreadable(number)
+  Timetable { listing: listing.load(files), trips: found }
 }
 
 // The IDs of the stops that bear a name in the latest published edition that has it, if any does.

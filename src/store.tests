@@ -45,7 +45,7 @@ test "every edition gives riders its export's timetable, whatever came after it"
 test "renumbering and reordering trips seals no change" (runs: List<Run>) {
   _ = add(town_with(runs, 1))
   expect add(town_with(runs.reversed(), 500)).header.counts
-    == Counts { trips: runs.size, added: 0, removed: 0, shifted: 0 }
+    == archive.Counts { trips: runs.size, added: 0, removed: 0, shifted: 0 }
 }
 
 const early = Run { way: :out, is_daily: true, is_late: false, slot: 0 }
