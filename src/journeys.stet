@@ -1,4 +1,6 @@
 // The changes to a rider's journey. Times are in seconds from the midnight that begins their day.
+part renumbering
+
 import time { Date }
 import ./bag { copies_in }
 import ./difference { Difference, copies_gained, copies_lost }
@@ -45,7 +47,8 @@ pub spec fn offered(
   ride: Ride,
 ) -> Int {
   source = timetables.get(day.edition) else return 0
-  (origins, destinations) = (source.stops_called(origin), source.stops_called(destination))
+  origins = timetable.stops_among(source.listing.places, origin)
+  destinations = timetable.stops_among(source.listing.places, destination)
   source.runs_on(day).sum(run => times_given(source, day, run, origins, destinations, ride))
 }
 
@@ -263,8 +266,33 @@ pub fn changes_on(
     tells_of(result, window, ride, runs - ran)
   }
 
+  // So it's empty if each service day offers the rides of the one that it's compared with.
+  claim if every ride: Ride {
+    every each in editions.service_days(all, day, 2) {
+      offered(
+        timetables,
+        compared_with(all, timetables, each, last_seen),
+        origin,
+        destination,
+        ride,
+      ) == offered(timetables, each, origin, destination, ride)
+    }
+  } {
+    result.is_empty()
+  }
+
   now = editions.service_days(all, day, days_after)
   was = now.map(each => compared_with(all, timetables, each, last_seen))
+  prove every ride: Ride {
+    if every at in 0..now.size {
+      offered(timetables, was[at], origin, destination, ride)
+        == offered(timetables, now[at], origin, destination, ride)
+    } {
+      was.sum(each => offered(timetables, each, origin, destination, ride))
+        == now.sum(each => offered(timetables, each, origin, destination, ride))
+    }
+  }
+
   changes(
     rides(timetables, was, origin, destination),
     rides(timetables, now, origin, destination),

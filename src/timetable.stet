@@ -2,7 +2,7 @@
 import time { Date }
 import ./bag { copies_in }
 import ./editions { ServiceDay }
-import ./gtfs/listing { Headway, Listing }
+import ./gtfs/listing { Headway, Listing, Place }
 import ./trips { Trip }
 
 // `trips` has a trip for each of the listing's labels.
@@ -12,25 +12,25 @@ pub data Timetable { listing: Listing, trips: List<Trip> }
 // which bear the name in another edition.
 pub data Sought { text: Text, known_ids: Set<Text> = Set() }
 
+pub fn Timetable.stops_called(self, stop: Sought) -> Set<Text> {
+  stops_among(@listing.places, stop)
+}
+
 // The IDs of the stop with this ID, or else of those with this name, or else those of its known IDs
 // that this edition has. A station stands for its stops.
-pub fn Timetable.stops_called(self, stop: Sought) -> Set<Text> {
+pub fn stops_among(places: Map<Text, Place>, stop: Sought) -> Set<Text> {
   var ids = Set<Text>()
-  if @listing.places.has(stop.text) {
+  if places.has(stop.text) {
     ids.add(stop.text)
   } else {
-    ids = listing.ids_named(@listing.places, stop.text)
+    ids = listing.ids_named(places, stop.text)
   }
 
   if ids.is_empty() {
-    ids.extend(stop.known_ids.keys().filter(id => @listing.places.has(id)))
+    ids.extend(stop.known_ids.keys().filter(id => places.has(id)))
   }
 
-  ids.extend(@listing.places.filter_map((id, place) => if ids.has(place.station) {
-    id
-  } else {
-    none
-  }))
+  ids.extend(places.filter_map((id, place) => if ids.has(place.station) { id } else { none }))
 
   ids
 }
@@ -51,13 +51,18 @@ pub spec fn Timetable.stop_count(self, run: Run) -> Int {
   if @trips.get(run.trip) is some(trip) { trip.pattern.stops.size } else { 0 }
 }
 
+// Whether the service of the trip at `position` runs on a service day.
+pub spec fn Timetable.is_running(self, day: ServiceDay, position: Int) -> Bool {
+  label = @listing.labels.get(position) else return false
+  service = @listing.services.get(label.service) else return false
+  if day.as_usual { service.usually_runs_on(day.date) } else { service.runs_on(day.date) }
+}
+
 // How many vehicles make a run on a service day. A trip whose service runs sets out at every
 // interval of its frequencies, or else once, at its own time.
 pub spec fn Timetable.vehicles(self, day: ServiceDay, run: Run) -> Int {
   label = @listing.labels.get(run.trip) else return 0
-  service = @listing.services.get(label.service) else return 0
-  if day.as_usual and not service.usually_runs_on(day.date) { return 0 }
-  if not day.as_usual and not service.runs_on(day.date) { return 0 }
+  if not @is_running(day, run.trip) { return 0 }
   if label.headways.is_empty() { return Int(@trips.get(run.trip)?.start == run.start) }
   label.headways.count(headway => sets_out_at(headway, run.start))
 }
