@@ -73,11 +73,7 @@ pub fn Bag.remove_all(edit self, items: [T]) -> List<T> {
   }
 
   var missing = List<T>()
-  for at, item in items {
-    invariant every other: T {
-      @count(other) == max((old self).count(other) - copies_in(items[..at], other), 0)
-    }
-
+  for item in items {
     if not @remove(item) { missing.push(item) }
   }
 

@@ -108,14 +108,7 @@ pub fn rides(
   }
 
   var found = List<Ride>()
-  for done, day in days {
-    invariant every ride: Ride {
-      copies_in(found, ride)
-        == days[..done].sum(each => offered(timetables, each, origin, destination, ride))
-    }
-
-    found.append(rides_on(timetables, day, origin, destination))
-  }
+  for day in days { found.append(rides_on(timetables, day, origin, destination)) }
 
   // The order settles ties in matching, so it mustn't be the export's.
   found.sort_by(ride => (ride.leaves, ride.arrives, ride.route[..]))
@@ -173,8 +166,6 @@ fn rides_of(
       copies_in(found, ride) == if ride.route == route { so_far } else { 0 }
     }
 
-    prove range_list(at, trip.pattern.stops.size)
-      == [at] + range_list(at + 1, trip.pattern.stops.size)
     offset = trip.offsets.value[at]
     if arrival is some(off) and stop.can_board and origins.has(stop.id) {
       found.push(Ride { route, leaves: start + offset.departs, arrives: start + off.arrives })
@@ -232,11 +223,26 @@ pub fn changes(before: [Ride], after: [Ride], window: Window) -> Difference<Ride
       or window.first <= shift.now.leaves <= window.last
   }
 
+  // A shift stays on its route, and is of half an hour at most.
   claim every shift in result.shifted {
     shift.was.route == shift.now.route and -1800 <= shift.now.leaves - shift.was.leaves <= 1800
   }
 
   all = difference.between(before, after, ride => ride.route, ride => ride.leaves)
+  within(all, window)
+}
+
+fn within(all: Difference<Ride>, window: Window) -> Difference<Ride> {
+  claim every ride: Ride {
+    (kept, whole) = (copies_lost(result, ride), copies_lost(all, ride))
+    if window.has(ride.leaves) { kept == whole } else { kept <= whole }
+  }
+
+  claim every ride: Ride {
+    (kept, whole) = (copies_gained(result, ride), copies_gained(all, ride))
+    if window.has(ride.leaves) { kept == whole } else { kept <= whole }
+  }
+
   Difference {
     added: all.added.filter(ride => window.has(ride.leaves)),
     removed: all.removed.filter(ride => window.has(ride.leaves)),

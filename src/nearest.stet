@@ -42,24 +42,16 @@ pub fn pairs(before: [Int], after: [Int], max_gap: Int) -> List<Pair> {
   for index, time in after { points.push(Point { time, side: :after, index }) }
   prove every point in points { is_from(point, before, after) }
   points.sort_by_int(point => point.time)
-  prove every point in points { is_from(point, before, after) }
 
   var previous = List.filled_by(points.size, at => at - 1)
   var next = List.filled_by(points.size, at => at + 1)
   var is_paired = List.filled(points.size, false)
   var gaps = Heap<Gap>()
-  for at in 1..points.size {
-    invariant every each in gaps.items() { lies_between(each, points) }
-
-    consider(edit gaps, points, at - 1, at)
-  }
+  for at in 1..points.size { consider(edit gaps, points, at - 1, at) }
 
   var found = List<Pair>()
   while gaps.pop(is_narrower) is some(gap) and gap.width <= max_gap {
     invariant every each in gaps.items() { lies_between(each, points) }
-    invariant every pair in found { is_within(pair, before, after, max_gap) }
-    invariant previous.size == points.size and next.size == points.size
-    invariant every at in 0..points.size { previous[at] < at < next[at] }
 
     if is_paired[gap.left] or is_paired[gap.right] { continue }
     is_paired[gap.left] = true

@@ -88,10 +88,7 @@ fn running_totals(steps: [Int]) -> List<Int> {
   claim result.size == steps.size and every at, total in result { total == steps[..at + 1].sum() }
 
   var totals = List<Int>(), total = 0
-  for done, step in steps {
-    invariant total == steps[..done].sum() and totals.size == done
-    invariant every at, each in totals { each == steps[..at + 1].sum() }
-
+  for step in steps {
     total += step
     totals.push(total)
   }

@@ -54,9 +54,6 @@ proof fn vehicles_are_moved(
   (old_rows, new_rows) =
     (before.listing.labels[run.trip].headways, after.listing.labels[moved[run.trip]].headways)
   prove is_permutation(old_rows, new_rows)
-  prove old_rows.size == new_rows.size
-  prove old_rows.count(row => timetable.sets_out_at(row, run.start))
-    == new_rows.count(row => timetable.sets_out_at(row, run.start))
 }
 
 proof fn runs_are_moved(
@@ -74,8 +71,6 @@ proof fn runs_are_moved(
   claim every run in ran { run.trip < moved.size }
   claim is_permutation(runs, ran.map(run => moved_run(run, moved)))
 
-  prove every run in ran { copies_in(ran, run) > 0 and run.trip < moved.size }
-  prove every run in runs { copies_in(runs, run) > 0 and run.trip < moved.size }
   prove every run: timetable.Run {
     if run.trip < moved.size {
       copies_in(ran, run) == copies_in(runs, moved_run(run, moved))
@@ -85,7 +80,6 @@ proof fn runs_are_moved(
   }
 
   images = ran.map(run => moved_run(run, moved))
-  prove every run in runs + images { run.trip < moved.size }
   prove every run in runs + images { runs.count_of(run) == images.count_of(run) } by {
     copies_are_moved(ran, runs, moved, run)
   }
@@ -107,16 +101,9 @@ proof fn copies_are_moved(
 
   claim runs.count_of(run) == ran.map(each => moved_run(each, moved)).count_of(run)
 
-  prove moved.has(run.trip)
-
   if moved.find(run.trip) is some(at) {
     first = timetable.Run { trip: at, start: run.start }
     prove moved_run(first, moved) == run
-    count_same(ran, each => moved_run(each, moved) == run, each => each == first)
-    prove copies_in(ran.map(each => moved_run(each, moved)), run) == copies_in(ran, first)
-    prove copies_in(runs, run) == runs.count_of(run)
-    prove copies_in(ran.map(each => moved_run(each, moved)), run)
-      == ran.map(each => moved_run(each, moved)).count_of(run)
   }
 }
 
@@ -124,6 +111,7 @@ spec fn moved_run(run: timetable.Run, moved: [Size]) -> timetable.Run {
   timetable.Run { ..run, trip: moved.get(run.trip) else run.trip }
 }
 
+// With `changes_on`'s second claim, this says that a rider is told of no change.
 pub proof fn renumbering_changes_no_ride(
   timetables: Map<Int, Timetable>,
   was: ServiceDay,
@@ -156,12 +144,4 @@ pub proof fn renumbering_changes_no_ride(
     run => times_given(before, was, run, origins, destinations, ride),
     run => times_given(after, now, moved_run(run, moved), origins, destinations, ride),
   )
-  prove ran
-      .map(run => moved_run(run, moved))
-      .sum(run => times_given(after, now, run, origins, destinations, ride))
-    == ran.sum(run => times_given(after, now, moved_run(run, moved), origins, destinations, ride))
-  prove offered(timetables, was, origin, destination, ride)
-    == ran.sum(run => times_given(before, was, run, origins, destinations, ride))
-  prove offered(timetables, now, origin, destination, ride)
-    == runs.sum(run => times_given(after, now, run, origins, destinations, ride))
 }

@@ -66,7 +66,6 @@ fn departure_table(day: Date, found: [Departure]) -> Text {
 
   var rows: List<List<Text>> = [["Time", "Route", "To", "From"]]
   for done, departure in found {
-    invariant rows.size == 1 + done
     invariant every at in 0..done { shows(rows[at + 1], times.show(found[at].time), found[at]) }
 
     var row: List<Text> = [

@@ -94,7 +94,6 @@ pub fn departures(
         == if days[..done].has(each.service_day) { scheduled(timetables, stop, each) } else { 0 }
     }
 
-    prove not days[..done].has(day)
     found.append(departures_on(timetables, day, stop))
   }
 

@@ -116,6 +116,7 @@ fn replay(store: Archive, last: Int) -> Bag<Trip> {
 
   var current = history.no_trips()
   for number in 1..last + 1 {
+    // It has to be identical, since the saved positions rely on the order within the bag.
     invariant every steps: List<Step> {
       if last <= steps.size and reads_gave(store, steps) {
         identical(history.replayed(steps, number - 1), some(current))
@@ -142,12 +143,7 @@ pub fn timetables(store: Archive, numbers: [Int]) -> Map<Int, Timetable> {
   }
 
   var found = Map<Int, Timetable>()
-  for done, number in numbers {
-    invariant every each in numbers[..done] { found.has(each) }
-    invariant every each, kept in found {
-      any timetable_of(_, asked) returned loaded { asked == each and identical(loaded, kept) }
-    }
-
+  for number in numbers {
     if not found.has(number) { found[number] = timetable_of(store, number) }
   }
 

@@ -128,10 +128,6 @@ fn runs_at_intervals(trip: Size, headway: Headway) -> List<Run> {
         == Int(run.trip == trip and run.start < start and sets_out_at(headway, run.start))
     }
 
-    prove every time: Int {
-      if start < time < start + headway.interval { not sets_out_at(headway, time) }
-    }
-
     runs.push(Run { trip, start })
   }
 
