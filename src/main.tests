@@ -214,6 +214,21 @@ test "a trip that moves across midnight is a shift, on both of its days" with sc
   })
 }
 
+test "the longest window sees a shift into the day after next" with scenarios {
+  scenarios.run(main, autostart: false, () => {
+    _ = publish(town("t,r1,all,", "t,23:50:00,,A,1,\nt,24:10:00,,C,2,"), 1)
+    _ = publish(town("t,r1,all,", "t,0:05:00,,A,1,\nt,0:25:30,,C,2,"), 2)
+    expect output_of("store changes A C 2027-01-11 --between 23:59-23:58") == """
+      Changes from A to C on Monday 2027-01-11, edition 2
+      Compared with edition 1
+      Change   Route  Was                 Now
+      shifted  1      23:50 to 00:10+1    00:05+1 to 00:25:30+1
+      shifted  1      23:50+1 to 00:10+2  00:05+2 to 00:25:30+2
+
+      """
+  })
+}
+
 test "a rider who missed a week can ask for the changes since then" with scenarios {
   with_both_weeks(() => {
     _ = output_of("store import second --published 2027-01-13")
