@@ -39,7 +39,8 @@ Departures
 
 Changes
 - A journey is one ride, with no transfer. Rides are matched by their route's name and nearest departures, up to 30 minutes apart. Of equally near pairs, the earlier goes first.
-- If no earlier edition covers the day, it's compared with the last such weekday that one covers.
+- A route's name is its short name, or else its long one, or else its ID. So if it has neither name, a new ID shows its rides as removed and added.
+- If no earlier edition covers the day, it's compared with the last such weekday that one covers. A service day with no such weekday has no changes.
 - A day that's itself a holiday, or that's compared with the same date in an earlier edition, is compared with what really ran. One removed service makes a holiday, even if it has no trips on the rider's journey.
 - `--between` includes both ends, and goes on into the next day if its end is before its start. A shift is shown if its old or its new time is inside.
 

@@ -47,19 +47,39 @@ Each edition is one checksummed file. It has the difference from the trips of th
 On a generated feed of 100,000 trips (105 MB), an import takes about 4 seconds and 450 MB of memory, and a question about half a second. Its editions take from 10 KB, if only renumbered, to 900 KB, if also shuffled.
 
 ## What's proved
+The proofs start from exports that have been read, and from the stops that a rider's words were taken to mean. They cover commands that finish, and don't rule out a panic.
+
+**The store**
 - The difference between two lists of trips has all that changed and nothing else, and applying it to the first gives the second. It's empty exactly when they have the same trips, in any order. Trips hold no trip IDs.
-- Given a journey's rides before and after, no change is reported if they're the same, and every ride that was lost or gained within the rider's hours is reported.
-- A day is governed by the latest published edition that covers it. An import never takes over a day that it doesn't cover, or one that a later published edition governs.
-- The service days that are searched for a date include each covered one up to four days before it, under that day's own edition.
+- An edition gives riders the trips that were imported, in their order, whatever was imported later. That supposes that its files and the earlier ones give back the bytes that were saved, which is checked and tested.
 - Apart from `rebuild`, the program writes files only by calls that can't replace or remove one. That `rebuild` refuses an existing folder is only tested.
 
+**Days**
+- A day is governed by the latest published edition that covers it. An import never takes over a day that it doesn't cover, or one that a later published edition governs. Neither question calls a covered day uncovered.
+- A trip runs on its calendar's weekdays and dates, apart from its exceptions. It sets out at every interval of its frequencies, or else once.
+- A service day is compared with the latest date that's itself or the same day of an earlier week, among those that the rider's editions cover, under the latest published of them that covers it. Those are the editions published before the day's own, or with `--since`, up to that one.
+- That date's holiday is set aside exactly when it's another date, and the day itself isn't a holiday.
+
+**Departures**
+- Each departure is shown once, on the day that it leaves, under the edition of the day on which its service began. They're in order of time, and no other is shown. That's for times up to 99:59:59, and it's only tested that an import refuses later ones.
+
+**Changes**
+- Within the rider's hours, each ride that the timetables lost or gained is reported, with its route, departure and arrival. No change is invented, and none is reported that's wholly outside those hours. That counts the service days from four days before the day asked about to two days after it.
+- A shift stays on its route, and moves the departure by 30 minutes at most.
+- No change is reported if each service day runs the same trips as the one that it's compared with, in any order, and under any trip, route or service IDs. That's for editions that list the same stops in the same order.
+
+The proofs about departures and changes go as far as the cells of the table that ends the answer, which has one row for each departure or change.
+
 ## What's checked as it runs
-- Before an edition is saved, it's rebuilt from its own bytes and compared with the export. It's proved that no import skips this.
+- Before an edition is saved, both its export and its timetable are read back from its own bytes, and compared with what was imported. It's proved that no import skips this.
 - Whatever is read from the store is checked against its SHA-256, and so is a rebuilt export.
 - No trip or ride is matched twice.
 
 ## What's only tested
-- Reading GTFS, compressing, choosing the nearest times for a shift, and choosing the edition to compare with.
-- Finding the dates that an export covers, setting a holiday aside, and following a renamed stop. Each is compared with a simple model.
-- Finding a stop's departures and a journey's rides, past midnight too, and printing them. Both are compared with simple models.
+- Reading GTFS and the command line, compressing, and choosing the nearest times for a shift.
+- Finding the dates that an export covers, and the stops that an ID or a name means, after a renaming too. Each is compared with a simple model.
+- Spelling times, the headings, the "Compared with" line, the note on another day's service, and laying out and printing the tables.
+- Answering for an uncovered day that a night trip runs into.
+- The two questions from end to end. All that they print is compared with a plain model, on drawn feeds with holidays, frequencies, overlapping editions, `--between` and `--since`.
+- That new stop sequence numbers and orders of rows change no answer.
 - That an import which is killed, loses power or meets a failing disk leaves all of its edition or none, and that commands can run at the same time.
