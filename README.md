@@ -51,7 +51,7 @@ The proofs start from exports that have been read, and from the stops that a rid
 
 **The store**
 - The difference between two lists of trips has all that changed and nothing else, and applying it to the first gives the second. It's empty exactly when they have the same trips, in any order. Trips hold no trip IDs.
-- An edition gives riders the trips that were imported, in their order, whatever was imported later. That supposes that its files and the earlier ones give back the bytes that were saved, which is checked and tested.
+- An edition gives riders the trips that were imported, in their order, whatever was imported later. That supposes that the store gives back the differences and the order of trips that its import and the earlier ones worked out. Saving and reading those is only checked and tested.
 - Apart from `rebuild`, the program writes files only by calls that can't replace or remove one. That `rebuild` refuses an existing folder is only tested.
 
 **Days**

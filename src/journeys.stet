@@ -203,6 +203,22 @@ pub spec fn tells_of(found: Difference<Ride>, window: Window, ride: Ride, more: 
   }
 }
 
+// Whether each change has a departure, old or new, within the window.
+pub spec fn touches(found: Difference<Ride>, window: Window) -> Bool {
+  (every ride in found.added + found.removed { window.first <= ride.leaves <= window.last })
+    and every shift in found.shifted {
+      window.first <= shift.was.leaves <= window.last
+        or window.first <= shift.now.leaves <= window.last
+    }
+}
+
+// Whether each shift stays on its route, and is of half an hour at most.
+pub spec fn has_near_shifts(found: Difference<Ride>) -> Bool {
+  every shift in found.shifted {
+    shift.was.route == shift.now.route and -1800 <= shift.now.leaves - shift.was.leaves <= 1800
+  }
+}
+
 // The changes to rides that leave, or used to leave, within the window. Rides are matched before
 // the window is applied, so one that crosses its edge is still a shift.
 pub fn changes(before: [Ride], after: [Ride], window: Window) -> Difference<Ride> {
@@ -216,17 +232,7 @@ pub fn changes(before: [Ride], after: [Ride], window: Window) -> Difference<Ride
     tells_of(result, window, ride, copies_in(after, ride) - copies_in(before, ride))
   }
 
-  // Nothing is reported that's wholly outside it.
-  claim every ride in result.added + result.removed { window.first <= ride.leaves <= window.last }
-  claim every shift in result.shifted {
-    window.first <= shift.was.leaves <= window.last
-      or window.first <= shift.now.leaves <= window.last
-  }
-
-  // A shift stays on its route, and is of half an hour at most.
-  claim every shift in result.shifted {
-    shift.was.route == shift.now.route and -1800 <= shift.now.leaves - shift.was.leaves <= 1800
-  }
+  claim touches(result, window) and has_near_shifts(result)
 
   all = difference.between(before, after, ride => ride.route, ride => ride.leaves)
   within(all, window)
@@ -286,6 +292,8 @@ pub fn changes_on(
   } {
     result.is_empty()
   }
+
+  claim touches(result, window) and has_near_shifts(result)
 
   now = editions.service_days(all, day, days_after)
   was = now.map(each => compared_with(all, timetables, each, last_seen))
