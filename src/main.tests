@@ -303,6 +303,15 @@ test "a damaged store gives the right answer or says that it's damaged" (
   })
 }
 
+test "an edition that's cut short isn't called already sealed" with scenarios {
+  with_exports(() => {
+    _ = output_of(import_first)
+    file = read_file_bytes("store/000001.edition") else panic("the edition was sealed")
+    write_file("store/000001.edition", file[..file.size - 1])
+    expect run_command(import_first) == refused("the store is damaged: 000001.edition is cut short")
+  })
+}
+
 // Weekday buses from Alder to Cedar, which leave at these minutes past 08:00. The calendar runs
 // between two days of January, and the trip IDs depend on the first.
 fn weekday_buses(first: Int, last: Int, minutes: [Int] = [0, 30, 60]) -> Files {
