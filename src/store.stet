@@ -42,6 +42,14 @@ pub fn import_export(folder: Path, export: Export, published: Date, covers: Span
     last timetable_of(saved, saved.size()) returned shown and shown == export.timetable
   }
 
+  // Nobody is told that an export is sealed, even by an earlier import, unless the edition that
+  // they're given has just been rebuilt to it.
+  claim if succeeds {
+    last rebuild_from(checked, number, _) returned rebuilt
+      and rebuilt == export.files
+      and checked.header(number) == result.header
+  }
+
   io.make_folders(folder)
   _lock = io.lock("{folder}/")
   var store = archive.open(folder)
