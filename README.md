@@ -71,7 +71,7 @@ The proofs start from exports that have been read, and from the stops that a rid
 The proofs about departures and changes go as far as the cells of the table that ends the answer, which has one row for each departure or change.
 
 ## What's checked as it runs
-- Before an edition is saved, both its export and its timetable are read back from its own bytes, and compared with what was imported. It's proved that no import skips this.
+- Before an edition is saved, both its export and its timetable are read back from its own bytes, and compared with what was imported. It's proved that no import skips this, and that none says "Already sealed" without rebuilding that edition.
 - Whatever is read from the store is checked against its SHA-256, and so is a rebuilt export.
 - No trip or ride is matched twice.
 

@@ -59,6 +59,7 @@ pub fn import_export(folder: Path, export: Export, published: Date, covers: Span
   if store.editions().last_where(edition => edition.published == published) is some(last) {
     header = store.header(last.number)
     if last.covers == covers and header.export_digest == export_digest {
+      check_edition(store, last.number, export)
       io.sync(folder)  // The import that saved it may have been killed before it synced.
       return Imported { header, is_new: false }
     }
@@ -80,15 +81,15 @@ pub fn import_export(folder: Path, export: Export, published: Date, covers: Span
   }
 
   store.stage(header, draft)
-  check_last(store, export)
+  check_edition(store, store.size(), export)
   store.save()
   Imported { header, is_new: true }
 }
 
-fn check_last(store: Archive, export: Export) {
-  found = timetable_of(store, store.size())
+fn check_edition(store: Archive, number: Int, export: Export) {
+  found = timetable_of(store, number)
   if found != export.timetable { panic("an edition has its export's timetable") }
-  if rebuild_from(store, store.size(), found) != export.files {
+  if rebuild_from(store, number, found) != export.files {
     panic("an edition rebuilds to its export")
   }
 }
