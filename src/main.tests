@@ -115,6 +115,15 @@ test "what can't be imported or rebuilt is refused, and changes nothing" with sc
   })
 }
 
+test "an export is refused if a rebuild couldn't write one of its files" with scenarios {
+  with_exports(() => {
+    name = each(".partial-tree-of-feed", ".Partial-Tree-Of-")
+    write_file("first/{name}", "")
+    expect run_command(import_first)
+      == refused("{name}: the name is reserved, so the file couldn't be rebuilt")
+  })
+}
+
 test "whatever fails, an import leaves all of its edition or none" with scenarios {
   with_exports(() => {
     _ = output_of(import_first)
