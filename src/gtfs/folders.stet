@@ -2,12 +2,20 @@
 import file_trees
 import io
 import system
-import ./tables { Files }
+import ./tables { Files, Invalid }
 
-// Fails on anything in the folder that isn't a file, since it couldn't be rebuilt.
+// Fails on anything in the folder that `save` couldn't write again, such as a subfolder.
 pub fn load(folder: Path) -> Files {
   var files: Files = Map()
-  for name in io.list_names(folder) { files[name] = io.read("{folder}/{name}") }
+  for name in io.list_names(folder) {
+    if file_trees.is_unfinished(name) {
+      reason = "the name is reserved, so the file couldn't be rebuilt"
+      fail Invalid { file: name, line: none, reason }
+    }
+
+    files[name] = io.read("{folder}/{name}")
+  }
+
   files
 }
 
