@@ -124,6 +124,19 @@ test "an export is refused if a rebuild couldn't write one of its files" with sc
   })
 }
 
+test "an import never writes into its export" with scenarios {
+  with_exports(() => {
+    expect run_command(
+      "{each("first", "./first/", "first/store")} import first --published 2027-01-01"
+    ) == refused("the store has to be outside the export's folder")
+
+    // The export is as it was, and may itself be inside the store.
+    _ = output_of(". import first --published 2027-01-01")
+    expect output_of(". import first --published 2027-01-01") == "Already sealed as edition 1.\n"
+    expect read_file_bytes("first/000001.edition") is none
+  })
+}
+
 test "whatever fails, an import leaves all of its edition or none" with scenarios {
   with_exports(() => {
     _ = output_of(import_first)
