@@ -69,6 +69,7 @@ Changes is cli.Cli {
 
 type Refusal =
   | no_edition(Int)
+  | store_in_export
   | no_dates
   | backward(first: Date, last: Date)
   | not_covered(Date)
@@ -78,6 +79,7 @@ Refusal is Shown {
   fn text(self) -> LogLine {
     match self {
       :no_edition(number) => "there's no edition {number}"
+      :store_in_export => "the store has to be outside the export's folder"
       :no_dates => "the export has no dates, so give --first-day and --last-day"
       :backward(first, last) => "the edition would end on {last}, before it starts on {first}"
       :not_covered(day) => "no edition covers {day}"
@@ -87,6 +89,8 @@ Refusal is Shown {
 }
 
 fn import_folder(store_folder: Path, folder: Path, options: Import) -> Text {
+  if io.is_within(store_folder, folder) { fail Refusal.store_in_export }
+
   files = folders.load(folder)
   bounds = calendar.bounds(files)
   export = Export.of(files)
