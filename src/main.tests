@@ -115,6 +115,13 @@ test "what can't be imported or rebuilt is refused, and changes nothing" with sc
   })
 }
 
+test "a failed download of stop_times.txt doesn't cancel every bus" with scenarios {
+  with_exports(() => {
+    write_file("first/stop_times.txt", each("", "<html>502 Bad Gateway</html>"))
+    expect run_command(import_first) == refused("stop_times.txt: the file has no trip_id column")
+  })
+}
+
 test "an export is refused if a rebuild couldn't write one of its files" with scenarios {
   with_exports(() => {
     name = each(".partial-tree-of-feed", ".Partial-Tree-Of-")
