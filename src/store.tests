@@ -1,7 +1,7 @@
 import random
 import system { FakeDisk }
 import ./feeds { Feed }
-import ./samples { Run, january, town_with }
+import ./samples { Run, exceptions_of, january, town_with }
 
 with Fs, Disk, FileInfo, FileControl = FakeDisk.new()
 
@@ -69,4 +69,40 @@ test "files that the store knows nothing about come back too" {
   files["empty"] = []
   _ = add(files)
   expect rebuild(archive.open("store"), 1) == files
+}
+
+// An export with a row in every file that a timetable is read from.
+fn with_every_file() -> Files {
+  var files = town_with([early], 1)
+  files["calendar_dates.txt"] = exceptions_of([("all", 5, false)])
+  files["frequencies.txt"] =
+    copy "trip_id,start_time,end_time,headway_secs\n1,7:00:00,8:00:00,600".bytes
+  expect listing.file_names.all(name => files.has(name))
+  files
+}
+
+fn is_accepted(take files: Files) -> Bool {
+  _ = Export.of(files) catch _ { return false }
+  true
+}
+
+test "a file needs the same columns, whether or not it has rows" {
+  var with_rows = with_every_file(), without_rows: Files = Map()
+  for name, contents in with_rows { without_rows[name] = contents.cut('\n').0 }
+  expect is_accepted(with_rows) and is_accepted(without_rows)
+
+  file = each(with_rows.keys())
+  column = each(without_rows[file].utf8_lossy().split(',').map(name => "{name}"))
+  with_rows[file] = with_rows[file].replace(column, "other")
+  without_rows[file] = without_rows[file].replace(column, "other")
+  expect is_accepted(without_rows) == is_accepted(with_rows)
+}
+
+test "an empty file is refused exactly when a missing one is" {
+  var files = with_every_file()
+  file = each(files.keys())
+  files[file] = copy each("", "\r\n", "\u{feff}").bytes
+  if_empty = is_accepted(files)
+  files.swap_remove(file)
+  expect if_empty == is_accepted(files)
 }
