@@ -24,6 +24,7 @@ Importing
 - The publication date only orders editions. It isn't compared with today's, and an edition counts from its import.
 - An import seals nothing if its files and dates are those of the last edition with its publication date.
 - An export is refused if it has a subfolder, a link that leads out of it, a file whose name begins with `.partial-tree-of-`, an unknown or repeated ID, or a trip that goes back in time or runs past 99:59:59.
+- A file needs its columns even if it has no rows. An optional file that's blank counts as missing.
 - An import refuses a store that's the export's folder or inside it. An export may be inside the store.
 - Trips are matched if they have the same stops, with the same rules for boarding and alighting, and the same days of the week. Identical ones go first, and then the nearest starts, up to 30 minutes apart.
 - An import's counts are of trips' stops, weekdays and times. A change to holidays, frequencies or a trip's route isn't counted there, but riders' questions do see it.

@@ -6,6 +6,7 @@ import ./archive { Archive, Damaged, Digest, Header }
 import ./bag { Bag }
 import ./days { Span }
 import ./editions { Edition }
+import ./gtfs/headers
 import ./gtfs/listing
 import ./gtfs/stencil
 import ./gtfs/stop_times
@@ -20,6 +21,7 @@ pub type Export { files: Files, timetable: Timetable, stencil: List<u8> }
 pub fn Export.of(take files: Files) -> Export {
   listed = listing.load(files)
   found = stop_times.load(files, listed)
+  headers.check_all(files)
   Export {
     stencil: stencil.cut(files, listed.labels, found),
     timetable: Timetable { listing: listed, trips: found.trips },

@@ -58,6 +58,8 @@ pub fn Table.invalid(self, reason: Str) -> Invalid {
   Invalid { file: @file, line: @line(), reason }
 }
 
+pub fn Table.has_header(self) -> Bool { @reader.names.any(name => not name.is_empty()) }
+
 pub fn Table.column(self, name: Str) -> Column {
   from name
 
