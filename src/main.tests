@@ -258,6 +258,22 @@ test "the longest window sees a shift into the day after next" with scenarios {
   })
 }
 
+test "a cancelled local isn't reported as a cancelled express" with scenarios {
+  scenarios.run(main, autostart: false, () => {
+    local = "l,8:00:00,,A,1,\nl,8:20:00,,B,2,\nl,8:40:00,,C,3,"
+    _ = publish(town("l,r1,all,\nx,r1,all,", "{local}\nx,8:00:00,,A,1,\nx,8:15:00,,C,2,"), 1)
+    _ = publish(town("y,r1,all,", "y,8:02:00,,A,1,\ny,8:17:00,,C,2,"), 2)
+    expect output_of("store changes A C 2027-01-11") == """
+      Changes from A to C on Monday 2027-01-11, edition 2
+      Compared with edition 1
+      Change   Route  Was             Now
+      removed  1      08:00 to 08:40
+      shifted  1      08:00 to 08:15  08:02 to 08:17
+
+      """
+  })
+}
+
 test "a rider who missed a week can ask for the changes since then" with scenarios {
   with_both_weeks(() => {
     _ = output_of("store import second --published 2027-01-13")
