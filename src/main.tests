@@ -274,6 +274,45 @@ test "a cancelled local isn't reported as a cancelled express" with scenarios {
   })
 }
 
+// The stops of buses from Alder to Cedar, on one route. Each is ten minutes slower than the last.
+const ways = ["AC", "ABC", "ADC", "ABDC"]
+
+// When the bus on each way leaves, in minutes past 08:00, if it runs.
+type Minute = Int where 0 <= it <= 30
+type Starts = [Minute?; 4]
+
+fn ride_on(way: Int, start: Minute) -> (Int, Int) {
+  leaves = (8 * 60 + start) * 60
+  (leaves, leaves + (way + 1) * 600)
+}
+
+fn export_of(starts: Starts) -> Files {
+  var trips = "", rows = ""
+  for way, start in starts {
+    (leaves, arrives) = ride_on(way, start else continue)
+    trips.add("{way},r1,all,\n")
+    for at, stop in ways[way].bytes {
+      rows.add("{way},{times.spell(if at == 0 { leaves } else { arrives })},,{Char(stop)},{at},\n")
+    }
+  }
+
+  town(trips, rows)
+}
+
+test "a bus that keeps its stops is never mistaken for one with others" (was: Starts, now: Starts)
+    with Fs, Disk, FileInfo, FileControl = FakeDisk.new() {
+  seal(export_of(was), 1, 4, 31)
+  seal(export_of(now), 2, 4, 31)
+  printed = show_changes(archive.open("store"), "A", "C", january(11), Changes { since: none })
+  for way in 0..ways.size {
+    (some(first), some(second)) = (was[way], now[way]) else continue
+    spans = [ride_on(way, first), ride_on(way, second)].map(
+      ((leaves, arrives)) => "{times.show(leaves)} to {times.show(arrives)}"
+    )
+    expect printed.contains("shifted  1      {spans.join("  ")}\n") == (first != second)
+  }
+}
+
 test "a rider who missed a week can ask for the changes since then" with scenarios {
   with_both_weeks(() => {
     _ = output_of("store import second --published 2027-01-13")
