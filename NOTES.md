@@ -3,7 +3,7 @@
 ## Open questions about the spec
 - **Should an edition that hasn't started say what a stop's name means?** It does, since the owner asked for the store's latest published edition with that name. So next week's name already works this week. But if that edition gives a name to another stop ID, this week's answers under that name change wherever an edition lacks it, against rules 5 and 9. Preferring the editions that have started would prevent that.
 - **Should a removal in calendar_dates.txt count toward the dates of an export with no rows in calendar.txt?** It does, as the owner asked. So such an export that lists an earlier holiday still takes over days before its timetable starts, against rule 5, unless its dates are overridden.
-- **Should arrivals count when rides are matched?** Only departures do. If two rides of one route leave together and both change, the slower of the earlier two is matched with the faster of the later two. Every old and new time is still shown, but an express can seem to have become a local.
+- **Should arrivals count when rides are matched?** Only stops and departures do. If two rides with the same route and stops leave together and both change, the slower of the earlier two is matched with the faster of the later two. Every old and new time is still shown.
 - **What does an export look like?** The spec doesn't say. It's taken to be an unzipped GTFS feed, which is what transit authorities publish.
 - **When is an edition published?** On the date given at its import, so an old export can be added late without displacing a newer one. Of two with the same date, the later import counts as later.
 - **What is a rider's journey compared with?** With the edition that the governing one replaced, unless the rider names the last edition that they saw.
@@ -40,7 +40,8 @@ Departures
 - A trip in frequencies.txt is shown at every interval, even if its times aren't exact.
 
 Changes
-- A journey is one ride, with no transfer. Rides are matched by their route's name and nearest departures, up to 30 minutes apart. Of equally near pairs, the earlier goes first.
+- A journey is one ride, with no transfer. Rides are matched by their route's name and nearest departures, up to 30 minutes apart. Those that serve the same stops on the way are matched first, so an express stays an express. Of equally near pairs, the earlier goes first.
+- Other stops on the way, with the same departure and arrival, are no change. In matching, such rides all count as serving the stops whose IDs sort last.
 - A route's name is its short name, or else its long one, or else its ID. So if it has neither name, a new ID shows its rides as removed and added.
 - If no earlier edition covers the day, it's compared with the last such weekday that one covers. A service day with no such weekday has no changes.
 - A day that's itself a holiday, or that's compared with the same date in an earlier edition, is compared with what really ran. One removed service makes a holiday, even if it has no trips on the rider's journey.

@@ -76,7 +76,7 @@ The proofs about departures and changes go as far as the cells of the table that
 - No trip or ride is matched twice.
 
 ## What's only tested
-- Reading GTFS and the command line, compressing, and choosing the nearest times for a shift.
+- Reading GTFS and the command line, compressing, and choosing which rides or trips make a shift, by their stops and nearest times.
 - Finding the dates that an export covers, and the stops that an ID or a name means, after a renaming too. Each is compared with a simple model.
 - Spelling times, the headings, the "Compared with" line, the note on another day's service, and laying out and printing the tables.
 - Answering for an uncovered day that a night trip runs into.

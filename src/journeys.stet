@@ -15,6 +15,14 @@ pub const days_after = 2
 // One way to make the journey without changing vehicles. It holds nothing that an export numbers.
 pub data Ride { route: Text, leaves: Int, arrives: Int }
 
+// A ride with the IDs of the stops on its way. They tell an express from a local when rides are
+// matched, but other stops at the same times are no change to the journey.
+pub data Passage { ride: Ride, via: List<Text> }
+
+pub spec fn copies_among(passages: [Passage], ride: Ride) -> Int {
+  passages.count(each => each.ride == ride)
+}
+
 // What `day` is compared with, given the `earlier` service day that a rider expected. A holiday on
 // another date says nothing of an ordinary day, so it's set aside.
 pub fn baseline(
@@ -102,16 +110,17 @@ pub fn rides(
   days: [ServiceDay],
   origin: Sought,
   destination: Sought,
-) -> List<Ride> {
+) -> List<Passage> {
   claim every ride: Ride {
-    copies_in(result, ride) == days.sum(day => offered(timetables, day, origin, destination, ride))
+    copies_among(result, ride)
+      == days.sum(day => offered(timetables, day, origin, destination, ride))
   }
 
-  var found = List<Ride>()
+  var found = List<Passage>()
   for day in days { found.append(rides_on(timetables, day, origin, destination)) }
 
   // The order settles ties in matching, so it mustn't be the export's.
-  found.sort_by(ride => (ride.leaves, ride.arrives, ride.route[..]))
+  found.sort_by(each => (each.ride.leaves, each.ride.arrives, each.ride.route[..]))
   found
 }
 
@@ -120,18 +129,18 @@ fn rides_on(
   day: ServiceDay,
   origin: Sought,
   destination: Sought,
-) -> List<Ride> {
+) -> List<Passage> {
   claim every ride: Ride {
-    copies_in(result, ride) == offered(timetables, day, origin, destination, ride)
+    copies_among(result, ride) == offered(timetables, day, origin, destination, ride)
   }
 
   source = timetables[day.edition]
   (origins, destinations) = (source.stops_called(origin), source.stops_called(destination))
   runs = source.runs_on(day)
-  var found = List<Ride>()
+  var found = List<Passage>()
   for done, run in runs {
     invariant every ride: Ride {
-      copies_in(found, ride)
+      copies_among(found, ride)
         == runs[..done].sum(each => times_given(source, day, each, origins, destinations, ride))
     }
 
@@ -147,31 +156,37 @@ fn rides_of(
   run: timetable.Run,
   origins: Set<Text>,
   destinations: Set<Text>,
-) -> List<Ride> {
+) -> List<Passage> {
   claim every ride: Ride {
-    copies_in(result, ride) == times_given(source, day, run, origins, destinations, ride)
+    copies_among(result, ride) == times_given(source, day, run, origins, destinations, ride)
   }
 
   (trip, route) = (source.trips[run.trip], source.listing.labels[run.trip].route)
   start = day.offset * times.day + run.start
-  var found = List<Ride>()
+  var found = List<Passage>()
 
-  // Going backward, this is the next arrival at the destination.
-  var arrival: Offset? = none
+  // Going backward, this is the position of the next arrival at the destination.
+  var arrival: Size? = none
   for at, stop in reverse trip.pattern.stops {
-    invariant arrival == first_arrival(trip, at, destinations)
+    invariant first_arrival(trip, at, destinations)
+      == if arrival is some(end) { trip.offsets.value.get(end) } else { none }
     invariant every ride: Ride {
       so_far = range_list(at, trip.pattern.stops.size)
         .count(later => boards_at(trip, start, later, origins, destinations, ride))
-      copies_in(found, ride) == if ride.route == route { so_far } else { 0 }
+      copies_among(found, ride) == if ride.route == route { so_far } else { 0 }
     }
 
-    offset = trip.offsets.value[at]
-    if arrival is some(off) and stop.can_board and origins.has(stop.id) {
-      found.push(Ride { route, leaves: start + offset.departs, arrives: start + off.arrives })
+    if arrival is some(end) and stop.can_board and origins.has(stop.id) {
+      (on, off) = (trip.offsets.value[at], trip.offsets.value[end])
+      found.push(Passage {
+        ride: Ride { route, leaves: start + on.departs, arrives: start + off.arrives },
+        via: trip.pattern.stops[at + 1..end]
+          .filter(each => each.can_board or each.can_alight)
+          .map(each => each.id),
+      })
     }
 
-    if stop.can_alight and destinations.has(stop.id) { arrival = offset }
+    if stop.can_alight and destinations.has(stop.id) { arrival = at }
   }
 
   found
@@ -221,21 +236,41 @@ pub spec fn has_near_shifts(found: Difference<Ride>) -> Bool {
 
 // The changes to rides that leave, or used to leave, within the window. Rides are matched before
 // the window is applied, so one that crosses its edge is still a shift.
-pub fn changes(before: [Ride], after: [Ride], window: Window) -> Difference<Ride> {
+pub fn changes(before: [Passage], after: [Passage], window: Window) -> Difference<Ride> {
   // There's no false alarm.
-  claim if every ride: Ride { copies_in(before, ride) == copies_in(after, ride) } {
+  claim if every ride: Ride { copies_among(before, ride) == copies_among(after, ride) } {
     result.is_empty()
   }
 
   // Each ride in the window is reported as lost or gained exactly as often as it was.
   claim every ride: Ride {
-    tells_of(result, window, ride, copies_in(after, ride) - copies_in(before, ride))
+    tells_of(result, window, ride, copies_among(after, ride) - copies_among(before, ride))
   }
 
   claim touches(result, window) and has_near_shifts(result)
 
-  all = difference.between(before, after, ride => ride.route, ride => ride.leaves)
-  within(all, window)
+  within(compare(before, after), window)
+}
+
+// Matches a route's rides that have the same stops on their way, and then the rest of them.
+fn compare(before: [Passage], after: [Passage]) -> Difference<Ride> {
+  claim every ride: Ride {
+    more = copies_among(after, ride) - copies_among(before, ride)
+    copies_lost(result, ride) == max(-more, 0) and copies_gained(result, ride) == max(more, 0)
+  }
+
+  claim has_near_shifts(result)
+
+  // Equal rides count as going one way. Sorting keeps the export's order from choosing which.
+  via = Map.of((before + after).sorted_by(each => each.via[..]), each => (each.ride, each.via))
+  alike = difference.between(
+    before.map(each => each.ride),
+    after.map(each => each.ride),
+    ride => (ride.route, via.get(ride)),
+    ride => ride.leaves,
+  )
+  rest = difference.between(alike.removed, alike.added, ride => ride.route, ride => ride.leaves)
+  Difference { ..rest, shifted: alike.shifted + rest.shifted }
 }
 
 fn within(all: Difference<Ride>, window: Window) -> Difference<Ride> {

@@ -14,7 +14,7 @@ fn minutes(rows: Str) -> List<(Int, Int)> {
     [ServiceDay { edition: 1, date: january(4), offset: 0 }],
     Sought { text: "A" },
     Sought { text: "B" },
-  ).map(ride => (ride.leaves / 60, ride.arrives / 60))
+  ).map(each => (each.ride.leaves / 60, each.ride.arrives / 60))
 }
 
 test "a ride goes the right way, from a departure to the next arrival" {
@@ -31,20 +31,30 @@ test "a rider has to be let on and off" {
 
 const usual = Ride { route: "1", leaves: 600, arrives: 900 }
 
+fn nonstop(ride: Ride) -> List<Passage> { [Passage { ride, via: [] }] }
+
 test "a later arrival is a shift, but another route is another ride" {
   slower = Ride { ..usual, arrives: 960 }
-  expect changes([usual], [slower], times.whole_day).shifted
+  expect changes(nonstop(usual), nonstop(slower), times.whole_day).shifted
     == [difference.Shift { was: usual, now: slower }]
   other = Ride { ..usual, route: "2" }
-  expect changes([usual], [other], times.whole_day)
+  expect changes(nonstop(usual), nonstop(other), times.whole_day)
     == Difference { added: [other], removed: [usual], shifted: [] }
+}
+
+test "a new stop on the way is no change, or a shift if the times change too" {
+  via: List<Text> = ["B"]
+  expect changes(nonstop(usual), [Passage { ride: usual, via }], times.whole_day).is_empty()
+  slower = Ride { ..usual, arrives: 960 }
+  expect changes(nonstop(usual), [Passage { ride: slower, via }], times.whole_day).shifted
+    == [difference.Shift { was: usual, now: slower }]
 }
 
 test "a shift is reported if either end is in the window" {
   later = Ride { ..usual, leaves: 660 }
   windows = [(0, 599), (0, 600), (601, 659), (660, 700), (661, 700)]
   expect windows.map(
-    ((first, last)) => changes([usual], [later], Window { first, last }).shifted.size
+    ((first, last)) => changes(nonstop(usual), nonstop(later), Window { first, last }).shifted.size
   ) == [0, 1, 0, 1, 0]
 }
 

@@ -101,7 +101,8 @@ pub fn departures(issues: [Issue], stop: Str, day: Int) -> Text? {
 // A rider who leaves between two minutes, both included. `last` may be on the next day.
 pub data Question { origin: Text, destination: Text, day: Int, first: Int, last: Int, since: Int? }
 
-data Ride { leaves: Int, arrives: Int, route: Text }
+// `via` has each stop on the way that lets riders on or off.
+data Ride { leaves: Int, arrives: Int, route: Text, via: List<Text> }
 
 // A service day in one edition.
 data Source { issue: Issue, day: Int, as_usual: Bool = false }
@@ -112,13 +113,14 @@ fn Source.rides(self, question: Question, midnight: Int) -> List<Ride> {
   for (bus, start) in @issue.buses_on(@day, @as_usual) {
     for at, on in bus.calls {
       if not (on.can_board and is_meant(on.stop, question.origin)) { continue }
-      off = bus.calls[at + 1..].first_where(
-        call => call.can_alight and is_meant(call.stop, question.destination)
-      ) else continue
+      later = bus.calls[at + 1..]
+      off = later.find_where(call => call.can_alight and is_meant(call.stop, question.destination))
+        else continue
       found.push(Ride {
         leaves: midnight + start + on.departs,
-        arrives: midnight + start + off.arrives,
+        arrives: midnight + start + later[off].arrives,
         route: route_names[bus.route],
+        via: later[..off].filter(call => call.can_board or call.can_alight).map(call => call.stop),
       })
     }
   }
@@ -144,12 +146,13 @@ fn compared_with(issues: [Issue], day: Int, since: Int?) -> Source? {
   none
 }
 
-// Lower is matched first: rides that are the same, then the nearest, and then the earliest. The
-// arrivals settle a tie between rides that leave together, as NOTES.md describes.
+// Lower is matched first: rides that are the same, then those with the same stops, then the
+// nearest, and then the earliest. The arrivals settle a tie between rides that leave together, as
+// NOTES.md describes.
 fn distance(was: Ride, now: Ride) -> List<Int> {
   (first, second) = if was.leaves <= now.leaves { (was, now) } else { (now, was) }
-  gap = if was == now { -1 } else { second.leaves - first.leaves }
-  [gap, first.leaves, -first.arrives, second.arrives]
+  kind = if was == now { 0 } else if was.via == now.via { 1 } else { 2 }
+  [kind, second.leaves - first.leaves, first.leaves, -first.arrives, second.arrives]
 }
 
 // Removes the best match from both lists, and returns it.
@@ -165,6 +168,12 @@ fn take_match(edit before: List<Ride>, edit after: List<Ride>) -> (Ride, Ride)? 
   (before.remove(best.0), after.remove(best.1))
 }
 
+// Rides that are the same all count as having the stops that sort last among them.
+fn Ride.going_one_way(self, all: [Ride]) -> Ride {
+  same = all.filter(other => other == Ride { ..self, via: other.via })
+  same.max_by(other => other.via) else panic("it's one of them")
+}
+
 fn Ride.span(self) -> Text { "{clock(@leaves)} to {clock(@arrives)}" }
 
 fn change_rows(issues: [Issue], question: Question) -> List<List<Text>> {
@@ -175,6 +184,10 @@ fn change_rows(issues: [Issue], question: Question) -> List<List<Text>> {
     before.append(earlier.rides(question, (day - question.day) * 1440))
     after.append(Source { issue, day }.rides(question, (day - question.day) * 1440))
   }
+
+  all = before + after
+  before = before.map(ride => ride.going_one_way(all))
+  after = after.map(ride => ride.going_one_way(all))
 
   var rows = List<(Int, List<Text>)>()
   while take_match(edit before, edit after) is some((was, now)) {
