@@ -52,6 +52,7 @@ The proofs start from exports that have been read, and from the stops that a rid
 **The store**
 - The difference between two lists of trips has all that changed and nothing else, and applying it to the first gives the second. It's empty exactly when they have the same trips, in any order. Trips hold no trip IDs.
 - An edition gives riders the trips that were imported, in their order, whatever was imported later. That supposes that the store gives back the differences and the order of trips that its import and the earlier ones worked out. Saving and reading those is only checked and tested.
+- An import saves its edition under the next number, with the dates that were worked out for it.
 - Apart from `rebuild`, the program writes files only by calls that can't replace or remove one. That `rebuild` refuses an existing folder is only tested.
 
 **Days**
@@ -81,5 +82,6 @@ The proofs about departures and changes go as far as the cells of the table that
 - Spelling times, the headings, the "Compared with" line, the note on another day's service, and laying out and printing the tables.
 - Answering for an uncovered day that a night trip runs into.
 - The two questions from end to end. All that they print is compared with a plain model, on drawn feeds with holidays, frequencies, overlapping editions, `--between` and `--since`.
+- That a garbled export is either refused or sealed, and causes no panic.
 - That new stop sequence numbers and orders of rows change no answer.
 - That an import which is killed, loses power or meets a failing disk leaves all of its edition or none, and that commands can run at the same time.

@@ -44,6 +44,11 @@ pub fn import_export(folder: Path, export: Export, published: Date, covers: Span
     last timetable_of(saved, saved.size()) returned shown and shown == export.timetable
   }
 
+  // The rules about days rely on an edition having the next number, and the dates that were given.
+  claim before Archive.save(saved) {
+    saved.editions().last() == Edition { number: saved.size(), published, covers }
+  }
+
   // Nobody is told that an export is sealed, even by an earlier import, unless the edition that
   // they're given has just been rebuilt to it.
   claim if succeeds {

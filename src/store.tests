@@ -106,3 +106,21 @@ test "an empty file is refused exactly when a missing one is" {
   files.swap_remove(file)
   expect if_empty == is_accepted(files)
 }
+
+const scraps = ["", "\"", "\"\"", ",", "\n", "\r\n", " ", "0", "1", "A", ":", "é", "\u{feff}"]
+
+test "a garbled export is refused, or else comes back exactly" (seed: u64) {
+  var rng = random.new(seed)
+  for _ in 0..20 {
+    var files = with_every_file()
+    name = files.keys()[rng.below(files.size)]
+    good = copy files[name]
+    at = rng.below(good.size + 1)
+    end = min(at + [0, 1, 8, good.size][rng.below(4)], good.size)
+    files[name] = concat([good[..at], scraps[rng.below(scraps.size)], good[end..]])
+    if not is_accepted(files) { continue }
+
+    number = add(files).header.edition.number
+    expect rebuild(archive.open("store"), number) == files
+  }
+}
