@@ -1,12 +1,15 @@
 # Notes
 
 ## Open questions about the spec
-- **Should an edition that hasn't started say what a stop's name means?** It does, since the owner asked for the store's latest published edition with that name. So next week's name already works this week. But if that edition gives a name to another stop ID, this week's answers under that name change wherever an edition lacks it, against rules 5 and 9. Preferring the editions that have started would prevent that.
-- **Should a removal in calendar_dates.txt count toward the dates of an export with no rows in calendar.txt?** It does, as the owner asked. So such an export that lists an earlier holiday still takes over days before its timetable starts, against rule 5, unless its dates are overridden.
+- **Should an edition that hasn't started say what a stop's name means?** It does, since the owner asked for the store's latest published edition with that name. So next week's name already works this week. But if that edition gives a name to another stop ID, this week's answers under that name change wherever an edition lacks it, against rules 5 and 9: they show the other stop's buses. Preferring the editions that have started would prevent that.
+- **Should a removal in calendar_dates.txt count toward the dates of an export with no rows in calendar.txt?** It does, as the owner asked. So such an export that lists an earlier holiday still takes over days before its timetable starts, against rule 5, unless its dates are overridden. Counting only added dates would prevent that.
+- **Should a row of calendar.txt that runs on no weekday count toward an export's dates?** It does, since the owner asked for the earliest and latest dates of its rows. So a holiday service that's listed for the whole year makes next week's export cancel this week's buses, against rule 5. Leaving such rows out would prevent that.
+- **Should a rider also hear what differs from last week?** A day is compared with the edition that the governing one replaced, unless the rider names the last that they saw. So against rule 4, nothing is reported when a short edition ends and an older one resumes, or when a timetable changes within one edition. A change also needs `--since` once a later edition repeats it, as when two imports with one publication date are both run again. The alternative is to compare with what really ran a week earlier.
+- **Should `--since` go by publication or by import?** By publication. So an older export that's imported late counts as seen, and its days have no changes, against rule 4. The alternative is to leave out later imports too.
+- **Should an export be refused if a trip has no stop times?** It isn't, and that trip never runs. So a stop_times.txt that's cut off at the end of a line cancels the remaining trips, until a whole export is imported.
 - **Should arrivals count when rides are matched?** Only stops and departures do. If two rides with the same route and stops leave together and both change, the slower of the earlier two is matched with the faster of the later two. Every old and new time is still shown.
 - **What does an export look like?** The spec doesn't say. It's taken to be an unzipped GTFS feed, which is what transit authorities publish.
 - **When is an edition published?** On the date given at its import, so an old export can be added late without displacing a newer one. Of two with the same date, the later import counts as later.
-- **What is a rider's journey compared with?** With the edition that the governing one replaced, unless the rider names the last edition that they saw.
 
 ## Rules that must always hold
 1. Every export that I imported comes back byte for byte.
@@ -22,8 +25,8 @@
 ## Other rules
 Importing
 - The publication date only orders editions. It isn't compared with today's, and an edition counts from its import.
-- An import seals nothing if its files and dates are those of the last edition with its publication date.
-- An export is refused if it has a subfolder, a link that leads out of it, a file whose name begins with `.partial-tree-of-`, an unknown or repeated ID, or a trip that goes back in time or runs past 99:59:59.
+- An import seals nothing if its files and dates are those of the last edition with its publication date. It fails if that edition is damaged, and doesn't repair it.
+- An export is refused if it has a subfolder, a link that leads out of it, a file whose name begins with `.partial-tree-of-`, a repeated ID, an unknown one other than a parent station, or a trip that goes back in time or runs past 99:59:59.
 - A file needs its columns even if it has no rows. An optional file that's blank counts as missing.
 - An import refuses a store that's the export's folder or inside it. An export may be inside the store.
 - Trips are matched if they have the same stops, with the same rules for boarding and alighting, and the same days of the week. Identical ones go first, and then the nearest starts, up to 30 minutes apart.
@@ -37,10 +40,12 @@ Departures
 - A day that no edition covers is an error, unless a trip from an earlier day runs into it.
 - Nothing departs from a trip's last stop, or where nobody may board.
 - Blank times are estimated evenly between the timed stops, and rounded down to whole minutes from the earlier one.
-- A trip in frequencies.txt is shown at every interval, even if its times aren't exact.
+- A trip in frequencies.txt is shown at every interval, even if its times aren't exact. Rows that overlap all run, and nothing limits how many vehicles they make.
+- The To column is the trip's headsign, or else its last stop. A stop_headsign isn't used.
 
 Changes
-- A journey is one ride, with no transfer. Rides are matched by their route's name and nearest departures, up to 30 minutes apart. Those that serve the same stops on the way are matched first, so an express stays an express. Of equally near pairs, the earlier goes first.
+- A journey is one ride, so one that needs a transfer always has no changes.
+- Rides are matched by their route's name and nearest departures, up to 30 minutes apart. Those that serve the same stops on the way are matched first, so an express stays an express. Of equally near pairs, the earlier goes first.
 - Other stops on the way, with the same departure and arrival, are no change. In matching, such rides all count as serving the stops whose IDs sort last.
 - A route's name is its short name, or else its long one, or else its ID. So if it has neither name, a new ID shows its rides as removed and added.
 - If no earlier edition covers the day, it's compared with the last such weekday that one covers. A service day with no such weekday has no changes.
@@ -48,6 +53,7 @@ Changes
 - `--between` includes both ends, and goes on into the next day if its end is before its start. A shift is shown if its old or its new time is inside.
 
 Stops
+- A name's case doesn't matter, but an ID's does. An ID comes before a name.
 - Headings repeat what the rider typed, and the From column gives each edition's own name.
 - A stop is refused if none of the editions that the question uses has it, under its name or its IDs. One that lacks it, when another has it, runs nothing from there, so its rides show as added or removed.
 - Only the latest published edition with a name says which IDs it means, even if those IDs are gone and an older edition's aren't.

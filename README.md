@@ -37,21 +37,21 @@ Build it with `stet build -o tmp/timetable`, and put tmp/ on your PATH. `store` 
 
 - An edition covers from the earliest start date in its calendar.txt to the latest end date. If that has no rows, it covers from the first date in calendar_dates.txt to the last. feed_info.txt overrides either, and `--first-day` and `--last-day` override that. Service that calendar_dates.txt adds outside calendar.txt's dates needs one of those overrides. An edition keeps the dates that it was sealed with.
 - A stop is an ID or a name, and a station stands for all of its stops. An edition that has no such stop uses the IDs that bear the name in the latest published edition that has it, so a renamed stop answers to its old name and its new one. A stop can't be followed if its name and ID both change, or while another stop keeps the name.
-- `changes` compares a day with the edition that governed it before. `--since 1` compares it with how things stood at edition 1. A time on the next or the previous day is shown as `00:10+1` or `23:55-1`.
+- `changes` compares a day with the edition that governed it before. `--since 1` compares it with edition 1 and those published before it, whenever they were imported. A time on the next or the previous day is shown as `00:10+1` or `23:55-1`.
 - A holiday is a date on which an edition's calendar_dates.txt removes a service that its calendar.txt runs. If a service day that isn't a holiday is compared with an earlier date that was, `changes` uses what calendar.txt alone runs on that date. For the day asked about, its second line then ends with "as if it weren't a holiday". A service that's given only by calendar_dates.txt can't be told from a holiday's, so its trips then show as added.
 - The exit code is 1 for a failure, and 2 for a wrong command line.
 
 ## The store
 Each edition is one checksummed file. It has the difference from the trips of the previous import, and what it takes to spell the export again: its IDs, its order of rows and its other files, compressed. A file that an earlier edition holds isn't stored twice. Reading an edition replays the differences up to it.
 
-On a generated feed of 100,000 trips (105 MB), an import takes about 4 seconds and 450 MB of memory, and a question about half a second. Its editions take from 10 KB, if only renumbered, to 900 KB, if also shuffled.
+On a generated feed of 100,000 trips (105 MB), an import takes about 4 seconds and 450 MB of memory, and a question about half a second. Its editions take from 10 KB, if only renumbered, to 900 KB, if also shuffled. Imports and questions slow down in step with all that has ever changed: after 52 editions that each changed all of 5,000 trips, `changes` takes 12 seconds.
 
 ## What's proved
 The proofs start from exports that have been read, and from the stops that a rider's words were taken to mean. They cover commands that finish, and don't rule out a panic.
 
 **The store**
 - The difference between two lists of trips has all that changed and nothing else, and applying it to the first gives the second. It's empty exactly when they have the same trips, in any order. Trips hold no trip IDs.
-- An edition gives riders the trips that were imported, in their order, whatever was imported later. That supposes that the store gives back the differences and the order of trips that its import and the earlier ones worked out. Saving and reading those is only checked and tested.
+- An edition gives riders the trips that were imported, in their order, whatever was imported later. That supposes that the store gives back the differences and the order of trips that its import and the earlier ones worked out. Saving and reading those, and its stops, routes, calendars and frequencies, is only checked and tested.
 - An import saves its edition under the next number, with the dates that were worked out for it.
 - Apart from `rebuild`, the program writes files only by calls that can't replace or remove one. That `rebuild` refuses an existing folder is only tested.
 
@@ -67,12 +67,12 @@ The proofs start from exports that have been read, and from the stops that a rid
 **Changes**
 - Within the rider's hours, each ride that the timetables lost or gained is reported, with its route, departure and arrival. No change is invented, and none is reported that's wholly outside those hours. That counts the service days from four days before the day asked about to two days after it.
 - A shift stays on its route, and moves the departure by 30 minutes at most.
-- No change is reported if each service day runs the same trips as the one that it's compared with, in any order, and under any trip, route or service IDs. That's for editions that list the same stops in the same order.
+- No change is reported if two editions have the same trips, in any order and under any trip or service IDs, and each service day runs the same ones as the day that it's compared with. That's for editions that give those trips the same route names and frequencies, and list the same stops in the same order.
 
 The proofs about departures and changes go as far as the cells of the table that ends the answer, which has one row for each departure or change.
 
 ## What's checked as it runs
-- Before an edition is saved, both its export and its timetable are read back from its own bytes, and compared with what was imported. It's proved that no import skips this, and that none says "Already sealed" without rebuilding that edition.
+- Before an edition is saved, both its export and its timetable are read back from its compressed parts, and compared with what was imported. It's proved that no import skips this, and that none says "Already sealed" without rebuilding that edition. A new edition's check is in memory, so reading its header back is only tested, and so is writing a rebuilt folder.
 - Whatever is read from the store is checked against its SHA-256, and so is a rebuilt export.
 - No trip or ride is matched twice.
 
