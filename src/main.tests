@@ -443,6 +443,25 @@ test "a list of holidays doesn't wipe out this week's buses" with scenarios {
   })
 }
 
+test "next week's holidays don't cancel this week's buses" with scenarios {
+  scenarios.run(main, autostart: false, () => {
+    var second = weekday_buses(11, 17)
+    if each(true, false) {
+      second["calendar.txt"].extend("holiday,0,0,0,0,0,0,0,20270101,20271231\n")
+    } else {
+      second.swap_remove("calendar.txt")
+      second["calendar_dates.txt"] =
+        exceptions_of([("work", 1, false), ("work", 11, true), ("work", 17, true)])
+    }
+
+    _ = publish(weekday_buses(4, 10), 1)
+    sealed = publish(second, 5)
+    expect output_of("store departures Alder 2027-01-06")
+      == "Departures from Alder on Wednesday 2027-01-06, edition 1\n{three_departures}"
+    expect sealed.starts_with("Sealed edition 2, covering 2027-01-11 to 2027-01-17.\n")
+  })
+}
+
 test "an export published ahead changes no answer before it starts, whatever holidays it lists" (
   runs: List<Run>,
   exceptions: List<Exception>,
