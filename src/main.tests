@@ -8,7 +8,7 @@ import ./feeds { Feed }
 import ./gtfs/tables { Files }
 import ./model { Issue, Question }
 import ./samples {
-  Exception, Run, ServiceId, calendar_header, calendar_of, consistent, exceptions_from,
+  Day, Exception, Run, ServiceId, calendar_header, calendar_of, consistent, exceptions_from,
   exceptions_of, gtfs_date, january, town, town_with,
 }
 
@@ -465,6 +465,8 @@ test "next week's holidays don't cancel this week's buses" with scenarios {
 test "an export published ahead changes no answer before it starts, whatever holidays it lists" (
   runs: List<Run>,
   exceptions: List<Exception>,
+  holiday_service_from: Day?,
+  runs_by_date: Bool,
 ) with scenarios {
   scenarios.run(main, autostart: false, () => {
     _ = publish(weekday_buses(4, 10), 1)
@@ -474,8 +476,22 @@ test "an export published ahead changes no answer before it starts, whatever hol
     answers = questions.map(question => run_command(question))
 
     var ahead = town_with(runs, 1)
-    ahead["calendar.txt"] = calendar_of(11, 17)
-    ahead["calendar_dates.txt"] = exceptions_from(exceptions)
+    if runs_by_date {
+      // A date that it added before the 11th would be its start.
+      opening =
+        [ServiceId.work, ServiceId.all].map(service => Exception { service, day: 11, runs: true })
+      ahead["calendar.txt"] = copy calendar_header.bytes
+      ahead["calendar_dates.txt"] =
+        exceptions_from(opening + exceptions.filter(row => row.day >= 11 or not row.runs))
+    } else {
+      ahead["calendar.txt"] = calendar_of(11, 17)
+      ahead["calendar_dates.txt"] = exceptions_from(exceptions)
+    }
+
+    if holiday_service_from is some(day) {
+      ahead["calendar.txt"].extend("extra,0,0,0,0,0,0,0,{gtfs_date(day)},20271231\n")
+    }
+
     _ = publish(ahead, 2)
     for index, question in questions { expect run_command(question) == answers[index] }
   })

@@ -1,5 +1,5 @@
 import /src/samples {
-  Day, Exception, calendar_header, exceptions_from, files_of, gtfs_date, january,
+  Day, Exception, calendar_header, consistent, exceptions_from, files_of, gtfs_date, january,
 }
 
 fn calendars(weekly: Str, dates: Str) -> Files {
@@ -36,24 +36,36 @@ test "feed_info.txt has the last word on the days that are covered" {
   expect bounds(Map()) == Bounds { first: none, last: none }
 }
 
-test "an export covers calendar.txt's dates, or calendar_dates.txt's if it has no rows" (
-  rows: List<(Day, Day)>,
-  exceptions: List<Exception>,
-) {
+// A generated row of calendar.txt. It runs on `weekdays`, where 0 is Monday, between its `ends`.
+type Weekday = Int where 0 <= it <= 6
+data Row { weekdays: List<Weekday>, ends: (Day, Day) }
+
+fn drawn_calendars(rows: [Row], exceptions: [Exception]) -> Files {
   var weekly = ""
-  for index, (a, b) in rows {
-    weekly.add("s{index},1,1,1,1,1,0,0,{gtfs_date(min(a, b))},{gtfs_date(max(a, b))}\n")
+  for index, row in rows {
+    flags = List.filled_by(7, day => if row.weekdays.any(each => each == day) { "1" } else { "0" })
+    (a, b) = row.ends
+    weekly.add("s{index},{flags.join(",")},{gtfs_date(min(a, b))},{gtfs_date(max(a, b))}\n")
   }
 
   var files = calendars(weekly, "")
   files["calendar_dates.txt"] = exceptions_from(exceptions)
-  dates = if rows.is_empty() {
-    exceptions.map(row => january(row.day))
+  files
+}
+
+test "an export covers the dates of its rows that have weekdays, or else those that it adds" (
+  rows: List<Row>,
+  exceptions: List<Exception>,
+) {
+  running = rows.filter(row => not row.weekdays.is_empty())
+  dates = if running.is_empty() {
+    consistent(exceptions).filter(row => row.runs).map(row => january(row.day))
   } else {
-    rows.map(row => january(row.0)) + rows.map(row => january(row.1))
+    running.map(row => january(row.ends.0)) + running.map(row => january(row.ends.1))
   }
 
-  expect bounds(files) == Bounds { first: dates.min(), last: dates.max() }
+  expect bounds(drawn_calendars(rows, exceptions))
+    == Bounds { first: dates.min(), last: dates.max() }
 }
 
 fn refusal(weekly: Str, dates: Str) -> Text {
