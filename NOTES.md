@@ -2,8 +2,6 @@
 
 ## Open questions about the spec
 - **Should an edition that hasn't started say what a stop's name means?** It does, since the owner asked for the store's latest published edition with that name. So next week's name already works this week. But if that edition gives a name to another stop ID, this week's answers under that name change wherever an edition lacks it, against rules 5 and 9: they show the other stop's buses. Preferring the editions that have started would prevent that.
-- **Should a removal in calendar_dates.txt count toward the dates of an export with no rows in calendar.txt?** It does, as the owner asked. So such an export that lists an earlier holiday still takes over days before its timetable starts, against rule 5, unless its dates are overridden. Counting only added dates would prevent that.
-- **Should a row of calendar.txt that runs on no weekday count toward an export's dates?** It does, since the owner asked for the earliest and latest dates of its rows. So a holiday service that's listed for the whole year makes next week's export cancel this week's buses, against rule 5. Leaving such rows out would prevent that.
 - **Should a rider also hear what differs from last week?** A day is compared with the edition that the governing one replaced, unless the rider names the last that they saw. So against rule 4, nothing is reported when a short edition ends and an older one resumes, or when a timetable changes within one edition. A change also needs `--since` once a later edition repeats it, as when two imports with one publication date are both run again. The alternative is to compare with what really ran a week earlier.
 - **Should `--since` go by publication or by import?** By publication. So an older export that's imported late counts as seen, and its days have no changes, against rule 4. The alternative is to leave out later imports too.
 - **Should an export be refused if a trip has no stop times?** It isn't, and that trip never runs. So a stop_times.txt that's cut off at the end of a line cancels the remaining trips, until a whole export is imported.
@@ -16,7 +14,7 @@
 2. A sealed edition never changes, and an import that's cut short leaves all of its edition or none.
 3. I'm never told of a change when the trips were only renumbered.
 4. I'm told of every change to my journey.
-5. Each service day is governed by the latest published edition that covers it, so one that's published ahead changes nothing before its timetable starts, whatever holidays it lists.
+5. Each service day is governed by the latest published edition that covers it, so one that's published ahead changes nothing before it starts. The holidays that it lists don't move its start, apart from those that it adds when no row of its calendar.txt runs on any day of the week.
 6. A trip that runs past midnight follows the edition of the day on which its service began.
 7. A damaged store gives me an error, and never a wrong timetable.
 8. Last week's holiday neither invents nor hides a change to my regular weekday bus.

@@ -35,7 +35,8 @@ Build it with `stet build -o tmp/timetable`, and put tmp/ on your PATH. `store` 
 
     $ timetable store rebuild 1 --out rebuilt && diff -r example/week1 rebuilt
 
-- An edition covers from the earliest start date in its calendar.txt to the latest end date. If that has no rows, it covers from the first date in calendar_dates.txt to the last. feed_info.txt overrides either, and `--first-day` and `--last-day` override that. Service that calendar_dates.txt adds outside calendar.txt's dates needs one of those overrides. An edition keeps the dates that it was sealed with.
+- An edition covers from the earliest start date to the latest end date among the rows of its calendar.txt that run on some day of the week. With no such row, it covers from the first date that calendar_dates.txt adds to the last that it adds, so there an added holiday still widens its dates. With neither, it has no dates of its own.
+- feed_info.txt overrides those dates, and `--first-day` and `--last-day` override that. Service that calendar_dates.txt adds outside them needs one of those overrides. An edition keeps the dates that it was sealed with.
 - A stop is an ID or a name, and a station stands for all of its stops. An edition that has no such stop uses the IDs that bear the name in the latest published edition that has it, so a renamed stop answers to its old name and its new one. A stop can't be followed if its name and ID both change, or while another stop keeps the name.
 - `changes` compares a day with the edition that governed it before. `--since 1` compares it with edition 1 and those published before it, whenever they were imported. A time on the next or the previous day is shown as `00:10+1` or `23:55-1`.
 - A holiday is a date on which an edition's calendar_dates.txt removes a service that its calendar.txt runs. If a service day that isn't a holiday is compared with an earlier date that was, `changes` uses what calendar.txt alone runs on that date. For the day asked about, its second line then ends with "as if it weren't a holiday". A service that's given only by calendar_dates.txt can't be told from a holiday's, so its trips then show as added.

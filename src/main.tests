@@ -462,6 +462,17 @@ test "next week's holidays don't cancel this week's buses" with scenarios {
   })
 }
 
+test "an export that runs nothing has no dates but those that it's given" with scenarios {
+  with_exports(() => {
+    write_file("first/calendar.txt", "{calendar_header}work,0,0,0,0,0,0,0,20270101,20271231\n")
+    write_file("first/calendar_dates.txt", exceptions_of([("all", 1, false)]))
+    expect run_command(import_first)
+      == refused("the export has no dates, so give --first-day and --last-day")
+    expect output_of("{import_first} --first-day 2027-01-04 --last-day 2027-01-10")
+      .starts_with("Sealed edition 1, covering 2027-01-04 to 2027-01-10.\n")
+  })
+}
+
 test "an export published ahead changes no answer before it starts, whatever holidays it lists" (
   runs: List<Run>,
   exceptions: List<Exception>,

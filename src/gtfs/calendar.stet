@@ -47,6 +47,10 @@ pub fn Service.weekdays(self) -> u8 {
   weekdays
 }
 
+fn Service.added_dates(self) -> List<Date> {
+  @exceptions.filter_map((day, runs) => if runs { day } else { none })
+}
+
 // Returns the services by their IDs.
 pub fn load(files: Files) -> Map<Text, Service> {
   var services = load_weekly(files)
@@ -97,17 +101,20 @@ fn load_weekly(files: Files) -> Map<Text, Service> {
 // The first and last days that an export speaks for. They're none if it doesn't say.
 pub data Bounds { first: Date?, last: Date? }
 
-// Takes each bound from feed_info.txt, or else from calendar.txt. calendar_dates.txt only counts if
-// calendar.txt has no rows, since it may list holidays far outside the timetable.
+// Takes each bound from feed_info.txt, or else from the rows of calendar.txt that run on some day
+// of the week. Added dates only count if there's no such row, since they may be holidays far
+// outside the timetable.
 pub fn bounds(files: Files) -> Bounds {
   services = load(files)
   var dates = List<Date>()
   for _, service in services {
-    if service.weekly is some(weekly) { dates.extend([weekly.span.first, weekly.span.last]) }
+    if service.weekly is some(weekly) and weekly.weekdays != 0 {
+      dates.extend([weekly.span.first, weekly.span.last])
+    }
   }
 
   if dates.is_empty() {
-    for _, service in services { dates.append(service.exceptions.keys()) }
+    for _, service in services { dates.append(service.added_dates()) }
   }
 
   var found = Bounds { first: dates.min(), last: dates.max() }
