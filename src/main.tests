@@ -122,6 +122,19 @@ test "a failed download of stop_times.txt doesn't cancel every bus" with scenari
   })
 }
 
+fn refused_for_empty_trip(id: Int) -> CommandResult {
+  refused("trip {id} has no row in stop_times.txt: if the file is whole, give --allow-empty-trips")
+}
+
+test "a download that's cut at a line's end doesn't cancel the remaining trips" with scenarios {
+  with_exports(() => {
+    header_and_first_trip = first_week["stop_times.txt"].utf8_lossy().lines()[..4].join("\n")
+    write_file("first/stop_times.txt", "{header_and_first_trip}\n")
+    expect run_command(import_first) == refused_for_empty_trip(2)
+    expect read_file_bytes("store/000001.edition") is none
+  })
+}
+
 test "an export is refused if a rebuild couldn't write one of its files" with scenarios {
   with_exports(() => {
     name = each(".partial-tree-of-feed", ".Partial-Tree-Of-")
