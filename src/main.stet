@@ -27,6 +27,13 @@ claim never uses files except [
 
 claim never uses io.save_new except [store.import_export]
 
+// A trip with no stop times is never sealed, unless the command line allows it.
+claim before store.import_export(_, export, _, _) {
+  export.has_stops_for_every_trip() or any cli.read<Options>(_, _, _, _, _) returned options {
+    options.command is :import(_, settings) and settings.allow_empty_trips
+  }
+}
+
 // Keeps the editions of a GTFS timetable, and tells riders what runs and what changed.
 data Options {
   store: cli.File,  // the folder that holds the editions
@@ -41,9 +48,10 @@ type Command =
   | changes(origin: Text, destination: Text, day: Date, Changes)  // print what changed on a journey
 
 data Import {
-  published: Date,   // the day on which the export was published
-  first_day: Date?,  // the first day that it covers, in place of the export's own
-  last_day: Date?,   // the last day that it covers, in place of the export's own
+  published: Date,          // the day on which the export was published
+  first_day: Date?,         // the first day that it covers, in place of the export's own
+  last_day: Date?,          // the last day that it covers, in place of the export's own
+  allow_empty_trips: Bool,  // accept trips that have no row in stop_times.txt
 }
 
 data Rebuild {

@@ -135,6 +135,39 @@ test "a download that's cut at a line's end doesn't cancel the remaining trips" 
   })
 }
 
+type StopPosition = Int where 0 <= it <= 2
+
+test "whichever stop times are lost, a trip with none is only sealed if that's allowed" (
+  rows_kept: [Set<StopPosition>; 4],
+) with scenarios {
+  // These are in the order of trips.txt, and stop_times.txt has three rows for each, from 11 up.
+  ids = [14, 11, 12, 13]
+  lines = second_week["stop_times.txt"].utf8_lossy().lines().map(line => "{line}\n")
+  var text = copy lines[0]
+  for index, id in ids {
+    for at in rows_kept[index] { text.add(lines[1 + 3 * (id - 11) + at]) }
+  }
+
+  with_exports(() => {
+    _ = output_of(import_first)
+    write_file("second/stop_times.txt", text)
+    var ran = run_command(import_second)
+    if rows_kept.find_where(rows => rows.is_empty()) is some(index) {
+      expect ran == refused_for_empty_trip(ids[index])
+      expect read_file_bytes("store/000002.edition") is none
+      ran = run_command("{import_second} --allow-empty-trips")
+      expect run_command(import_second) == refused_for_empty_trip(ids[index])
+    }
+
+    // Once it's sealed, it answers and rebuilds with no option.
+    expect ran.exit_code == 0 and ran.stdout.starts_with("Sealed edition 2,")
+    expect output_of("store departures A 2027-01-12").contains("08:03")
+      == (rows_kept[1].has(0) and rows_kept[1].size > 1)
+    _ = output_of("store changes A C 2027-01-12") + output_of("store rebuild 2 --out two")
+    expect read_file_bytes("two/stop_times.txt") == copy text.bytes
+  })
+}
+
 test "an export is refused if a rebuild couldn't write one of its files" with scenarios {
   with_exports(() => {
     name = each(".partial-tree-of-feed", ".Partial-Tree-Of-")

@@ -29,6 +29,10 @@ pub fn Export.of(take files: Files) -> Export {
   }
 }
 
+pub spec fn Export.has_stops_for_every_trip(self) -> Bool {
+  every trip in @timetable.trips { trip.pattern.stops.size > 0 }
+}
+
 pub data Imported { header: Header, is_new: Bool }
 
 // Seals an export as the store's next edition, unless that would only repeat an import.
