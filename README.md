@@ -37,6 +37,7 @@ Build it with `stet build -o tmp/timetable`, and put tmp/ on your PATH. `store` 
 
 - An edition covers from the earliest start date to the latest end date among the rows of its calendar.txt that run on some day of the week. With no such row, it covers from the first date that calendar_dates.txt adds to the last that it adds, so there an added holiday still widens its dates. With neither, it has no dates of its own.
 - feed_info.txt overrides those dates, and `--first-day` and `--last-day` override that. Service that calendar_dates.txt adds outside them needs one of those overrides. An edition keeps the dates that it was sealed with.
+- An export is refused if a trip has no row in stop_times.txt, as after a cut-off download. If it really has unused trips, import it with `--allow-empty-trips`. A cut that leaves every trip a row isn't noticed.
 - A stop is an ID or a name, and a station stands for all of its stops. An edition that has no such stop uses the IDs that bear the name in the latest published edition that has it, so a renamed stop answers to its old name and its new one. A stop can't be followed if its name and ID both change, or while another stop keeps the name.
 - `changes` compares a day with the edition that governed it before. `--since 1` compares it with edition 1 and those published before it, whenever they were imported. A time on the next or the previous day is shown as `00:10+1` or `23:55-1`.
 - A holiday is a date on which an edition's calendar_dates.txt removes a service that its calendar.txt runs. If a service day that isn't a holiday is compared with an earlier date that was, `changes` uses what calendar.txt alone runs on that date. For the day asked about, its second line then ends with "as if it weren't a holiday". A service that's given only by calendar_dates.txt can't be told from a holiday's, so its trips then show as added.
@@ -54,6 +55,7 @@ The proofs start from exports that have been read, and from the stops that a rid
 - The difference between two lists of trips has all that changed and nothing else, and applying it to the first gives the second. It's empty exactly when they have the same trips, in any order. Trips hold no trip IDs.
 - An edition gives riders the trips that were imported, in their order, whatever was imported later. That supposes that the store gives back the differences and the order of trips that its import and the earlier ones worked out. Saving and reading those, and its stops, routes, calendars and frequencies, is only checked and tested.
 - An import saves its edition under the next number, with the dates that were worked out for it.
+- A trip with no stop times is never sealed without `--allow-empty-trips`. Which trip the refusal names is only tested, and so is that the option lets the import through.
 - Apart from `rebuild`, the program writes files only by calls that can't replace or remove one. That `rebuild` refuses an existing folder is only tested.
 
 **Days**

@@ -78,6 +78,7 @@ Changes is cli.Cli {
 type Refusal =
   | no_edition(Int)
   | store_in_export
+  | empty_trip(Text)
   | no_dates
   | backward(first: Date, last: Date)
   | not_covered(Date)
@@ -88,6 +89,8 @@ Refusal is Shown {
     match self {
       :no_edition(number) => "there's no edition {number}"
       :store_in_export => "the store has to be outside the export's folder"
+      :empty_trip(id) =>
+        "trip {id} has no row in stop_times.txt: if the file is whole, give --allow-empty-trips"
       :no_dates => "the export has no dates, so give --first-day and --last-day"
       :backward(first, last) => "the edition would end on {last}, before it starts on {first}"
       :not_covered(day) => "no edition covers {day}"
@@ -102,6 +105,10 @@ fn import_folder(store_folder: Path, folder: Path, options: Import) -> Text {
   files = folders.load(folder)
   bounds = calendar.bounds(files)
   export = Export.of(files)
+  if not options.allow_empty_trips and export.first_empty_trip() is some(id) {
+    fail Refusal.empty_trip(id)
+  }
+
   first = options.first_day else bounds.first else fail Refusal.no_dates
   last = options.last_day else bounds.last else fail Refusal.no_dates
   if last < first { fail Refusal.backward(first, last) }

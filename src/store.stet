@@ -33,6 +33,14 @@ pub spec fn Export.has_stops_for_every_trip(self) -> Bool {
   every trip in @timetable.trips { trip.pattern.stops.size > 0 }
 }
 
+// The ID of the first trip in trips.txt that has no row in stop_times.txt.
+pub fn Export.first_empty_trip(self) -> Text? {
+  claim (result is none) == @has_stops_for_every_trip()
+
+  position = try @timetable.trips.find_where(trip => trip.pattern.stops.is_empty())
+  @timetable.listing.labels[position].id
+}
+
 pub data Imported { header: Header, is_new: Bool }
 
 // Seals an export as the store's next edition, unless that would only repeat an import.
