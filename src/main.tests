@@ -371,6 +371,19 @@ test "a rider who missed a week can ask for the changes since then" with scenari
   })
 }
 
+test "--since doesn't hide an export that was imported late" with scenarios {
+  scenarios.run(main, autostart: false, () => {
+    _ = publish(weekday_buses(4, 10), 2) + publish(weekday_buses(11, 17, [0, 60]), 1)
+    expect output_of("store changes Alder Cedar 2027-01-12 --since 1") == """
+      Changes from Alder to Cedar on Tuesday 2027-01-12, edition 2
+      Compared with edition 1 on 2027-01-05
+      Change   Route  Was             Now
+      removed  1      08:30 to 08:50
+
+      """
+  })
+}
+
 test "renumbering reports no change, whether or not the editions overlap" (
   runs: List<Run>,
   overlaps: Bool,
