@@ -111,8 +111,8 @@ pub fn service_days(editions: [Edition], day: Date, days_after: Size) -> List<Se
   found
 }
 
-// Whether a rider knew an edition: it was published no later than the last that they saw, or else
-// before the day's own.
+// Whether a rider knew an edition: it's the last that they saw, or was both published and imported
+// before that. If they name none, it was published before the day's own.
 pub spec fn was_seen(
   edition: Edition,
   editions: [Edition],
@@ -120,6 +120,7 @@ pub spec fn was_seen(
   last_seen: Int?,
 ) -> Bool {
   limit = editions.get((last_seen else day.edition) - 1) else return false
+  if last_seen is not none and edition.number > limit.number { return false }
   if edition.published != limit.published { return edition.published < limit.published }
   edition.number < limit.number or (edition.number == limit.number and last_seen is not none)
 }
@@ -131,6 +132,11 @@ pub fn expected(editions: [Edition], day: ServiceDay, last_seen: Int?) -> Servic
   // It's never a later day or another day of the week, and it takes the day's place.
   claim if result is some(earlier) {
     is_like(earlier.date, day.date) and earlier.offset == day.offset and not earlier.as_usual
+  }
+
+  // Nobody is taken to have seen an edition that was imported after the one that they name.
+  claim if last_seen is some(number) and result is some(earlier) {
+    earlier.edition <= editions[number - 1].number
   }
 
   // If the rider has seen any such day, there's one to compare with, and it's the latest.

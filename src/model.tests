@@ -132,7 +132,8 @@ fn Source.rides(self, question: Question, midnight: Int) -> List<Ride> {
 fn compared_with(issues: [Issue], day: Int, since: Int?) -> Source? {
   own = try governor(issues, day)
   seen = issues.filter(issue => match since {
-    some(number) => issue.rank() <= issues[number - 1].rank()
+    some(number) =>
+      issue.number == number or (issue.rank() < issues[number - 1].rank() and issue.number < number)
     none => issue.rank() < own.rank()
   })
 
