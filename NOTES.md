@@ -3,7 +3,6 @@
 ## Open questions about the spec
 - **Should an edition that hasn't started say what a stop's name means?** It does, since the owner asked for the store's latest published edition with that name. So next week's name already works this week. But if that edition gives a name to another stop ID, this week's answers under that name change wherever an edition lacks it, against rules 5 and 9: they show the other stop's buses. Preferring the editions that have started would prevent that.
 - **Should a rider also hear what differs from last week?** A day is compared with the edition that the governing one replaced, unless the rider names the last that they saw. So against rule 4, nothing is reported when a short edition ends and an older one resumes, or when a timetable changes within one edition. A change also needs `--since` once a later edition repeats it, as when two imports with one publication date are both run again. The alternative is to compare with what really ran a week earlier.
-- **Should `--since` go by publication or by import?** By publication. So an older export that's imported late counts as seen, and its days have no changes, against rule 4. The alternative is to leave out later imports too.
 - **Should arrivals count when rides are matched?** Only stops and departures do. If two rides with the same route and stops leave together and both change, the slower of the earlier two is matched with the faster of the later two. Every old and new time is still shown.
 - **What does an export look like?** The spec doesn't say. It's taken to be an unzipped GTFS feed, which is what transit authorities publish.
 - **When is an edition published?** On the date given at its import, so an old export can be added late without displacing a newer one. Of two with the same date, the later import counts as later.
@@ -19,6 +18,7 @@
 8. Last week's holiday neither invents nor hides a change to my regular weekday bus.
 9. Giving my stop a new name that no other stop has had never tells me that my buses changed.
 10. An export with a trip that has no stop times is never sealed unless I allow it.
+11. `--since` never takes me to have seen an edition that was imported after the one I name.
 
 ## Other rules
 Importing

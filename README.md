@@ -39,7 +39,7 @@ Build it with `stet build -o tmp/timetable`, and put tmp/ on your PATH. `store` 
 - feed_info.txt overrides those dates, and `--first-day` and `--last-day` override that. Service that calendar_dates.txt adds outside them needs one of those overrides. An edition keeps the dates that it was sealed with.
 - An export is refused if a trip has no row in stop_times.txt, as after a cut-off download. If it really has unused trips, import it with `--allow-empty-trips`. A cut that leaves every trip a row isn't noticed.
 - A stop is an ID or a name, and a station stands for all of its stops. An edition that has no such stop uses the IDs that bear the name in the latest published edition that has it, so a renamed stop answers to its old name and its new one. A stop can't be followed if its name and ID both change, or while another stop keeps the name.
-- `changes` compares a day with the edition that governed it before. `--since 1` compares it with edition 1 and those published before it, whenever they were imported. A time on the next or the previous day is shown as `00:10+1` or `23:55-1`.
+- `changes` compares a day with the edition that governed it before. `--since 1` compares it with edition 1 and those that were both published and imported before it. A time on the next or the previous day is shown as `00:10+1` or `23:55-1`.
 - A holiday is a date on which an edition's calendar_dates.txt removes a service that its calendar.txt runs. If a service day that isn't a holiday is compared with an earlier date that was, `changes` uses what calendar.txt alone runs on that date. For the day asked about, its second line then ends with "as if it weren't a holiday". A service that's given only by calendar_dates.txt can't be told from a holiday's, so its trips then show as added.
 - The exit code is 1 for a failure, and 2 for a wrong command line.
 
@@ -61,7 +61,7 @@ The proofs start from exports that have been read, and from the stops that a rid
 **Days**
 - A day is governed by the latest published edition that covers it. An import never takes over a day that it doesn't cover, or one that a later published edition governs. Neither question calls a covered day uncovered.
 - A trip runs on its calendar's weekdays and dates, apart from its exceptions. It sets out at every interval of its frequencies, or else once.
-- A service day is compared with the latest date that's itself or the same day of an earlier week, among those that the rider's editions cover, under the latest published of them that covers it. Those are the editions published before the day's own, or with `--since`, up to that one.
+- A service day is compared with the latest date that's itself or the same day of an earlier week, among those that the rider's editions cover, under the latest published of them that covers it. Those are the editions published before the day's own, or with `--since`, that one and those both published and imported before it. A later import never counts as seen.
 - That date's holiday is set aside exactly when it's another date, and the day itself isn't a holiday.
 
 **Departures**

@@ -125,9 +125,9 @@ pub spec fn was_seen(
   edition.number < limit.number or (edition.number == limit.number and last_seen is not none)
 }
 
-// What a rider expected of a service day, having seen the editions up to `last_seen`, or else those
-// that were published before the day's own. If none of them covers the date, it's the latest day
-// before it that they cover and that falls on the same day of the week.
+// What a rider expected of a service day, from the editions that `was_seen` says they knew. If none
+// of them covers the date, it's the latest day before it that they cover and that falls on the same
+// day of the week.
 pub fn expected(editions: [Edition], day: ServiceDay, last_seen: Int?) -> ServiceDay? {
   // It's never a later day or another day of the week, and it takes the day's place.
   claim if result is some(earlier) {
@@ -159,7 +159,8 @@ pub fn expected(editions: [Edition], day: ServiceDay, last_seen: Int?) -> Servic
   }
 
   seen = if last_seen is some(number) {
-    editions.filter(edition => not editions[number - 1].is_before(edition))
+    named = editions[number - 1]
+    editions.filter(edition => edition.number <= named.number and not named.is_before(edition))
   } else {
     editions.filter(edition => edition.is_before(editions[day.edition - 1]))
   }
