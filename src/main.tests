@@ -771,6 +771,27 @@ test "a renamed stop keeps its buses, under either name" with scenarios {
   })
 }
 
+test "a future edition doesn't take a stop's name early" with scenarios {
+  scenarios.run(main, autostart: false, () => {
+    var second = weekday_buses(11, 17, [0, 60]), third = weekday_buses(18, 24)
+    rename(edit second, "Alder", "Alder Road")
+    rename(edit third, "Alder", "Alder Road")
+    third["stops.txt"].extend("N,Alder,\n")
+    _ = publish(weekday_buses(4, 10), 1) + publish(second, 2) + publish(third, 3)
+
+    expect output_of("store departures Alder 2027-01-12") == """
+      Departures from Alder on Tuesday 2027-01-12, edition 2
+      Time   Route  To     From
+      08:00  1      Cedar  Alder Road
+      09:00  1      Cedar  Alder Road
+
+      """
+
+    expect output_of("store changes Alder Cedar 2027-01-12")
+      .ends_with("Now\nremoved  1      08:30 to 08:50\n")
+  })
+}
+
 // Seals a week of January, where week 0 begins on the 4th.
 fn seal_week(take files: Files, week: Int, published: Int) {
   (first, last) = (4 + 7 * week, 10 + 7 * week)
