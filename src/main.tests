@@ -838,8 +838,8 @@ test "new names never tell a rider that their buses changed" (
 // A week's stops, which may be missing. A bus leaves the stop "elm" for C at 08:00, and one leaves
 // "B" at 10:00. The station "S" holds B. One of the names is also an ID.
 type Name = elm | oak | ash
-type Published = Int where 1 <= it <= 3
-data Stops { elm: Name?, b: Name?, station: Name?, published: Published }
+type EarlyDay = Int where 1 <= it <= 3
+data Stops { elm: Name?, b: Name?, station: Name?, published: EarlyDay, imported: EarlyDay }
 
 fn Stops.places(self) -> List<(Text, Name)> {
   var places = List<(Text, Name)>()
@@ -873,18 +873,23 @@ fn Stops.bearing(self, wanted: Name) -> List<Text> {
   @places().filter(((_, name)) => name == wanted).map(((id, _)) => id)
 }
 
+// The positions of consecutive weeks, in the order of their imports.
+fn import_order(weeks: [Stops]) -> List<Int> {
+  List.filled_by(weeks.size, index => index).sorted_by(index => weeks[index].imported)
+}
+
 // A model of the places that a name means in one of these weeks.
-fn meant_by(weeks: [Stops], week: Stops, name: Name) -> List<(Text, Name)> {
+fn meant_by(weeks: [Stops], week: Stops, name: Name, week_asked: Int) -> List<(Text, Name)> {
   ids: List<Text> = if name == :elm and week.elm is not none {
     ["elm"]
   } else if not week.bearing(name).is_empty() {
     week.bearing(name)
   } else {
-    latest = weeks
-        .sorted_by(each => each.published)
-        .last_where(each => not each.bearing(name).is_empty())
-      else return []
-    latest.bearing(name)
+    having = import_order(weeks).filter(index => not weeks[index].bearing(name).is_empty())
+    started = having.filter(index => index <= week_asked)
+    source =
+      started.sorted_by(index => weeks[index].published).last() else having.first() else return []
+    weeks[source].bearing(name)
   }
 
   week.places()
@@ -893,14 +898,16 @@ fn meant_by(weeks: [Stops], week: Stops, name: Name) -> List<(Text, Name)> {
 
 test "stops are found as a model says, as their names come, go and move" (weeks: [Stops; 3])
     with Fs, Disk, FileInfo, FileControl = FakeDisk.new() {
-  for index, week in weeks { seal_week(week.export(), index, week.published) }
+  for index in import_order(weeks) {
+    seal_week(weeks[index].export(), index, weeks[index].published)
+  }
 
   sealed = archive.open("store")
   for name in Name.all {
     for index, week in weeks {
       // Friday's service days are all in its own week.
       friday = january(8 + 7 * index)
-      places = meant_by(weeks, week, name)
+      places = meant_by(weeks, week, name, index)
       if places.is_empty() {
         expect show_departures(sealed, name.name, friday) fails Refusal.no_stop(_)
         continue
@@ -913,8 +920,9 @@ test "stops are found as a model says, as their names come, go and move" (weeks:
         == leaving.map(((id, own)) => "{hour_from(id)}:00 1 Cedar {own.name.upper_ascii()}")
 
       // A week is only compared with the one before if that was published first.
-      if index == 0 or week.published < weeks[index - 1].published { continue }
-      was = meant_by(weeks, weeks[index - 1], name)
+      before = weeks.get(index - 1) else continue
+      if (week.published, week.imported) < (before.published, before.imported) { continue }
+      was = meant_by(weeks, before, name, index)
       printed = show_changes(sealed, name.name, "Cedar", friday, Changes { since: none })
       for (stop, minute) in [("elm", 8 * 60), ("B", 10 * 60)] {
         expect gained_at(printed, minute)
@@ -922,6 +930,56 @@ test "stops are found as a model says, as their names come, go and move" (weeks:
       }
     }
   }
+}
+
+// What both questions say of each name, on Mondays and Fridays before week `until`. A Monday's
+// answers use the week before too. Those that are refused are left out.
+fn answers_before(until: Int) -> Map<Text, Text> {
+  sealed = archive.open("store")
+  var answers = Map<Text, Text>()
+  for day in [4, 8, 11, 15][..2 * until] {
+    for name in Name.all {
+      {
+        answers["departures {name} {day}"] = show_departures(sealed, name.name, january(day))
+      } catch Refusal(_) {}
+
+      {
+        answers["changes {name} {day}"] =
+          show_changes(sealed, name.name, "Cedar", january(day), Changes { since: none })
+      } catch Refusal(_) {}
+    }
+  }
+
+  answers
+}
+
+fn check_earlier_answers_stay(weeks: [Stops]) {
+  io.make_folders("store")
+  for index in import_order(weeks) {
+    before = answers_before(index)
+    seal_week(weeks[index].export(), index, weeks[index].published)
+    after = answers_before(index)
+    for question, answer in before { expect after.get(question) == answer }
+  }
+}
+
+// Generated weeks lack too many stops for a name to move often, so these come from a seed.
+fn Stops.draw(edit rng: Rng) -> Stops {
+  names = List.filled_by(3, _ => Name.all.get(rng.below(4)))
+  Stops {
+    elm: names[0],
+    b: names[1],
+    station: names[2],
+    published: 1 + rng.below(3),
+    imported: 1 + rng.below(3),
+  }
+}
+
+test "an import changes no answer for a day before it starts, whatever it calls the stops" (
+  seed: u64,
+) with Fs, Disk, FileInfo, FileControl = FakeDisk.new() {
+  var rng = random.new(seed)
+  check_earlier_answers_stay(List.filled_by(3, _ => Stops.draw(edit rng)))
 }
 
 // One of two weeks that run a Sunday's bus on their holidays, and list each other's. Its weekday
