@@ -1,7 +1,7 @@
 # Notes
 
 ## Open questions about the spec
-- **Should an edition that hasn't started say what a stop's name means?** It does, since the owner asked for the store's latest published edition with that name. So next week's name already works this week. But if that edition gives a name to another stop ID, this week's answers under that name change wherever an edition lacks it, against rules 5 and 9: they show the other stop's buses. Preferring the editions that have started would prevent that.
+- **May an edition that hasn't started turn a stop's ID into another stop's name?** Not if that would change an answer. Say that a question uses two editions, and only one has the stop ID `X`. A future edition is then imported, and is the first to have the name `X`. The owner's rule for names would have the other edition show that stop's buses, against rules 5 and 12. So the future edition isn't asked there.
 - **Should a rider also hear what differs from last week?** A day is compared with the edition that the governing one replaced, unless the rider names the last that they saw. So against rule 4, nothing is reported when a short edition ends and an older one resumes, or when a timetable changes within one edition. A change also needs `--since` once a later edition repeats it, as when two imports with one publication date are both run again. The alternative is to compare with what really ran a week earlier.
 - **Should arrivals count when rides are matched?** Only stops and departures do. If two rides with the same route and stops leave together and both change, the slower of the earlier two is matched with the faster of the later two. Every old and new time is still shown.
 - **What does an export look like?** The spec doesn't say. It's taken to be an unzipped GTFS feed, which is what transit authorities publish.
@@ -19,6 +19,7 @@
 9. Giving my stop a new name that no other stop has had never tells me that my buses changed.
 10. An export with a trip that has no stop times is never sealed unless I allow it.
 11. `--since` never takes me to have seen an edition that was imported after the one I name.
+12. Importing an edition never changes the departures that I could already see for a day before it starts, whatever it calls my stop.
 
 ## Other rules
 Importing
@@ -55,4 +56,4 @@ Stops
 - A name's case doesn't matter, but an ID's does. An ID comes before a name.
 - Headings repeat what the rider typed, and the From column gives each edition's own name.
 - A stop is refused if none of the editions that the question uses has it, under its name or its IDs. One that lacks it, when another has it, runs nothing from there, so its rides show as added or removed.
-- Only the latest published edition with a name says which IDs it means, even if those IDs are gone and an older edition's aren't.
+- Only one edition says which IDs a name means where it's missing, even if those IDs are gone and another edition's aren't.

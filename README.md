@@ -38,7 +38,7 @@ Build it with `stet build -o tmp/timetable`, and put tmp/ on your PATH. `store` 
 - An edition covers from the earliest start date to the latest end date among the rows of its calendar.txt that run on some day of the week. With no such row, it covers from the first date that calendar_dates.txt adds to the last that it adds, so there an added holiday still widens its dates. With neither, it has no dates of its own.
 - feed_info.txt overrides those dates, and `--first-day` and `--last-day` override that. Service that calendar_dates.txt adds outside them needs one of those overrides. An edition keeps the dates that it was sealed with.
 - An export is refused if a trip has no row in stop_times.txt, as after a cut-off download. If it really has unused trips, import it with `--allow-empty-trips`. A cut that leaves every trip a row isn't noticed.
-- A stop is an ID or a name, and a station stands for all of its stops. An edition that has no such stop uses the IDs that bear the name in the latest published edition that has it, so a renamed stop answers to its old name and its new one. A stop can't be followed if its name and ID both change, or while another stop keeps the name.
+- A stop is an ID or a name, and a station stands for all of its stops. An edition that has no such stop uses the IDs that bear the name in the latest published edition that has it and starts on or before the day asked about, or else in the first imported edition that has it. So a renamed stop answers to its old name and its new one. A stop can't be followed if its name and ID both change, or while another stop keeps the name.
 - `changes` compares a day with the edition that governed it before. `--since 1` compares it with edition 1 and those that were both published and imported before it. A time on the next or the previous day is shown as `00:10+1` or `23:55-1`.
 - A holiday is a date on which an edition's calendar_dates.txt removes a service that its calendar.txt runs. If a service day that isn't a holiday is compared with an earlier date that was, `changes` uses what calendar.txt alone runs on that date. For the day asked about, its second line then ends with "as if it weren't a holiday". A service that's given only by calendar_dates.txt can't be told from a holiday's, so its trips then show as added.
 - The exit code is 1 for a failure, and 2 for a wrong command line.
@@ -82,6 +82,7 @@ The proofs about departures and changes go as far as the cells of the table that
 ## What's only tested
 - Reading GTFS and the command line, compressing, and choosing which rides or trips make a shift, by their stops and nearest times.
 - Finding the dates that an export covers, and the stops that an ID or a name means, after a renaming too. Each is compared with a simple model.
+- That an import changes no departures that riders could already see for a day before it starts, whatever it calls their stops.
 - Spelling times, the headings, the "Compared with" line, the note on another day's service, and laying out and printing the tables.
 - Answering for an uncovered day that a night trip runs into.
 - The two questions from end to end. All that they print is compared with a plain model, on drawn feeds with holidays, frequencies, overlapping editions, `--between` and `--since`.

@@ -127,10 +127,12 @@ fn timetables_for(sealed: Archive, days: [ServiceDay]) -> Map<Int, Timetable> {
 }
 
 // Checks that one of the timetables has a rider's stop. If any lacks it, it may have been renamed.
-fn known_stop(sealed: Archive, timetables: Map<Int, Timetable>, text: Str) -> Sought {
+fn known_stop(sealed: Archive, timetables: Map<Int, Timetable>, text: Str, day: Date) -> Sought {
   var stop = Sought { text }
-  if timetables.any((_, each) => each.stops_called(stop).is_empty()) {
-    stop.known_ids = store.latest_ids_named(sealed, text)
+  having = timetables.keys().filter(number => not timetables[number].stops_called(stop).is_empty())
+  if having.size < timetables.size {
+    sources = editions.naming_order(sealed.editions(), day, having.min())
+    stop.known_ids = store.ids_named(sealed, sources, text)
   }
 
   if timetables.all((_, each) => each.stops_called(stop).is_empty()) { fail Refusal.no_stop(text) }
@@ -155,7 +157,7 @@ fn show_departures(sealed: Archive, stop: Str, day: Date) -> Text {
   if days.is_empty() { fail Refusal.not_covered(day) }
 
   timetables = timetables_for(sealed, days)
-  found = riders.departures(timetables, days, known_stop(sealed, timetables, stop))
+  found = riders.departures(timetables, days, known_stop(sealed, timetables, stop, day))
   edition = editions.governing(sealed.editions(), day)
   if edition is none and found.is_empty() { fail Refusal.not_covered(day) }
   report.departures(stop, day, edition?.number, found)
@@ -176,7 +178,7 @@ fn show_changes(
       and result == text
       and date == day
       and number == editions.governing(sealed.editions(), day)?.number
-      and any known_stop(_, _, name) returned from {
+      and any known_stop(_, _, name, _) returned from {
         name == origin
           and told == journeys.changes_on(
             sealed.editions(),
@@ -200,7 +202,7 @@ fn show_changes(
   expected = now.filter_map(each => editions.expected(all, each, last_seen))
   timetables = timetables_for(sealed, now + expected)
   (start, end) =
-    (known_stop(sealed, timetables, origin), known_stop(sealed, timetables, destination))
+    (known_stop(sealed, timetables, origin, day), known_stop(sealed, timetables, destination, day))
   found = journeys.changes_on(all, timetables, start, end, day, options.between, last_seen)
 
   prove if editions.governing(all, day) is some(edition) {

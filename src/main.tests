@@ -878,26 +878,38 @@ fn import_order(weeks: [Stops]) -> List<Int> {
   List.filled_by(weeks.size, index => index).sorted_by(index => weeks[index].imported)
 }
 
+// A model of the week that says what a name means where it's missing. A question uses one or more
+// weeks, and is about the last of them.
+fn source_of(weeks: [Stops], name: Name, used: [Int]) -> Int? {
+  order = import_order(weeks)
+  having = order.filter(index => not weeks[index].bearing(name).is_empty())
+  started = having.filter(index => index <= used[used.size - 1])
+  if not started.is_empty() {
+    return started.sorted_by(index => weeks[index].published).last()
+  }
+
+  first = try having.first()
+  earlier = order[..try order.find(first)]
+  was_an_id =
+    name == :elm and earlier.any(index => used.has(index) and weeks[index].elm is not none)
+  if was_an_id { none } else { first }
+}
+
 // A model of the places that a name means in one of these weeks.
-fn meant_by(weeks: [Stops], week: Stops, name: Name, week_asked: Int) -> List<(Text, Name)> {
+fn meant_by(weeks: [Stops], week: Stops, name: Name, used: [Int]) -> List<(Text, Name)> {
   ids: List<Text> = if name == :elm and week.elm is not none {
     ["elm"]
   } else if not week.bearing(name).is_empty() {
     week.bearing(name)
   } else {
-    having = import_order(weeks).filter(index => not weeks[index].bearing(name).is_empty())
-    started = having.filter(index => index <= week_asked)
-    source =
-      started.sorted_by(index => weeks[index].published).last() else having.first() else return []
-    weeks[source].bearing(name)
+    weeks[source_of(weeks, name, used) else return []].bearing(name)
   }
 
   week.places()
     .filter(((id, _)) => ids.has(id) or (id == "B" and week.station is not none and ids.has("S")))
 }
 
-test "stops are found as a model says, as their names come, go and move" (weeks: [Stops; 3])
-    with Fs, Disk, FileInfo, FileControl = FakeDisk.new() {
+fn check_stops_against_model(weeks: [Stops]) {
   for index in import_order(weeks) {
     seal_week(weeks[index].export(), index, weeks[index].published)
   }
@@ -907,7 +919,7 @@ test "stops are found as a model says, as their names come, go and move" (weeks:
     for index, week in weeks {
       // Friday's service days are all in its own week.
       friday = january(8 + 7 * index)
-      places = meant_by(weeks, week, name, index)
+      places = meant_by(weeks, week, name, [index])
       if places.is_empty() {
         expect show_departures(sealed, name.name, friday) fails Refusal.no_stop(_)
         continue
@@ -922,14 +934,37 @@ test "stops are found as a model says, as their names come, go and move" (weeks:
       // A week is only compared with the one before if that was published first.
       before = weeks.get(index - 1) else continue
       if (week.published, week.imported) < (before.published, before.imported) { continue }
-      was = meant_by(weeks, before, name, index)
+      was = meant_by(weeks, before, name, [index - 1, index])
+      now = meant_by(weeks, week, name, [index - 1, index])
       printed = show_changes(sealed, name.name, "Cedar", friday, Changes { since: none })
       for (stop, minute) in [("elm", 8 * 60), ("B", 10 * 60)] {
         expect gained_at(printed, minute)
-          == places.count(((id, _)) => id == stop) - was.count(((id, _)) => id == stop)
+          == now.count(((id, _)) => id == stop) - was.count(((id, _)) => id == stop)
       }
     }
   }
+}
+
+test "stops are found as a model says, as their names come, go and move" (weeks: [Stops; 3])
+    with Fs, Disk, FileInfo, FileControl = FakeDisk.new() {
+  check_stops_against_model(weeks)
+}
+
+// Generated weeks lack too many stops for a name to move often, so these come from a seed.
+fn draw_weeks(seed: u64) -> List<Stops> {
+  var rng = random.new(seed)
+  List.filled_by(3, _ => Stops {
+    elm: Name.all.get(rng.below(4)),
+    b: Name.all.get(rng.below(4)),
+    station: Name.all.get(rng.below(4)),
+    published: 1 + rng.below(3),
+    imported: 1 + rng.below(3),
+  })
+}
+
+test "stops are found as a model says, when most weeks have them" (seed: u64)
+    with Fs, Disk, FileInfo, FileControl = FakeDisk.new() {
+  check_stops_against_model(draw_weeks(seed))
 }
 
 // What both questions say of each name, on Mondays and Fridays before week `until`. A Monday's
@@ -963,23 +998,17 @@ fn check_earlier_answers_stay(weeks: [Stops]) {
   }
 }
 
-// Generated weeks lack too many stops for a name to move often, so these come from a seed.
-fn Stops.draw(edit rng: Rng) -> Stops {
-  names = List.filled_by(3, _ => Name.all.get(rng.below(4)))
-  Stops {
-    elm: names[0],
-    b: names[1],
-    station: names[2],
-    published: 1 + rng.below(3),
-    imported: 1 + rng.below(3),
-  }
-}
-
 test "an import changes no answer for a day before it starts, whatever it calls the stops" (
   seed: u64,
 ) with Fs, Disk, FileInfo, FileControl = FakeDisk.new() {
-  var rng = random.new(seed)
-  check_earlier_answers_stay(List.filled_by(3, _ => Stops.draw(edit rng)))
+  check_earlier_answers_stay(draw_weeks(seed))
+}
+
+test "a future edition doesn't take over a stop's ID by using it as a name"
+    with Fs, Disk, FileInfo, FileControl = FakeDisk.new() {
+  without_id = Stops { elm: none, b: :oak, station: none, published: 1, imported: 1 }
+  (with_id, future) = (Stops { ..without_id, elm: :ash }, Stops { ..without_id, b: :elm })
+  check_earlier_answers_stay(each([with_id, without_id, future], [without_id, with_id, future]))
 }
 
 // One of two weeks that run a Sunday's bus on their holidays, and list each other's. Its weekday

@@ -205,11 +205,10 @@ fn timetable_of(store: Archive, number: Int) -> Timetable {
   Timetable { listing: listing.load(files), trips: found }
 }
 
-// The IDs of the stops that bear a name in the latest published edition that has it, if any does.
-pub fn latest_ids_named(store: Archive, name: Str) -> Set<Text> {
-  var latest_first = store.editions(), searched = Set<Digest>()
-  latest_first.sort_with((a, b) => b.is_before(a))
-  for edition in latest_first {
+// The IDs of the stops that bear a name in the first of `sources` that has it, if any does.
+pub fn ids_named(store: Archive, sources: [Edition], name: Str) -> Set<Text> {
+  var searched = Set<Digest>()
+  for edition in sources {
     // Editions tend to share their stops, and a name that's mistyped is looked for in all of them.
     part = store.header(edition.number).files[listing.stops_file]
     if searched.has(part.digest) { continue }
