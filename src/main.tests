@@ -132,6 +132,8 @@ test "a download that's cut at a line's end doesn't cancel the remaining trips" 
     write_file("first/stop_times.txt", "{header_and_first_trip}\n")
     expect run_command(import_first) == refused_for_empty_trip(2)
     expect read_file_bytes("store/000001.edition") is none
+    expect output_of("{import_first} --allow-empty-trips")
+      == "Sealed edition 1, covering 2027-01-04 to 2027-01-31.\n4 trips: 4 added, 0 removed, 0 shifted.\n"
   })
 }
 
@@ -1099,6 +1101,77 @@ test "holidays, a cancelled bus and a renamed stop in one fortnight" with scenar
       Time   Route  To     From
       08:10  4      Cedar  Birch Road
       09:10  4      Cedar  Birch Road
+
+      """
+  })
+}
+
+// The buses of `holiday_week`, with a Sunday's that only runs on two of the year's holidays.
+fn week_with_yearly_holidays(first: Int, minutes: [Int]) -> Files {
+  var files = holiday_week(first, minutes)
+  files["calendar.txt"] = calendar_of(first, first + 6)
+  files["calendar.txt"].extend("sunday,0,0,0,0,0,0,0,20270101,20271231\n")
+  files["calendar_dates.txt"] = exceptions_of([("sunday", 1, true), ("sunday", 151, true)])
+  files
+}
+
+// January 18 to 22, by calendar_dates.txt alone. The name Alder has gone to a new stop.
+fn week_with_new_alder() -> Files {
+  var files = holiday_week(18, [0, 60])
+  files.swap_remove("calendar.txt")
+  files["calendar_dates.txt"] =
+    exceptions_of([1, 18, 19, 20, 21, 22, 151].map(day => ("work", day, 18 <= day <= 22)))
+  rename(edit files, "Alder", "Alder Road")
+  files["stops.txt"].extend("N,Alder,\n")
+
+  // Its bus takes the place of the Sunday's, which is the last trip.
+  files["trips.txt"] = files["trips.txt"].replace("sunday", "work")
+  others = files["stop_times.txt"].cut_bytes("18120,").0
+  files["stop_times.txt"] = concat([others, "18120,12:00:00,,N,1,\n18120,12:10:00,,C,2,\n"])
+  files
+}
+
+test "a year's holidays, a late import and a name that moves in three weeks" with scenarios {
+  scenarios.run(main, autostart: false, () => {
+    var second = week_with_yearly_holidays(11, [0, 60])
+    rename(edit second, "Alder", "Alder Road")
+    sealed = [
+      publish(week_with_yearly_holidays(4, [0, 30, 60]), 1),
+      publish(second, -1),  // Day -1 is December 30.
+      publish(week_with_new_alder(), 5),
+    ]
+    expect sealed.join("") == """
+      Sealed edition 1, covering 2027-01-04 to 2027-01-10.
+      4 trips: 4 added, 0 removed, 0 shifted.
+      Sealed edition 2, covering 2027-01-11 to 2027-01-17.
+      3 trips: 0 added, 1 removed, 0 shifted.
+      Sealed edition 3, covering 2027-01-18 to 2027-01-22.
+      3 trips: 1 added, 1 removed, 0 shifted.
+
+      """
+
+    expect output_of("store departures Alder 2027-01-12") == """
+      Departures from Alder on Tuesday 2027-01-12, edition 2
+      Time   Route  To     From
+      08:00  4      Cedar  Alder Road
+      09:00  4      Cedar  Alder Road
+
+      """
+
+    expect output_of("store changes Alder Cedar 2027-01-12 --since 1") == """
+      Changes from Alder to Cedar on Tuesday 2027-01-12, edition 2
+      Compared with edition 1 on 2027-01-05
+      Change   Route  Was             Now
+      removed  4      08:30 to 08:50
+
+      """
+
+    expect output_of("store departures 'Alder Road' 2027-01-06") == """
+      Departures from Alder Road on Wednesday 2027-01-06, edition 1
+      Time   Route  To     From
+      08:00  4      Cedar  Alder
+      08:30  4      Cedar  Alder
+      09:00  4      Cedar  Alder
 
       """
   })
