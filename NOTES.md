@@ -2,16 +2,12 @@
 
 ## Open questions about the spec
 - **May an edition that hasn't started turn a stop's ID into another stop's name?** Not if that would change an answer. Say that a question uses two editions, and only one has the stop ID `X`. A future edition is then imported, and is the first to have the name `X`. The owner's rule for names would have the other edition show that stop's buses, against rules 5 and 12. So the future edition isn't asked there.
-- **Should a rider also hear what differs from last week?** A day is compared with the edition that the governing one replaced, unless the rider names the last that they saw. So against rule 4, nothing is reported when a short edition ends and an older one resumes, or when a timetable changes within one edition. A change also needs `--since` once a later edition repeats it, as when two imports with one publication date are both run again. The alternative is to compare with what really ran a week earlier.
-- **Should arrivals count when rides are matched?** Only stops and departures do. If two rides with the same route and stops leave together and both change, the slower of the earlier two is matched with the faster of the later two. Every old and new time is still shown.
-- **What does an export look like?** The spec doesn't say. It's taken to be an unzipped GTFS feed, which is what transit authorities publish.
-- **When is an edition published?** On the date given at its import, so an old export can be added late without displacing a newer one. Of two with the same date, the later import counts as later.
 
 ## Rules that must always hold
 1. Every export that I imported comes back byte for byte.
 2. A sealed edition never changes, and an import that's cut short leaves all of its edition or none.
 3. I'm never told of a change when the trips were only renumbered.
-4. I'm told of every change to my journey.
+4. I'm told of every change to my journey between the editions that are compared.
 5. Each service day is governed by the latest published edition that covers it, so one that's published ahead changes nothing before it starts. The holidays that it lists don't move its start, apart from those that it adds when no row of its calendar.txt runs on any day of the week.
 6. A trip that runs past midnight follows the edition of the day on which its service began.
 7. A damaged store gives me an error, and never a wrong timetable.
@@ -23,6 +19,7 @@
 
 ## Other rules
 Importing
+- An export is unzipped GTFS, and is published on the date given at its import. Of two with the same date, the later import counts as later.
 - The publication date only orders editions. It isn't compared with today's, and an edition counts from its import.
 - An import seals nothing if its files and dates are those of the last edition with its publication date. It fails if that edition is damaged, and doesn't repair it.
 - An export is refused if it has a subfolder, a link that leads out of it, a file whose name begins with `.partial-tree-of-`, a repeated ID, an unknown one other than a parent station, or a trip that goes back in time or runs past 99:59:59.
@@ -44,8 +41,10 @@ Departures
 - The To column is the trip's headsign, or else its last stop. A stop_headsign isn't used.
 
 Changes
+- `changes` compares editions, not weeks.
 - A journey is one ride, so one that needs a transfer always has no changes.
 - Rides are matched by their route's name and nearest departures, up to 30 minutes apart. Those that serve the same stops on the way are matched first, so an express stays an express. Of equally near pairs, the earlier goes first.
+- Arrivals don't count in matching. If two rides with the same route and stops leave together and both change, the slower of the earlier two is matched with the faster of the later two. Every old and new time is still shown.
 - Other stops on the way, with the same departure and arrival, are no change. In matching, such rides all count as serving the stops whose IDs sort last.
 - A route's name is its short name, or else its long one, or else its ID. So if it has neither name, a new ID shows its rides as removed and added.
 - If no earlier edition covers the day, it's compared with the last such weekday that one covers. A service day with no such weekday has no changes.
