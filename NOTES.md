@@ -1,7 +1,7 @@
 # Notes
 
 ## Open questions about the spec
-- **May an edition that hasn't started turn a stop's ID into another stop's name?** Not if that would change an answer. Say that a question uses two editions, and only one has the stop ID `X`. A future edition is then imported, and is the first to have the name `X`. The owner's rule for names would have the other edition show that stop's buses, against rules 5 and 12. So the future edition isn't asked there.
+- **Is a day usual if the night bus that runs into it comes from an uncovered day?** Say that a Sunday's bus usually leaves at 00:10 on Monday, and no edition covers next Sunday. The owner says that an uncovered service day has no changes, so Monday can still be listed as usual, though nothing says whether that bus runs. Rule 13 is read that way.
 
 ## Rules that must always hold
 1. Every export that I imported comes back byte for byte.
@@ -16,6 +16,8 @@
 10. An export with a trip that has no stop times is never sealed unless I allow it.
 11. `--since` never takes me to have seen an edition that was imported after the one I name.
 12. Importing an edition never changes the departures that I could already see for a day before it starts, whatever it calls my stop.
+13. An outlook accounts for every day that I ask about, and never calls one usual if a ride in my hours differs from the usual service.
+14. Republishing the latest published edition with only its trips renumbered never changes my outlook.
 
 ## Other rules
 Importing
@@ -51,8 +53,18 @@ Changes
 - A day that's itself a holiday, or that's compared with the same date in an earlier edition, is compared with what really ran. One removed service makes a holiday, even if it has no trips on the rider's journey.
 - `--between` includes both ends, and goes on into the next day if its end is before its start. A shift is shown if its old or its new time is inside.
 
+Outlook
+- Each weekday's usual service is that of the latest covered date before the outlook's first day that falls on it. Of the editions that cover that date, it's from the latest published before the date, or else the earliest published. A holiday there is always set aside.
+- Each service day is compared with its weekday's usual service, even one that isn't asked about or comes before the first day. One that's uncovered, or has no usual service, has no changes.
+- A ride is in the rider's hours whichever service day it belongs to, even one with no usual service.
+- The editions that an outlook uses are those that govern from four days before each day asked about to two days after it, and those of these service days' usual services.
+- `--days` takes its names in lower case, with no spaces. Repeating one makes no difference.
+- An outlook is refused if no day asked about is covered, even if a night trip runs into one. So is one whose weeks go past 9999-12-31.
+
 Stops
 - A name's case doesn't matter, but an ID's does. An ID comes before a name.
 - Headings repeat what the rider typed, and the From column gives each edition's own name.
 - A stop is refused if none of the editions that the question uses has it, under its name or its IDs. One that lacks it, when another has it, runs nothing from there, so its rides show as added or removed.
 - Only one edition says which IDs a name means where it's missing, even if those IDs are gone and another edition's aren't.
+- An edition that hasn't started doesn't turn a stop's ID into another stop's name. If a question uses an edition that has the ID `X`, no edition that was imported after it and starts after the day asked about says what `X` means where it's missing.
+- In an outlook, the day asked about is its first day. An edition that has a stop under the rider's ID or name still uses its own, even if it starts later.
