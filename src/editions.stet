@@ -182,3 +182,50 @@ pub fn expected(editions: [Edition], day: ServiceDay, last_seen: Int?) -> Servic
   edition = governing(seen, date) else panic("one of them covers the date")
   ServiceDay { edition: edition.number, date, offset: day.offset }
 }
+
+// The edition that riders had on a past date: the latest that was published before it, of those
+// that cover it, or else the earliest. So an export that reaches back doesn't alter what they rode.
+pub fn ridden(editions: [Edition], date: Date) -> Edition? {
+  claim (result is none) == every edition in editions { not edition.covers.has(date) }
+  claim if result is some(chosen) { editions.has(chosen) and chosen.covers.has(date) }
+  claim if result is some(chosen) {
+    every other in editions {
+      if other.covers.has(date) and other.published < date {
+        chosen.published < date and not chosen.is_before(other)
+      }
+    }
+  }
+
+  claim if result is some(chosen) and date <= chosen.published {
+    every other in editions { not (other.covers.has(date) and other.is_before(chosen)) }
+  }
+
+  covering = editions.filter(edition => edition.covers.has(date))
+  governing(covering.filter(edition => edition.published < date), date)
+    else covering.min_by(edition => (edition.published, edition.number))
+}
+
+// What riders last rode on a service day's weekday, before `start`. It takes the day's place.
+pub fn last_ridden(editions: [Edition], day: ServiceDay, start: Date) -> ServiceDay? {
+  claim if result is some(earlier) {
+    earlier.date < start
+      and earlier.date.weekday() == day.date.weekday()
+      and ridden(editions, earlier.date)?.number == earlier.edition
+      and earlier.offset == day.offset
+  }
+
+  // If an edition covers any such date, there's one, and it's the latest.
+  claim every edition in editions {
+    every date: Date {
+      if edition.covers.has(date) and date < start and date.weekday() == day.date.weekday() {
+        result is some(earlier) and date <= earlier.date
+      }
+    }
+  }
+
+  days_back = 7 - (day.date.weekday() - start.weekday()).floor_mod(7)
+  latest = try start.plus_days(-days_back)
+  date = try editions.filter_map(edition => edition.covers.last_day_like(latest)).max()
+  edition = ridden(editions, date) else panic("one of them covers the date")
+  ServiceDay { edition: edition.number, date, offset: day.offset }
+}

@@ -51,3 +51,29 @@ test "a rider who missed an edition can look further back" {
   expect compared_with(editions, 20, last_seen: 3) == (3, 20)
   expect compared_with(editions, 20, last_seen: 2) == (2, 20)
 }
+
+// The edition and the day of January that were last ridden on `day`'s weekday, before `start`.
+fn last_rode(editions: [Edition], day: Int, start: Int) -> (Int, Int)? {
+  service = ServiceDay { edition: 1, date: january(day), offset: 0 }
+  found = try last_ridden(editions, service, january(start))
+  (found.edition, Int(found.date.day))
+}
+
+test "a weekday was last ridden on its latest covered date before the start" {
+  editions = [edition(1, 1, 4, 12), edition(2, 2, 18, 31)]
+  expect last_rode(editions, 25, start: 18) == (1, 11)
+  expect last_rode(editions, 25, start: 19) == (2, 18)
+  expect last_rode(editions, 17, start: 18) == (1, 10)
+  expect last_rode(editions, 4, start: 19) == (2, 18)
+  expect last_rode(editions, 13, start: 6) is none
+}
+
+test "an export that reaches back doesn't alter what was ridden" {
+  editions = [edition(1, 1, 4, 31), edition(2, 5, 4, 31), edition(3, 5, 4, 31)]
+  expect [11, 12, 13].map(day => last_rode(editions, day, start: 11)?.0 else 0) == [1, 1, 3]
+}
+
+test "a date that no edition was published in time for goes by the earliest" {
+  editions = [edition(1, 9, 4, 31), edition(2, 8, 4, 31), edition(3, 8, 4, 31), edition(4, 1, 5, 6)]
+  expect last_rode(editions, 11, start: 11) == (2, 4)
+}
