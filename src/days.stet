@@ -1,4 +1,4 @@
-// Runs of days.
+// Runs of days, and days of the week.
 import time { Date }
 
 // Both ends are included.
@@ -22,3 +22,30 @@ pub fn Span.last_day_like(self, day: Date) -> Date? {
   candidate = try day.plus_days(-7 * weeks)
   if @has(candidate) { candidate } else { none }
 }
+
+type Weekday = mon | tue | wed | thu | fri | sat | sun
+
+// Some days of the week. Monday is 1.
+pub data Weekdays { numbers: List<Int> }
+
+pub const whole_week = Weekdays { numbers: [1, 2, 3, 4, 5, 6, 7] }
+
+pub fn Weekdays.has(self, day: Date) -> Bool { @numbers.has(day.weekday()) }
+
+pub Weekdays is Shown, FromText {
+  misfit = "must be days of the week, as in mon,tue,wed,thu,fri,sat,sun"
+
+  fn text(self) -> Text {
+    @numbers.map(number => Weekday.all[number - 1].name).join(",")
+  }
+
+  fn read(text: Str) -> Weekdays? {
+    var numbers = List<Int>()
+    for name in text.split(',') { numbers.push(Int(try Weekday.from_name(name)) + 1) }
+    Weekdays { numbers }
+  }
+}
+
+expect Weekdays.read("mon,tue,wed,thu,fri,sat,sun") == whole_week
+expect Weekdays.read("sun,tue") == Weekdays { numbers: [7, 2] }
+expect Weekdays.read(each("", "mon,", ",mon", "Mon", "monday", "mon, tue", "mon-fri", "1")) is none

@@ -3,11 +3,12 @@ import cli
 import io
 import time { Date }
 import ./archive { Archive }
-import ./days { Span }
+import ./days { Span, Weekdays }
 import ./editions { ServiceDay }
 import ./gtfs/calendar
 import ./gtfs/folders
 import ./journeys
+import ./outlook
 import ./report
 import ./riders
 import ./store { Export }
@@ -46,6 +47,7 @@ type Command =
   | rebuild(edition: Int, Rebuild)  // write out the export that an edition came from
   | departures(stop: Text, day: Date)  // print what leaves a stop on a day
   | changes(origin: Text, destination: Text, day: Date, Changes)  // print what changed on a journey
+  | outlook(origin: Text, destination: Text, day: Date, Outlook)  // print how coming days differ
 
 data Import {
   published: Date,          // the day on which the export was published
@@ -63,6 +65,14 @@ data Changes {
   since: Int?,                        // the last edition that you saw
 }
 
+data Outlook {
+  weeks: WeekCount = 4,               // how many weeks to ask about, from 1 to 12
+  days: Weekdays = days.whole_week,   // the days of the week on which you ride
+  between: Window = times.whole_day,  // when you usually leave
+}
+
+type WeekCount = Int where 1 <= it <= 12
+
 Options is cli.Cli { store as "STORE", command as "COMMAND" }
 
 Import is cli.Cli {
@@ -75,6 +85,10 @@ Changes is cli.Cli {
   between as "--between HH:MM-HH:MM", since as "--since EDITION"
 }
 
+Outlook is cli.Cli {
+  weeks as "--weeks N", days as "--days mon,tue,...", between as "--between HH:MM-HH:MM"
+}
+
 type Refusal =
   | no_edition(Int)
   | store_in_export
@@ -82,6 +96,8 @@ type Refusal =
   | no_dates
   | backward(first: Date, last: Date)
   | not_covered(Date)
+  | none_covered
+  | past_last_date
   | no_stop(Text)
 
 Refusal is Shown {
@@ -94,6 +110,8 @@ Refusal is Shown {
       :no_dates => "the export has no dates, so give --first-day and --last-day"
       :backward(first, last) => "the edition would end on {last}, before it starts on {first}"
       :not_covered(day) => "no edition covers {day}"
+      :none_covered => "no edition covers the days asked about"
+      :past_last_date => "no edition covers the days after 9999-12-31, so ask about earlier ones"
       :no_stop(name) => "that day's timetable has no stop with the ID or name {name}"
     }
   }
@@ -221,6 +239,30 @@ fn show_changes(
   report.changes("Changes from {origin} to {destination}", day, own?.edition, baseline, found)
 }
 
+fn show_outlook(
+  sealed: Archive,
+  origin: Str,
+  destination: Str,
+  day: Date,
+  options: Outlook,
+) -> Text {
+  last = day.plus_days(7 * options.weeks - 1) else fail Refusal.past_last_date
+  dates = day.through(last).filter(date => options.days.has(date))
+  all = sealed.editions()
+  if dates.all(date => editions.governing(all, date) is none) { fail Refusal.none_covered }
+
+  timetables = timetables_for(sealed, outlook.service_days(all, dates, day))
+  question = outlook.Question {
+    origin: known_stop(sealed, timetables, origin, day),
+    destination: known_stop(sealed, timetables, destination, day),
+    start: day,
+    window: options.between,
+  }
+
+  found = outlook.prospects(all, timetables, question, dates)
+  report.outlook("Outlook from {origin} to {destination}", Span { first: day, last }, found)
+}
+
 // Returns what to print.
 fn run(options: Options) -> Text {
   store_folder = options.store.path()
@@ -235,6 +277,8 @@ fn run(options: Options) -> Text {
     :departures(stop, day) => show_departures(archive.open(store_folder), stop, day)
     :changes(origin, destination, day, settings) =>
       show_changes(archive.open(store_folder), origin, destination, day, settings)
+    :outlook(origin, destination, day, settings) =>
+      show_outlook(archive.open(store_folder), origin, destination, day, settings)
   }
 }
 

@@ -3,9 +3,11 @@ import printf
 import time { Date }
 import unicode
 import ./archive { Header }
+import ./days { Span }
 import ./difference { Difference }
 import ./editions { ServiceDay }
 import ./journeys { Ride }
+import ./outlook { Prospect, Standing }
 import ./riders { Departure }
 import ./store { Imported }
 import ./times
@@ -118,6 +120,48 @@ pub fn changes(
     text.add(change_table(found))
   } else if baseline is not none {
     text.add("No changes.\n")
+  }
+
+  text
+}
+
+// The lines that end an outlook. A changed day is in a block instead.
+const outlook_lines: List<(Standing, Text)> = [
+  (:usual, "As usual"),
+  (:no_ride, "No direct ride, as usual"),
+  (:nothing_to_compare, "Nothing to compare with"),
+  (:uncovered, "No edition covers"),
+]
+
+// `days` are those of the `weeks` that were asked about, in order.
+pub fn outlook(subject: Str, weeks: Span, days: [Prospect]) -> Text {
+  var text = "{printf.replace_control_chars(subject)}, {weeks.first} to {weeks.last}\n"
+  positions = List.filled_by(days.size, at => at)
+  changed = positions.filter(at => not days[at].changes.is_empty())
+  for printed, block in changed.group_by(at => change_table(days[at].changes)) {
+    text.add("\n{date_list(days, block)}\n{printed}")
+  }
+
+  var lines = ""
+  for (standing, label) in outlook_lines {
+    listed = positions.filter(at => days[at].standing == standing)
+    if not listed.is_empty() { lines.add("{label}: {date_list(days, listed)}\n") }
+  }
+
+  if not lines.is_empty() { text.add("\n{lines}") }
+  text
+}
+
+// The dates at these rising positions. Neighbors in `days` make a run, whatever lies between them.
+fn date_list(days: [Prospect], positions: [Int]) -> Text {
+  var text = ""
+  for index, at in positions {
+    date = "{weekday_of(days[at].date)[..3]} {days[at].date}"
+    if positions.get(index - 1) != at - 1 {
+      text.add(if index == 0 { date } else { ", {date}" })
+    } else if positions.get(index + 1) != at + 1 {
+      text.add(" to {date}")
+    }
   }
 
   text
