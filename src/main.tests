@@ -1192,10 +1192,11 @@ test "a store that's cut short while a name is followed says that it's damaged"
 }
 
 // Imports four revisions of a feed, which may overlap, leave gaps and be published in any order.
-fn import_drawn(edit rng: Rng) -> List<Issue> {
+// Each is published up to `delays` - 1 days late, so with more of them, more reach back.
+fn import_drawn(edit rng: Rng, delays: Int = 3) -> List<Issue> {
   var feed = Feed.draw(edit rng), issues = List<Issue>()
   for number in 1..=4 {
-    (published, first) = (number + rng.below(3), 2 * number + rng.below(8))
+    (published, first) = (number + rng.below(delays), 2 * number + rng.below(8))
     last = first + rng.below(14)
     write_export("export", feed.export(edit rng))
     dates = "--first-day {january(first)} --last-day {january(last)}"
@@ -1449,5 +1450,54 @@ test "an outlook takes no other values" with scenarios {
       ran = run_command("store outlook A C 2027-01-11 --{option}")
       expect (ran.exit_code, ran.stdout) == (2, "")
     }
+  })
+}
+
+// Returns the command that asks for a drawn outlook, and what the model says that it does.
+fn draw_outlook(edit rng: Rng, issues: [Issue]) -> (Text, CommandResult) {
+  (question, for_changes) = draw_question(edit rng, 1 + rng.below(28))
+  var command = for_changes.cut_text(" --since").0.replace("changes", "outlook")
+  var weeks = 4, weekdays = List.filled_by(7, day => day)
+  if rng.below(4) > 0 {
+    weeks = [1, 2, 12][rng.below(3)]
+    command.add(" --weeks {weeks}")
+  }
+
+  if rng.below(2) == 0 {
+    weekdays = List.filled_by(1 + rng.below(6), _ => rng.below(7))
+    names = ["mon", "tue", "wed", "thu", "fri", "sat", "sun"]
+    command.add(" --days {weekdays.map(day => names[day]).join(",")}")
+  }
+
+  stdout = model.outlook(issues, question, weeks, weekdays)
+    else return (command, refused("no edition covers the days asked about"))
+  (command, CommandResult { stdout })
+}
+
+test "an outlook prints exactly what a model does" (seed: u64) with scenarios {
+  scenarios.run(main, autostart: false, () => {
+    var rng = random.new(seed)
+    issues = import_drawn(edit rng, delays: 12)
+    for _ in 0..8 {
+      (command, expected) = draw_outlook(edit rng, issues)
+      expect (command, run_command(command)) == (command, expected)
+    }
+  })
+}
+
+test "republishing the latest edition under new IDs changes no outlook" (seed: u64) with scenarios {
+  scenarios.run(main, autostart: false, () => {
+    var rng = random.new(seed)
+    issues = import_drawn(edit rng, delays: 12)
+    commands = List.filled_by(6, _ => draw_outlook(edit rng, issues).0)
+    answers = commands.map(command => run_command(command))
+
+    latest = issues.max_by(issue => (issue.published, issue.number)) else panic("there are four")
+    write_export("export", latest.feed.export(edit rng))
+    dates = "--first-day {january(latest.first)} --last-day {january(latest.last)}"
+    published = january(latest.published + rng.below(3) * rng.below(8))
+    expect output_of("store import export --published {published} {dates}")
+      .starts_with("Sealed edition 5,")
+    expect commands.map(command => run_command(command)) == answers
   })
 }

@@ -177,11 +177,16 @@ fn Ride.going_one_way(self, all: [Ride]) -> Ride {
 
 fn Ride.span(self) -> Text { "{clock(@leaves)} to {clock(@arrives)}" }
 
-fn change_rows(issues: [Issue], question: Question) -> List<List<Text>> {
+// `source_for` gives what a service day is compared with.
+fn change_rows(
+  issues: [Issue],
+  question: Question,
+  source_for: fn(Int) -> Source?,
+) -> List<List<Text>> {
   var before = List<Ride>(), after = List<Ride>()
   for day in question.day - 7..=question.day + 3 {
     issue = governor(issues, day) else continue
-    earlier = compared_with(issues, day, question.since) else continue
+    earlier = source_for(day) else continue
     before.append(earlier.rides(question, (day - question.day) * 1440))
     after.append(Source { issue, day }.rides(question, (day - question.day) * 1440))
   }
@@ -214,7 +219,7 @@ fn Question.wants(self, ride: Ride) -> Bool { @first <= ride.leaves <= @last }
 pub fn changes(issues: [Issue], question: Question) -> Text? {
   Question { origin, destination, day, since, .. } = question
   var text = "Changes from {origin} to {destination} {heading(issues, day)}"
-  var rows = change_rows(issues, question)
+  var rows = change_rows(issues, question, service_day => compared_with(issues, service_day, since))
   if compared_with(issues, day, since) is some(earlier) {
     text.add("Compared with edition {earlier.issue.number}")
     if earlier.day < day { text.add(" on {january(earlier.day)}") }
@@ -229,4 +234,79 @@ pub fn changes(issues: [Issue], question: Question) -> Text? {
   if rows.is_empty() { return text }
   rows.insert(0, ["Change", "Route", "Was", "Now"])
   text + unicode.format_table(rows, [])
+}
+
+// Goes back a day at a time from `start`, to a covered one that falls on the same weekday as `day`.
+fn usual(issues: [Issue], day: Int, start: Int) -> Source? {
+  for earlier in reverse 0..start {
+    if weekday(earlier) != weekday(day) { continue }
+    covering =
+      issues.filter(each => each.first <= earlier <= each.last).sorted_by(each => each.rank())
+    issue =
+      covering.last_where(each => each.published < earlier) else covering.first() else continue
+    return Source { issue, day: earlier, as_usual: issue.is_holiday(earlier) }
+  }
+
+  none
+}
+
+fn has_ride(issues: [Issue], question: Question) -> Bool {
+  for day in question.day - 7..=question.day + 3 {
+    issue = governor(issues, day) else continue
+    rides = Source { issue, day }.rides(question, (day - question.day) * 1440)
+    if rides.any(ride => question.wants(ride)) { return true }
+  }
+
+  false
+}
+
+fn date_list(chosen: [Int], asked: [Int]) -> Text {
+  var runs: List<List<Text>> = [[]]
+  for day in asked {
+    if chosen.has(day) {
+      runs[runs.size - 1].push("{weekday_name(day)[..3]} {january(day)}")
+    } else {
+      runs.push([])
+    }
+  }
+
+  runs.retain(run => not run.is_empty())
+  runs.map(run => if run.size == 1 { run[0] } else { "{run[0]} to {run[run.size - 1]}" }).join(", ")
+}
+
+// What `outlook` prints, or none if it refuses the days. Among `weekdays`, Monday is 0.
+pub fn outlook(issues: [Issue], question: Question, weeks: Int, weekdays: [Int]) -> Text? {
+  Question { origin, destination, day: start, .. } = question
+  asked = List.filled_by(7 * weeks, at => start + at).filter(day => weekdays.has(weekday(day)))
+  var blocks = Map<List<List<Text>>, List<Int>>()
+  var same = List<Int>(), rideless = List<Int>(), new = List<Int>(), uncovered = List<Int>()
+  for day in asked {
+    daily = Question { ..question, day }
+    rows = change_rows(issues, daily, service_day => usual(issues, service_day, start))
+    if not rows.is_empty() { blocks.get_or_insert(rows, []).push(day) }
+    if governor(issues, day) is none {
+      uncovered.push(day)
+    } else if usual(issues, day, start) is none {
+      new.push(day)
+    } else if rows.is_empty() {
+      if has_ride(issues, daily) { same.push(day) } else { rideless.push(day) }
+    }
+  }
+
+  if uncovered == asked { return none }
+  dates = "{january(start)} to {january(start + 7 * weeks - 1)}"
+  var paragraphs: List<Text> = ["Outlook from {origin} to {destination}, {dates}\n"]
+  header: List<Text> = ["Change", "Route", "Was", "Now"]
+  for rows, days in blocks {
+    paragraphs.push("{date_list(days, asked)}\n{unicode.format_table([header] + rows, [])}")
+  }
+
+  labels = ["As usual", "No direct ride, as usual", "Nothing to compare with", "No edition covers"]
+  var lines = ""
+  for index, days in [same, rideless, new, uncovered] {
+    if not days.is_empty() { lines.add("{labels[index]}: {date_list(days, asked)}\n") }
+  }
+
+  if lines != "" { paragraphs.push(lines) }
+  paragraphs.join("\n")
 }
