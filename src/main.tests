@@ -1501,3 +1501,43 @@ test "republishing the latest edition under new IDs changes no outlook" (seed: u
     expect commands.map(command => run_command(command)) == answers
   })
 }
+
+const fridays = Weekdays { numbers: [5] }
+
+// The outlook on Fridays from the second week on. A Friday's service days are all in its own week.
+fn friday_outlook(name: Name, weeks: WeekCount) -> Text? {
+  show_outlook(archive.open("store"), name.name, "Cedar", january(11), Outlook {
+    weeks,
+    days: fridays,
+  }) catch Refusal.no_stop(_) {
+    return none
+  }
+}
+
+fn seal_weeks(weeks: [Stops]) {
+  for index in import_order(weeks) {
+    seal_week(weeks[index].export(), index, weeks[index].published)
+  }
+}
+
+test "an outlook's stops mean what they do on its first day" (seed: u64)
+    with Fs, Disk, FileInfo, FileControl = FakeDisk.new() {
+  weeks = draw_weeks(seed)
+  seal_weeks(weeks)
+  for name in Name.all {
+    // It uses all three weeks, and is about the second.
+    meant = weeks.map(week => meant_by(weeks, week, name, [0, 2, 1]).map(((id, _)) => id))
+    answer = friday_outlook(name, 2)
+    expect (answer is none) == meant.all(ids => ids.is_empty())
+
+    paragraphs = (answer else continue).split_text("\n\n").list()
+    for index in 1..3 {
+      own = paragraphs.first_where(each => each.contains("Fri {january(8 + 7 * index)}"))
+        else panic("each day is accounted for")
+      for (stop, minute) in [("elm", 8 * 60), ("B", 10 * 60)] {
+        expect gained_at(own, minute)
+          == meant[index].count(id => id == stop) - meant[0].count(id => id == stop)
+      }
+    }
+  }
+}
