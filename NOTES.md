@@ -68,3 +68,4 @@ Stops
 - Only one edition says which IDs a name means where it's missing, even if those IDs are gone and another edition's aren't.
 - An edition that hasn't started doesn't turn a stop's ID into another stop's name. If a question uses an edition that has the ID `X`, no edition that was imported after it and starts after the day asked about says what `X` means where it's missing.
 - In an outlook, the day asked about is its first day. An edition that has a stop under the rider's ID or name still uses its own, even if it starts later.
+- For an outlook's stops, an edition counts as imported when the first with its dates and its stops.txt was. Otherwise republishing it could let a future edition take a stop's ID, against rule 14.

@@ -145,11 +145,25 @@ fn timetables_for(sealed: Archive, days: [ServiceDay]) -> Map<Int, Timetable> {
 }
 
 // Checks that one of the timetables has a rider's stop. If any lacks it, it may have been renamed.
-fn known_stop(sealed: Archive, timetables: Map<Int, Timetable>, text: Str, day: Date) -> Sought {
+// That depends on the order of imports, where `ignores_republishing` gives a republished edition
+// its original's place.
+fn known_stop(
+  sealed: Archive,
+  timetables: Map<Int, Timetable>,
+  text: Str,
+  day: Date,
+  ignores_republishing: Bool = false,
+) -> Sought {
   var stop = Sought { text }
   having = timetables.keys().filter(number => not timetables[number].stops_called(stop).is_empty())
   if having.size < timetables.size {
-    sources = editions.naming_order(sealed.editions(), day, having.min())
+    answered_by = if ignores_republishing {
+      having.map(number => store.first_like(sealed, number)).min()
+    } else {
+      having.min()
+    }
+
+    sources = editions.naming_order(sealed.editions(), day, answered_by)
     stop.known_ids = store.ids_named(sealed, sources, text)
   }
 
@@ -196,7 +210,7 @@ fn show_changes(
       and result == text
       and date == day
       and number == editions.governing(sealed.editions(), day)?.number
-      and any known_stop(_, _, name, _) returned from {
+      and any known_stop(_, _, name, _, _) returned from {
         name == origin
           and told == journeys.changes_on(
             sealed.editions(),
@@ -253,8 +267,8 @@ fn show_outlook(
 
   timetables = timetables_for(sealed, outlook.service_days(all, dates, day))
   question = outlook.Question {
-    origin: known_stop(sealed, timetables, origin, day),
-    destination: known_stop(sealed, timetables, destination, day),
+    origin: known_stop(sealed, timetables, origin, day, ignores_republishing: true),
+    destination: known_stop(sealed, timetables, destination, day, ignores_republishing: true),
     start: day,
     window: options.between,
   }

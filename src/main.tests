@@ -1541,3 +1541,24 @@ test "an outlook's stops mean what they do on its first day" (seed: u64)
     }
   }
 }
+
+fn check_republishing(weeks: [Stops], count: WeekCount) {
+  seal_weeks(weeks)
+  answers = Name.all.map(name => friday_outlook(name, count))
+
+  latest = import_order(weeks).sorted_by(index => weeks[index].published)[weeks.size - 1]
+  seal_week(weeks[latest].export(), latest, 9)
+  expect Name.all.map(name => friday_outlook(name, count)) == answers
+}
+
+test "republishing doesn't let a future edition turn a stop's ID into a name"
+    with Fs, Disk, FileInfo, FileControl = FakeDisk.new() {
+  without_id = Stops { elm: none, b: :oak, station: none, published: 1, imported: 1 }
+  with_id = Stops { ..without_id, elm: :ash, published: 2 }
+  check_republishing([without_id, with_id, Stops { ..without_id, b: :elm }], each(1, 2))
+}
+
+test "republishing changes no outlook, whatever the editions call the stops" (seed: u64)
+    with Fs, Disk, FileInfo, FileControl = FakeDisk.new() {
+  check_republishing(draw_weeks(seed), each(1, 2))
+}

@@ -223,6 +223,20 @@ pub fn ids_named(store: Archive, sources: [Edition], name: Str) -> Set<Text> {
   Set()
 }
 
+// The first edition that has this one's dates and stops.txt, which this one may only republish.
+pub fn first_like(store: Archive, number: Int) -> Int {
+  own = store.header(number)
+  for earlier in 1..number {
+    other = store.header(earlier)
+    if other.edition.covers == own.edition.covers
+        and other.files[listing.stops_file].digest == own.files[listing.stops_file].digest {
+      return earlier
+    }
+  }
+
+  number
+}
+
 // Returns the export that an edition was imported from.
 pub fn rebuild(store: Archive, number: Int) -> Files {
   rebuild_from(store, number, timetable_of(store, number))
