@@ -118,10 +118,13 @@ pub fn rides(
 
   var found = List<Passage>()
   for day in days { found.append(rides_on(timetables, day, origin, destination)) }
+  in_order(found)
+}
 
-  // The order settles ties in matching, so it mustn't be the export's.
-  found.sort_by(each => (each.ride.leaves, each.ride.arrives, each.ride.route[..]))
-  found
+// The order settles ties in matching, so it mustn't be the export's.
+pub fn in_order(take passages: List<Passage>) -> List<Passage> {
+  passages.sort_by(each => (each.ride.leaves, each.ride.arrives, each.ride.route[..]))
+  passages
 }
 
 fn rides_on(

@@ -1,5 +1,6 @@
 // How the coming days of a journey differ from the usual service of their weekdays.
 import time { Date }
+import ./comparisons { Comparison }
 import ./difference { Difference }
 import ./editions { Edition, ServiceDay }
 import ./journeys { Ride }
@@ -39,22 +40,27 @@ pub fn prospects(
   question: Question,
   dates: [Date],
 ) -> List<Prospect> {
-  dates.map(date => prospect(all, timetables, question, date))
-}
-
-fn prospect(
-  all: [Edition],
-  timetables: Map<Int, Timetable>,
-  question: Question,
-  date: Date,
-) -> Prospect {
   Question { origin, destination, start, window } = question
-  now = editions.service_days(all, date, journeys.days_after)
-  was = now.map(each => usual_service(all, timetables, each, start))
-  running = journeys.rides(timetables, now, origin, destination)
-  changes = journeys.changes(journeys.rides(timetables, was, origin, destination), running, window)
-  has_ride = running.any(each => window.has(each.ride.leaves))
-  Prospect { date, standing: standing_of(all, date, start, changes, has_ride), changes }
+  var compared = Map<Date, Comparison>(), found = List<Prospect>()
+  for date in dates {
+    days = editions.service_days(all, date, journeys.days_after)
+    compared.retain((kept, _) => days.any(day => day.date == kept))
+    for day in days {
+      if compared.has(day.date) { continue }
+      usual = usual_service(all, timetables, day, start)
+      compared[day.date] = comparisons.compare(timetables, usual, day, origin, destination)
+    }
+
+    changes = comparisons.changes(compared, days, window)
+    has_ride = comparisons.has_ride(compared, days, window)
+    found.push(Prospect {
+      date,
+      standing: standing_of(all, date, start, changes, has_ride),
+      changes,
+    })
+  }
+
+  found
 }
 
 fn standing_of(
