@@ -162,47 +162,77 @@ fn unreadable(number: Int) -> Damaged {
   Damaged { edition: number, reason: "has trips that can't be read" }
 }
 
-// Returns the timetables of these editions, by number.
+// Returns the timetables of these editions, by number. It replays the differences once for them
+// all.
 pub fn timetables(store: Archive, numbers: [Int]) -> Map<Int, Timetable> {
+  require every number in numbers { number >= 1 }
   claim if succeeds {
-    every number in numbers { result.has(number) } and every number, kept in result {
-      any timetable_of(_, asked) returned loaded { asked == number and identical(loaded, kept) }
+    every number in numbers { result.has(number) }
+  }
+
+  // Each has the trips that were imported, in their order, if the files give back the steps that
+  // were saved up to then. Later editions make no difference.
+  claim every steps: List<Step> {
+    every imported: List<Trip> {
+      if succeeds
+          and result.get(steps.size) is some(kept)
+          and reads_gave(store, steps)
+          and history.replayed(steps, steps.size - 1) is some(earlier)
+          and history.step_to(earlier, imported) returns made
+          and steps.last() == made.0 {
+        kept.trips == imported
+      }
     }
   }
 
-  var found = Map<Int, Timetable>()
-  for number in numbers {
-    if not found.has(number) { found[number] = timetable_of(store, number) }
+  var found = Map<Int, Timetable>(), current = history.no_trips()
+  for number in 1..(numbers.max() else 0) + 1 {
+    invariant every each in numbers {
+      if each < number { found.has(each) }
+    }
+
+    invariant every steps: List<Step> {
+      if number - 1 <= steps.size and reads_gave(store, steps) {
+        identical(history.replayed(steps, number - 1), some(current))
+      }
+    }
+
+    invariant every steps: List<Step> {
+      every imported: List<Trip> {
+        if found.get(steps.size) is some(kept)
+            and reads_gave(store, steps)
+            and history.replayed(steps, steps.size - 1) is some(earlier)
+            and history.step_to(earlier, imported) returns made
+            and steps.last() == made.0 {
+          kept.trips == imported
+        }
+      }
+    }
+
+    difference = store.read(store.header(number).difference)
+    current = history.advanced(current, difference) else fail unreadable(number)
+    if not numbers.has(number) { continue }
+
+    positions = store.read(store.header(number).positions)
+    listed = history.in_order(current, positions) else fail unreadable(number)
+    found[number] = Timetable { listing: listing_of(store, number), trips: listed }
   }
 
   found
 }
 
 fn timetable_of(store: Archive, number: Int) -> Timetable {
-  // It has the trips that were imported, in their order, if the files give back the steps that were
-  // saved up to then. Later editions make no difference.
-  claim every steps: List<Step> {
-    every imported: List<Trip> {
-      if succeeds
-          and steps.size == number
-          and reads_gave(store, steps)
-          and history.replayed(steps, number - 1) is some(earlier)
-          and history.step_to(earlier, imported) returns made
-          and steps.last() == made.0 {
-        result.trips == imported
-      }
-    }
-  }
+  var found = timetables(store, [number])
+  found.swap_remove(number) else panic("it was asked for")
+}
 
-  header = store.header(number)
+fn listing_of(store: Archive, number: Int) -> listing.Listing {
   var files: Files = Map()
-  for name, part in header.files {
+  for name, part in store.header(number).files {
     if listing.file_names.has(name) { files[name] = store.read(part) }
   }
 
-  found = history.in_order(replay(store, number), store.read(header.positions))
-    else fail unreadable(number)
-  Timetable { listing: listing.load(files), trips: found }
+  listing.load(files)
 }
 
 // The IDs of the stops that bear a name in the first of `sources` that has it, if any does.
