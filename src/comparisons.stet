@@ -1,61 +1,116 @@
 // Service days beside those that they're compared with. Each can run into seven days, so an outlook
 // works it out once, and then gets from it what `journeys.changes_on` would work out for each day.
-import time { Date }
-import ./bag
+import ./bag { copies_in }
 import ./difference { Difference }
 import ./editions { ServiceDay }
-import ./journeys { Passage, Ride }
+import ./journeys { Passage, Ride, copies_among }
 import ./times { Window }
-import ./timetable { Sought, Timetable }
 
-// Times count from the service day's own midnight. `differing` has the departure of each ride that
-// the two lists don't have equally often.
-pub data Comparison { was: List<Passage>, now: List<Passage>, differing: List<Int> }
-
-pub fn compare(
-  timetables: Map<Int, Timetable>,
-  earlier: ServiceDay,
-  day: ServiceDay,
-  origin: Sought,
-  destination: Sought,
-) -> Comparison {
-  was = journeys.rides(timetables, [ServiceDay { ..earlier, offset: 0 }], origin, destination)
-  now = journeys.rides(timetables, [ServiceDay { ..day, offset: 0 }], origin, destination)
-  Comparison.of(was, now)
+// Times count from the service day's own midnight.
+pub type Comparison {
+  pub readonly was: List<Passage>,
+  pub readonly now: List<Passage>,
+  differing: List<Int>,
 }
+  // `differing` has the departure of each ride that the two don't have equally often.
+  claim every ride: Ride {
+    copies_among(@was, ride) == copies_among(@now, ride) or @differing.has(ride.leaves)
+  }
 
-fn Comparison.of(take was: List<Passage>, take now: List<Passage>) -> Comparison {
+pub fn Comparison.of(take was: List<Passage>, take now: List<Passage>) -> Comparison {
+  claim result.was == old was and result.now == old now
+
   (before, after) = (was.map(each => each.ride), now.map(each => each.ride))
   unequal = bag.without(before, after) + bag.without(after, before)
   Comparison { was, now, differing: unequal.map(ride => ride.leaves) }
 }
 
-// The changes that these service days make within the window. `compared` has each of them, by date.
+// A ride as it's timed from the midnight `offset` days later, if those times fit in an Int.
+pub spec fn retimed(ride: Ride, offset: Int) -> Ride? {
+  (leaves, arrives) = (ride.leaves - offset * 86_400, ride.arrives - offset * 86_400)
+  if min(leaves, arrives) < Int.min_value() or max(leaves, arrives) > Int.max_value() {
+    return none
+  }
+
+  Ride { route: ride.route, leaves, arrives }
+}
+
+// How many more times a service day has a ride than the one that it's compared with.
+pub spec fn gained(compared: Map<ServiceDay, Comparison>, day: ServiceDay, ride: Ride) -> Int {
+  comparison = compared.get(day.unplaced()) else return 0
+  own = retimed(ride, day.offset) else return 0
+  copies_among(comparison.now, own) - copies_among(comparison.was, own)
+}
+
+// The changes that these service days make within the window. `compared` has each, unplaced.
 pub fn changes(
-  compared: Map<Date, Comparison>,
+  compared: Map<ServiceDay, Comparison>,
   days: [ServiceDay],
   window: Window,
 ) -> Difference<Ride> {
-  // Rides that leave at any other time would only cancel out, so matching can do without them.
-  var differing = Set<Int>()
-  for day in days {
-    differing.extend(compared[day.date].differing.map(time => time + day.offset * times.day))
+  claim every ride: Ride {
+    journeys.tells_of(result, window, ride, days.sum(day => gained(compared, day, ride)))
   }
 
+  claim journeys.touches(result, window) and journeys.has_near_shifts(result)
+
+  // Rides that leave at any other time would only cancel out, so matching can do without them.
+  differing = differing_times(compared, days)
   var before = List<Passage>(), after = List<Passage>()
-  for day in days {
-    before.append(leaving_at(differing, compared[day.date].was, day.offset))
-    after.append(leaving_at(differing, compared[day.date].now, day.offset))
+  for done, day in days {
+    invariant every ride: Ride {
+      copies_among(after, ride) - copies_among(before, ride)
+        == days[..done].sum(each => gained(compared, each, ride))
+    }
+
+    comparison = compared[day.unplaced()]
+    before.append(leaving_at(differing, comparison.was, day.offset))
+    after.append(leaving_at(differing, comparison.now, day.offset))
   }
 
   journeys.changes(journeys.in_order(before), journeys.in_order(after), window)
 }
 
+fn differing_times(compared: Map<ServiceDay, Comparison>, days: [ServiceDay]) -> Set<Int> {
+  claim every day in days {
+    every ride: Ride { gained(compared, day, ride) == 0 or result.has(ride.leaves) }
+  }
+
+  var found = Set<Int>()
+  for done, day in days {
+    invariant every each in days[..done] {
+      every ride: Ride { gained(compared, each, ride) == 0 or found.has(ride.leaves) }
+    }
+
+    found.extend(compared[day.unplaced()].differing.map(time => time + day.offset * times.day))
+  }
+
+  found
+}
+
 // Moves passages `offset` days later, and keeps those that then leave at one of the `wanted` times.
 fn leaving_at(wanted: Set<Int>, passages: [Passage], offset: Int) -> List<Passage> {
+  claim every ride: Ride {
+    copies_among(result, ride)
+      == if wanted.has(ride.leaves) and retimed(ride, offset) is some(own) {
+        copies_among(passages, own)
+      } else {
+        0
+      }
+  }
+
   seconds = offset * times.day
   var found = List<Passage>()
-  for Passage { ride, via } in passages {
+  for done, Passage { ride, via } in passages {
+    invariant every each: Ride {
+      copies_among(found, each)
+        == if wanted.has(each.leaves) and retimed(each, offset) is some(own) {
+          copies_among(passages[..done], own)
+        } else {
+          0
+        }
+    }
+
     if not wanted.has(ride.leaves + seconds) { continue }
     moved = Ride { ..ride, leaves: ride.leaves + seconds, arrives: ride.arrives + seconds }
     found.push(Passage { ride: moved, via })
@@ -65,8 +120,8 @@ fn leaving_at(wanted: Set<Int>, passages: [Passage], offset: Int) -> List<Passag
 }
 
 // Whether one of these service days has a ride that leaves within the window.
-pub fn has_ride(compared: Map<Date, Comparison>, days: [ServiceDay], window: Window) -> Bool {
+pub fn has_ride(compared: Map<ServiceDay, Comparison>, days: [ServiceDay], window: Window) -> Bool {
   days.any(day => {
-    compared[day.date].now.any(each => window.has(each.ride.leaves + day.offset * times.day))
+    compared[day.unplaced()].now.any(each => window.has(each.ride.leaves + day.offset * times.day))
   })
 }

@@ -77,6 +77,9 @@ pub fn naming_order(editions: [Edition], day: Date, answered_by: Int?) -> List<E
 // With `as_usual`, they're those that its calendar.txt alone runs, as if it weren't a holiday.
 pub data ServiceDay { edition: Int, date: Date, offset: Int, as_usual: Bool = false }
 
+// The same trips, timed from their own midnight.
+pub fn ServiceDay.unplaced(self) -> ServiceDay { ServiceDay { ..self, offset: 0 } }
+
 // Whether a service day is what really runs on its date, as seen from `day`.
 pub spec fn is_in_force(service: ServiceDay, editions: [Edition], day: Date) -> Bool {
   time.days_between(day, service.date) == service.offset

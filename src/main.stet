@@ -260,6 +260,38 @@ fn show_outlook(
   day: Date,
   options: Outlook,
 ) -> Text {
+  // What's printed is the report on each day of those weeks that the rider asked about.
+  claim if succeeds {
+    last store.timetables returned loaded
+      and last known_stop(text: destination) returned to
+      and last report.outlook(_, _, told) returned text
+      and result == text
+      and last outlook.prospects(listed, used, asked, chosen) returned worked_out
+      and told == worked_out
+      and listed == sealed.editions()
+      and identical(used, loaded)
+      and asked.destination == to
+      and asked.start == day
+      and asked.window == options.between
+      and (any known_stop(_, _, name, _, _) returned from {
+        name == origin and asked.origin == from
+      })
+      and every date: Date {
+        chosen.has(date)
+          == (0 <= time.days_between(day, date) < 7 * options.weeks
+            and options.days.numbers.has(date.weekday()))
+      }
+  }
+
+  // It only says that no edition covers them if that's so.
+  claim if fails Refusal.none_covered {
+    every date: Date {
+      if 0 <= time.days_between(day, date) < 7 * options.weeks and options.days.has(date) {
+        editions.governing(sealed.editions(), date) is none
+      }
+    }
+  }
+
   last = day.plus_days(7 * options.weeks - 1) else fail Refusal.past_last_date
   dates = day.through(last).filter(date => options.days.has(date))
   all = sealed.editions()

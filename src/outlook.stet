@@ -3,7 +3,7 @@ import time { Date }
 import ./comparisons { Comparison }
 import ./difference { Difference }
 import ./editions { Edition, ServiceDay }
-import ./journeys { Ride }
+import ./journeys { Ride, copies_among }
 import ./times { Window }
 import ./timetable { Sought, Timetable }
 
@@ -29,8 +29,92 @@ pub fn usual_service(
   day: ServiceDay,
   start: Date,
 ) -> ServiceDay {
+  // It's what was last ridden, with any holiday set aside.
+  claim match editions.last_ridden(all, day, start) {
+    some(earlier) => result == ServiceDay { ..earlier, as_usual: result.as_usual }
+      and result.as_usual == timetables[earlier.edition].is_holiday(earlier.date)
+    none => result == day
+  }
+
   earlier = editions.last_ridden(all, day, start) else return day
   ServiceDay { ..earlier, as_usual: timetables[earlier.edition].is_holiday(earlier.date) }
+}
+
+// How many more times a service day offers a ride than its weekday's usual service does.
+pub spec fn beyond_usual(
+  all: [Edition],
+  timetables: Map<Int, Timetable>,
+  question: Question,
+  day: ServiceDay,
+  ride: Ride,
+) -> Int {
+  opaque
+
+  usual = usual_service(all, timetables, day, question.start)
+  journeys.offered(timetables, day, question.origin, question.destination, ride)
+    - journeys.offered(timetables, usual, question.origin, question.destination, ride)
+}
+
+// The same, for a ride that's timed from the day on which the service day is placed.
+pub spec fn gained_from(
+  all: [Edition],
+  timetables: Map<Int, Timetable>,
+  question: Question,
+  day: ServiceDay,
+  ride: Ride,
+) -> Int {
+  own = comparisons.retimed(ride, day.offset) else return 0
+  beyond_usual(all, timetables, question, day.unplaced(), own)
+}
+
+// The same, over all the service days that can reach `date`.
+pub spec fn gained_on(
+  all: [Edition],
+  timetables: Map<Int, Timetable>,
+  question: Question,
+  date: Date,
+  ride: Ride,
+) -> Int {
+  editions.service_days(all, date, 2).sum(day => gained_from(all, timetables, question, day, ride))
+}
+
+// Whether a prospect has each change within the rider's hours and no other, and its day's standing.
+pub spec fn is_right(
+  prospect: Prospect,
+  all: [Edition],
+  timetables: Map<Int, Timetable>,
+  question: Question,
+) -> Bool {
+  Prospect { date, standing, changes } = prospect
+  (every ride: Ride {
+    journeys.tells_of(
+      changes,
+      question.window,
+      ride,
+      gained_on(all, timetables, question, date, ride),
+    )
+  })
+    and journeys.touches(changes, question.window)
+    and journeys.has_near_shifts(changes)
+    and fits(standing, all, date, question.start, changes)
+}
+
+spec fn fits(
+  standing: Standing,
+  all: [Edition],
+  date: Date,
+  start: Date,
+  changes: Difference<Ride>,
+) -> Bool {
+  edition = editions.governing(all, date) else return standing == :uncovered
+  own = ServiceDay { edition: edition.number, date, offset: 0 }
+  has_usual = editions.last_ridden(all, own, start) is not none
+  match standing {
+    :changed => has_usual and not changes.is_empty()
+    :usual | :no_ride => has_usual and changes.is_empty()
+    :nothing_to_compare => not has_usual
+    :uncovered => false
+  }
 }
 
 // What each of `dates` holds for the rider. `timetables` is by edition.
@@ -40,27 +124,115 @@ pub fn prospects(
   question: Question,
   dates: [Date],
 ) -> List<Prospect> {
-  Question { origin, destination, start, window } = question
-  var compared = Map<Date, Comparison>(), found = List<Prospect>()
-  for date in dates {
-    days = editions.service_days(all, date, journeys.days_after)
-    compared.retain((kept, _) => days.any(day => day.date == kept))
-    for day in days {
-      if compared.has(day.date) { continue }
-      usual = usual_service(all, timetables, day, start)
-      compared[day.date] = comparisons.compare(timetables, usual, day, origin, destination)
+  claim result.size == dates.size and every at, each in result {
+    each.date == dates[at] and is_right(each, all, timetables, question)
+  }
+
+  // No day is called usual if a ride in the rider's hours differs from the usual service.
+  claim every each in result {
+    every ride: Ride {
+      if each.standing is :usual | :no_ride and question.window.has(ride.leaves) {
+        gained_on(all, timetables, question, each.date, ride) == 0
+      }
+    }
+  }
+
+  var compared = Map<ServiceDay, Comparison>(), found = List<Prospect>()
+  for done, date in dates {
+    invariant is_sound(compared, all, timetables, question)
+    invariant found.size == done and every at, each in found {
+      each.date == dates[at] and is_right(each, all, timetables, question)
     }
 
-    changes = comparisons.changes(compared, days, window)
-    has_ride = comparisons.has_ride(compared, days, window)
-    found.push(Prospect {
-      date,
-      standing: standing_of(all, date, start, changes, has_ride),
-      changes,
-    })
+    found.push(prospect_for(edit compared, all, timetables, question, date))
   }
 
   found
+}
+
+spec fn is_sound(
+  compared: Map<ServiceDay, Comparison>,
+  all: [Edition],
+  timetables: Map<Int, Timetable>,
+  question: Question,
+) -> Bool {
+  every day, kept in compared {
+    every ride: Ride {
+      copies_among(kept.now, ride) - copies_among(kept.was, ride)
+        == beyond_usual(all, timetables, question, day, ride)
+    }
+  }
+}
+
+// `compared` keeps this date's service days, since the next date shares most of them.
+fn prospect_for(
+  edit compared: Map<ServiceDay, Comparison>,
+  all: [Edition],
+  timetables: Map<Int, Timetable>,
+  question: Question,
+  date: Date,
+) -> Prospect {
+  proved require is_sound(compared, all, timetables, question)
+  claim is_sound(compared, all, timetables, question)
+  claim result.date == date and is_right(result, all, timetables, question)
+
+  days = editions.service_days(all, date, journeys.days_after)
+  keep_only(edit compared, all, timetables, question, days)
+  prove every ride: Ride {
+    every day in days {
+      comparisons.gained(compared, day, ride) == gained_from(all, timetables, question, day, ride)
+    }
+  }
+
+  prove every ride: Ride {
+    days.sum(day => comparisons.gained(compared, day, ride))
+      == gained_on(all, timetables, question, date, ride)
+  }
+
+  changes = comparisons.changes(compared, days, question.window)
+  has_ride = comparisons.has_ride(compared, days, question.window)
+  Prospect { date, standing: standing_of(all, date, question.start, changes, has_ride), changes }
+}
+
+// Leaves `compared` with just these service days, and works out those that it lacked.
+fn keep_only(
+  edit compared: Map<ServiceDay, Comparison>,
+  all: [Edition],
+  timetables: Map<Int, Timetable>,
+  question: Question,
+  days: [ServiceDay],
+) {
+  proved require is_sound(compared, all, timetables, question)
+  claim is_sound(compared, all, timetables, question)
+  claim every day in days { compared.has(day.unplaced()) }
+
+  var earlier = replace(edit compared, Map())
+  for done, day in days {
+    invariant is_sound(earlier, all, timetables, question)
+    invariant is_sound(compared, all, timetables, question)
+    invariant every each in days[..done] { compared.has(each.unplaced()) }
+
+    own = day.unplaced()
+    compared[own] = earlier.swap_remove(own) else compare(all, timetables, question, own)
+  }
+}
+
+fn compare(
+  all: [Edition],
+  timetables: Map<Int, Timetable>,
+  question: Question,
+  day: ServiceDay,
+) -> Comparison {
+  claim every ride: Ride {
+    copies_among(result.now, ride) - copies_among(result.was, ride)
+      == beyond_usual(all, timetables, question, day, ride)
+  }
+
+  Question { origin, destination, start, .. } = question
+  Comparison.of(
+    journeys.rides(timetables, [usual_service(all, timetables, day, start)], origin, destination),
+    journeys.rides(timetables, [day], origin, destination),
+  )
 }
 
 fn standing_of(
@@ -70,6 +242,8 @@ fn standing_of(
   changes: Difference<Ride>,
   has_ride: Bool,
 ) -> Standing {
+  claim fits(result, all, date, start, changes)
+
   edition = editions.governing(all, date) else return :uncovered
   own = ServiceDay { edition: edition.number, date, offset: 0 }
   if editions.last_ridden(all, own, start) is none { return :nothing_to_compare }
