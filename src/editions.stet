@@ -232,3 +232,23 @@ pub fn last_ridden(editions: [Edition], day: ServiceDay, start: Date) -> Service
   edition = ridden(editions, date) else panic("one of them covers the date")
   ServiceDay { edition: edition.number, date, offset: day.offset }
 }
+
+// Republishing the latest edition changes no day's edition, coming or ridden, except from that one
+// to its copy.
+pub proof fn republishing_only_replaces_the_latest(
+  before: [Edition],
+  after: [Edition],
+  latest: Edition,
+  again: Edition,
+  day: Date,
+) {
+  require after == before + [again]
+  require every i, edition in after { edition.number == i + 1 }
+  require before.has(latest), every edition in before { not latest.is_before(edition) }
+  require again.covers == latest.covers, latest.published <= again.published
+
+  claim governing(after, day) == governing(before, day)
+    or (governing(before, day) == latest and governing(after, day) == again)
+  claim ridden(after, day) == ridden(before, day)
+    or (ridden(before, day) == latest and ridden(after, day) == again)
+}
