@@ -66,7 +66,7 @@ data Changes {
 }
 
 data Outlook {
-  weeks: WeekCount = 4,               // how many weeks to ask about, from 1 to 12
+  weeks: WeekCount = 4,               // how many weeks to ask about
   days: Weekdays = days.whole_week,   // the days of the week on which you ride
   between: Window = times.whole_day,  // when you usually leave
 }

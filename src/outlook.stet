@@ -48,7 +48,7 @@ pub spec fn beyond_usual(
   day: ServiceDay,
   ride: Ride,
 ) -> Int {
-  opaque
+  opaque  // The proofs about `compared` only pass it along.
 
   usual = usual_service(all, timetables, day, question.start)
   journeys.offered(timetables, day, question.origin, question.destination, ride)
