@@ -76,3 +76,20 @@ for word in ["Stop", "Halt"]:
     assert run("departures", origin, "2027-01-12").splitlines()[2:] == board
     by_name = run("changes", origin, destination, "2027-01-12")
     assert by_name.splitlines()[1:] == report.splitlines()[1:]
+
+# The first timetable comes back, which an outlook shows on each of the twenty days that it covers.
+run("import", "week1", "--published", "2027-01-11", "--first-day", "2027-01-12")
+question = (f"s{stop}", f"s{stops_of[0][-1]}", "2027-01-12", "--between", "05:00-23:59")
+began = os.times().children_user
+table = run("changes", *question).split("\n", 2)[2]
+between = os.times().children_user
+outlook = run("outlook", *question, "--weeks", "12")
+ended = os.times().children_user
+assert table.count("shifted") == 190
+assert outlook.split("\n\n")[1:] == [
+    "Tue 2027-01-12 to Sun 2027-01-31\n" + table.rstrip("\n"),
+    "No edition covers: Mon 2027-02-01 to Mon 2027-04-05\n",
+]
+
+# It takes far less of the processor's time than asking about each of them would.
+assert ended - between < 20 * (between - began) / 4
