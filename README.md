@@ -33,6 +33,17 @@ Build it with `stet build -o tmp/timetable`, and put tmp/ on your PATH. `store` 
     shifted  4      08:00 to 08:24  08:04 to 08:28
     removed  4      08:30 to 08:54
 
+    $ timetable store outlook Harbor University 2027-01-11 --weeks 3 --between 07:00-09:00
+    Outlook from Harbor to University, 2027-01-11 to 2027-01-31
+
+    Mon 2027-01-11 to Fri 2027-01-15, Mon 2027-01-18 to Fri 2027-01-22
+    Change   Route  Was             Now
+    shifted  4      08:00 to 08:24  08:04 to 08:28
+    removed  4      08:30 to 08:54
+
+    No direct ride, as usual: Sat 2027-01-16 to Sun 2027-01-17, Sat 2027-01-23 to Sun 2027-01-24
+    No edition covers: Mon 2027-01-25 to Sun 2027-01-31
+
     $ timetable store rebuild 1 --out rebuilt && diff -r example/week1 rebuilt
 
 - An edition covers from the earliest start date to the latest end date among the rows of its calendar.txt that run on some day of the week. With no such row, it covers from the first date that calendar_dates.txt adds to the last that it adds, so there an added holiday still widens its dates. With neither, it has no dates of its own.
@@ -40,14 +51,16 @@ Build it with `stet build -o tmp/timetable`, and put tmp/ on your PATH. `store` 
 - An export is refused if a trip has no row in stop_times.txt, as after a cut-off download. If it really has unused trips, import it with `--allow-empty-trips`. A cut that leaves every trip a row isn't noticed.
 - A stop is an ID or a name, and a station stands for all of its stops. An edition that has no such stop uses the IDs that bear the name in the latest published edition that has it and starts on or before the day asked about, or else in the first imported edition that has it. So a renamed stop answers to its old name and its new one. A stop can't be followed if its name and ID both change, or while another stop keeps the name.
 - `changes` compares a day with the edition that governed it before. `--since 1` compares it with edition 1 and those that were both published and imported before it. A time on the next or the previous day is shown as `00:10+1` or `23:55-1`.
-- `changes` compares editions, not weeks. So it doesn't report an older edition resuming when a short one ends, or a change within one edition. A change needs `--since` once a later edition repeats it.
+- `changes` compares editions, not weeks. So it doesn't report an older edition resuming when a short one ends, or a change within one edition. A change needs `--since` once a later edition repeats it. `outlook` shows all three.
 - A holiday is a date on which an edition's calendar_dates.txt removes a service that its calendar.txt runs. If a service day that isn't a holiday is compared with an earlier date that was, `changes` uses what calendar.txt alone runs on that date. For the day asked about, its second line then ends with "as if it weren't a holiday". A service that's given only by calendar_dates.txt can't be told from a holiday's, so its trips then show as added.
+- `outlook` compares each coming day with its weekday's usual service: what ran on the last such day before the outlook that an edition covers, under the edition that riders had then. It asks about 4 weeks, or 1 to 12 with `--weeks`, and `--days mon,wed,fri` keeps only those weekdays. Days with the same changes share a table, and the rest are listed as usual, with no direct ride, with nothing to compare with, or uncovered. A run of dates has only the days asked about.
+- A past holiday isn't taken as usual: `outlook` uses what calendar.txt alone runs on that date. But a past holiday that's given only by added dates is taken as usual, so its extra trips show as removed in the coming weeks.
 - The exit code is 1 for a failure, and 2 for a wrong command line.
 
 ## The store
 Each edition is one checksummed file. It has the difference from the trips of the previous import, and what it takes to spell the export again: its IDs, its order of rows and its other files, compressed. A file that an earlier edition holds isn't stored twice. Reading an edition replays the differences up to it.
 
-On a generated feed of 100,000 trips (105 MB), an import takes about 4 seconds and 450 MB of memory, and a question about half a second. Its editions take from 10 KB, if only renumbered, to 900 KB, if also shuffled. Imports and questions slow down in step with all that has ever changed: after 52 editions that each changed all of 5,000 trips, `changes` takes 12 seconds.
+On a generated feed of 100,000 trips (105 MB), an import takes about 4 seconds and 450 MB of memory, and a question about half a second. An outlook on twelve weeks, each with its own edition, takes 3 seconds and 400 MB. Its editions take from 10 KB, if only renumbered, to 900 KB, if also shuffled. Imports and questions slow down in step with all that has ever changed: after 52 editions that each changed all of 5,000 trips, `changes` takes 4 seconds, and an outlook 5.
 
 ## What's proved
 The proofs start from exports that have been read, and from the stops that a rider's words were taken to mean. They cover commands that finish, and don't rule out a panic.
@@ -60,9 +73,9 @@ The proofs start from exports that have been read, and from the stops that a rid
 - Apart from `rebuild`, the program writes files only by calls that can't replace or remove one. That `rebuild` refuses an existing folder is only tested.
 
 **Days**
-- A day is governed by the latest published edition that covers it. An import never takes over a day that it doesn't cover, or one that a later published edition governs. Neither question calls a covered day uncovered.
+- A day is governed by the latest published edition that covers it. An import never takes over a day that it doesn't cover, or one that a later published edition governs. Neither `departures` nor `changes` calls a covered day uncovered.
 - A trip runs on its calendar's weekdays and dates, apart from its exceptions. It sets out at every interval of its frequencies, or else once.
-- A service day is compared with the latest date that's itself or the same day of an earlier week, among those that the rider's editions cover, under the latest published of them that covers it. Those are the editions published before the day's own, or with `--since`, that one and those both published and imported before it. A later import never counts as seen.
+- In `changes`, a service day is compared with the latest date that's itself or the same day of an earlier week, among those that the rider's editions cover, under the latest published of them that covers it. Those are the editions published before the day's own, or with `--since`, that one and those both published and imported before it. A later import never counts as seen.
 - That date's holiday is set aside exactly when it's another date, and the day itself isn't a holiday.
 
 **Departures**
@@ -73,7 +86,13 @@ The proofs start from exports that have been read, and from the stops that a rid
 - A shift stays on its route, and moves the departure by 30 minutes at most.
 - No change is reported if two editions have the same trips, in any order and under any trip or service IDs, and each service day runs the same ones as the day that it's compared with. That's for editions that give those trips the same route names and frequencies, and list the same stops in the same order.
 
-The proofs about departures and changes go as far as the cells of the table that ends the answer, which has one row for each departure or change.
+**Outlook**
+- A weekday's usual service is that of the latest covered date before the outlook that falls on it, with any holiday set aside. Its edition is the latest published before that date, of those that cover it, or else the earliest published.
+- Each day asked about gets an answer, and no other day does. It's called uncovered, or said to have nothing to compare with, exactly when that's so.
+- Within the rider's hours, each ride that a day lost or gained against the usual services is among its changes, and none is invented or wholly outside those hours. So no day is called usual if such a ride differs. Shifts and service days are limited as in `changes`.
+- Republishing the latest published edition, for the same days, changes neither the edition that governs a date nor the one that was ridden on it, except from that one to its copy. That the whole outlook then stays the same is only tested.
+
+The proofs about departures and changes go as far as the cells of the table that ends the answer, which has one row for each departure or change. Those about an outlook go as far as each day's answer, as it's handed over for printing.
 
 ## What's checked as it runs
 - Before an edition is saved, both its export and its timetable are read back from its compressed parts, and compared with what was imported. It's proved that no import skips this, and that none says "Already sealed" without rebuilding that edition. A new edition's check is in memory, so reading its header back is only tested, and so is writing a rebuilt folder.
@@ -86,7 +105,8 @@ The proofs about departures and changes go as far as the cells of the table that
 - That an import changes no departures that riders could already see for a day before it starts, whatever it calls their stops.
 - Spelling times, the headings, the "Compared with" line, the note on another day's service, and laying out and printing the tables.
 - Answering for an uncovered day that a night trip runs into.
-- The two questions from end to end. All that they print is compared with a plain model, on drawn feeds with holidays, frequencies, overlapping editions, `--between` and `--since`.
+- Whether an outlook's usual day has a ride in the rider's hours, and gathering its days into blocks, lines and runs of dates.
+- The three questions from end to end. All that they print is compared with a plain model, on drawn feeds with holidays, frequencies, overlapping editions and every option.
 - That a garbled export is either refused or sealed, and causes no panic.
 - That new stop sequence numbers and orders of rows change no answer.
 - That an import which is killed, loses power or meets a failing disk leaves all of its edition or none, and that commands can run at the same time.
