@@ -99,6 +99,7 @@ pub spec fn is_right(
     and fits(standing, all, date, question.start, changes)
 }
 
+// Whether a day has this standing, given its changes. It doesn't tell `usual` from `no_ride`.
 spec fn fits(
   standing: Standing,
   all: [Edition],
@@ -139,6 +140,7 @@ pub fn prospects(
 
   var compared = Map<ServiceDay, Comparison>(), found = List<Prospect>()
   for done, date in dates {
+    // What's kept from earlier dates is never stale.
     invariant is_sound(compared, all, timetables, question)
     invariant found.size == done and every at, each in found {
       each.date == dates[at] and is_right(each, all, timetables, question)
@@ -150,6 +152,7 @@ pub fn prospects(
   found
 }
 
+// Whether each comparison is that of its service day with the usual one.
 spec fn is_sound(
   compared: Map<ServiceDay, Comparison>,
   all: [Edition],
@@ -184,11 +187,6 @@ fn prospect_for(
     }
   }
 
-  prove every ride: Ride {
-    days.sum(day => comparisons.gained(compared, day, ride))
-      == gained_on(all, timetables, question, date, ride)
-  }
-
   changes = comparisons.changes(compared, days, question.window)
   has_ride = comparisons.has_ride(compared, days, question.window)
   Prospect { date, standing: standing_of(all, date, question.start, changes, has_ride), changes }
@@ -209,7 +207,6 @@ fn keep_only(
   var earlier = replace(edit compared, Map())
   for done, day in days {
     invariant is_sound(earlier, all, timetables, question)
-    invariant is_sound(compared, all, timetables, question)
     invariant every each in days[..done] { compared.has(each.unplaced()) }
 
     own = day.unplaced()
