@@ -1,13 +1,13 @@
 # Notes
 
 ## Open questions about the spec
-- **Is a day usual if the night bus that runs into it comes from an uncovered day?** Say that a Sunday's bus usually leaves at 00:10 on Monday, and no edition covers next Sunday. The owner says that an uncovered service day has no changes, so Monday can still be listed as usual, though nothing says whether that bus runs. Rule 13 is read that way.
+- **Where does a day go if `--tolerance` leaves out all of its changes?** The ticket doesn't say. It has no rows for a block, and rule 13 lets it be neither dropped nor called usual. So it's listed on a line of its own, `Only small shifts:`. Listing it under `As usual:` would need the owner to change rule 13.
 
 ## Rules that must always hold
 1. Every export that I imported comes back byte for byte.
 2. A sealed edition never changes, and an import that's cut short leaves all of its edition or none.
 3. I'm never told of a change when the trips were only renumbered.
-4. I'm told of every change to my journey between the editions that are compared.
+4. I'm told of every change to my journey between the editions that are compared, apart from the small shifts that I ask an outlook to leave out.
 5. Each service day is governed by the latest published edition that covers it, so one that's published ahead changes nothing before it starts. The holidays that it lists don't move its start, apart from those that it adds when no row of its calendar.txt runs on any day of the week.
 6. A trip that runs past midnight follows the edition of the day on which its service began.
 7. A damaged store gives me an error, and never a wrong timetable.
@@ -18,6 +18,7 @@
 12. Importing an edition never changes the departures that I could already see for a day before it starts, whatever it calls my stop.
 13. An outlook accounts for every day that I ask about, and never calls one usual if a ride in my hours differs from the usual service.
 14. Republishing the latest published edition with only its trips renumbered never changes my outlook.
+15. My outlook shows every ride in my hours that's added, removed, or moved by more than my tolerance. Without `--tolerance`, it leaves nothing out.
 
 ## Other rules
 Importing
@@ -58,6 +59,8 @@ Outlook
 - Each service day is compared with its weekday's usual service, even one that isn't asked about or comes before the first day. One that's uncovered, or has no usual service, has no changes.
 - A ride is in the rider's hours whichever service day it belongs to, even one with no usual service.
 - The editions that an outlook uses are those that govern from four days before each day asked about to two days after it, and those of these service days' usual services.
+- Rides are matched and kept to the rider's hours before small shifts are left out. So a tolerance never changes which rides make a shift, and a small shift into or out of those hours is left out too.
+- `Only small shifts:` comes before `As usual:`. It lists a day even if the shift took its only ride out of the rider's hours. A day that's uncovered or has nothing to compare with is never on it, and stays on its own line.
 - `--days` takes its names in lower case, with no spaces. Repeating one makes no difference.
 - An outlook is refused if no day asked about is covered, even if a night trip runs into one. So is one whose weeks go past 9999-12-31.
 

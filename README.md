@@ -55,6 +55,7 @@ Build it with `stet build -o tmp/timetable`, and put tmp/ on your PATH. `store` 
 - A holiday is a date on which an edition's calendar_dates.txt removes a service that its calendar.txt runs. If a service day that isn't a holiday is compared with an earlier date that was, `changes` uses what calendar.txt alone runs on that date. For the day asked about, its second line then ends with "as if it weren't a holiday". A service that's given only by calendar_dates.txt can't be told from a holiday's, so its trips then show as added.
 - `outlook` compares each coming day with its weekday's usual service: what ran on the last such day before the outlook that an edition covers, under the edition that riders had then. It asks about 4 weeks, or 1 to 12 with `--weeks`, and `--days mon,wed,fri` keeps only those weekdays. Days with the same changes share a table, and the rest are listed as usual, with no direct ride, with nothing to compare with, or uncovered. A run of dates has only the days asked about.
 - A past holiday isn't taken as usual: `outlook` uses what calendar.txt alone runs on that date. But a past holiday that's given only by added dates is taken as usual, so its extra trips show as removed in the coming weeks.
+- A service day that no edition covers has no changes, even for a bus that would run into the next morning. So `outlook` can list a Monday as usual though nothing says whether Sunday night's 00:10 runs.
 - The exit code is 1 for a failure, and 2 for a wrong command line.
 
 ## The store
