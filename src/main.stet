@@ -11,6 +11,7 @@ import ./journeys
 import ./outlook
 import ./report
 import ./riders
+import ./small_shifts { Tolerance }
 import ./store { Export }
 import ./times { Window }
 import ./timetable { Sought, Timetable }
@@ -69,6 +70,7 @@ data Outlook {
   weeks: WeekCount = 4,               // how many weeks to ask about
   days: Weekdays = days.whole_week,   // the days of the week on which you ride
   between: Window = times.whole_day,  // when you usually leave
+  tolerance: Tolerance = 0,           // leave out shifts of up to N minutes
 }
 
 type WeekCount = Int where 1 <= it <= 12
@@ -86,7 +88,10 @@ Changes is cli.Cli {
 }
 
 Outlook is cli.Cli {
-  weeks as "--weeks N", days as "--days mon,tue,...", between as "--between HH:MM-HH:MM"
+  weeks as "--weeks N",
+  days as "--days mon,tue,...",
+  between as "--between HH:MM-HH:MM",
+  tolerance as "--tolerance N"
 }
 
 type Refusal =
@@ -273,6 +278,7 @@ fn show_outlook(
       and asked.destination == to
       and asked.start == day
       and asked.window == options.between
+      and asked.tolerance == options.tolerance
       and (any known_stop(_, _, name, _, _) returned from {
         name == origin and asked.origin == from
       })
@@ -303,6 +309,7 @@ fn show_outlook(
     destination: known_stop(sealed, timetables, destination, day, ignores_republishing: true),
     start: day,
     window: options.between,
+    tolerance: options.tolerance,
   }
 
   found = outlook.prospects(all, timetables, question, dates)

@@ -4,17 +4,29 @@ import ./comparisons { Comparison }
 import ./difference { Difference }
 import ./editions { Edition, ServiceDay }
 import ./journeys { Ride, copies_among }
+import ./small_shifts { Tolerance }
 import ./times { Window }
 import ./timetable { Sought, Timetable }
 
 // What's usual is what was ridden before `start`.
-pub data Question { origin: Sought, destination: Sought, start: Date, window: Window }
+pub data Question {
+  origin: Sought,
+  destination: Sought,
+  start: Date,
+  window: Window,
+  tolerance: Tolerance,
+}
 
-pub type Standing = changed | usual | no_ride | nothing_to_compare | uncovered
+pub type Standing = changed | only_small_shifts | usual | no_ride | nothing_to_compare | uncovered
 
 // Even a day that's uncovered or has nothing to compare with can have changes, from the trips of a
 // neighboring service day.
-pub data Prospect { date: Date, standing: Standing, changes: Difference<Ride> }
+pub data Prospect {
+  date: Date,
+  standing: Standing,
+  changes: ProofOnly<Difference<Ride>>,  // all that are within the rider's hours
+  shown: Difference<Ride>,               // those that aren't small shifts
+}
 
 // The service days that an outlook on these dates reads: those that run, and their usual ones.
 pub fn service_days(all: [Edition], dates: [Date], start: Date) -> List<ServiceDay> {
@@ -78,14 +90,15 @@ pub spec fn gained_on(
   editions.service_days(all, date, 2).sum(day => gained_from(all, timetables, question, day, ride))
 }
 
-// Whether a prospect has each change within the rider's hours and no other, and its day's standing.
+// Whether a prospect has each change within the rider's hours and no other, shows all of them but
+// the small shifts, and has its day's standing.
 pub spec fn is_right(
   prospect: Prospect,
   all: [Edition],
   timetables: Map<Int, Timetable>,
   question: Question,
 ) -> Bool {
-  Prospect { date, standing, changes } = prospect
+  Prospect { date, standing, changes, shown } = prospect
   (every ride: Ride {
     journeys.tells_of(
       changes,
@@ -96,7 +109,8 @@ pub spec fn is_right(
   })
     and journeys.touches(changes, question.window)
     and journeys.has_near_shifts(changes)
-    and fits(standing, all, date, question.start, changes)
+    and small_shifts.is_rest_of(shown, changes, question.tolerance)
+    and fits(standing, all, date, question.start, changes, shown)
 }
 
 // Whether a day has this standing, given its changes. It doesn't tell `usual` from `no_ride`.
@@ -106,12 +120,14 @@ spec fn fits(
   date: Date,
   start: Date,
   changes: Difference<Ride>,
+  shown: Difference<Ride>,
 ) -> Bool {
   edition = editions.governing(all, date) else return standing == :uncovered
   own = ServiceDay { edition: edition.number, date, offset: 0 }
   has_usual = editions.last_ridden(all, own, start) is not none
   match standing {
-    :changed => has_usual and not changes.is_empty()
+    :changed => has_usual and not shown.is_empty()
+    :only_small_shifts => has_usual and shown.is_empty() and not changes.is_empty()
     :usual | :no_ride => has_usual and changes.is_empty()
     :nothing_to_compare => not has_usual
     :uncovered => false
@@ -188,8 +204,10 @@ fn prospect_for(
   }
 
   changes = comparisons.changes(compared, days, question.window)
+  shown = small_shifts.leave_out(changes, question.tolerance)
   has_ride = comparisons.has_ride(compared, days, question.window)
-  Prospect { date, standing: standing_of(all, date, question.start, changes, has_ride), changes }
+  standing = standing_of(all, date, question.start, changes, shown, has_ride)
+  Prospect { date, standing, changes: proof_only(changes), shown }
 }
 
 // Leaves `compared` with just these service days, and works out those that it lacked.
@@ -237,13 +255,15 @@ fn standing_of(
   date: Date,
   start: Date,
   changes: Difference<Ride>,
+  shown: Difference<Ride>,
   has_ride: Bool,
 ) -> Standing {
-  claim fits(result, all, date, start, changes)
+  claim fits(result, all, date, start, changes, shown)
 
   edition = editions.governing(all, date) else return :uncovered
   own = ServiceDay { edition: edition.number, date, offset: 0 }
   if editions.last_ridden(all, own, start) is none { return :nothing_to_compare }
-  if not changes.is_empty() { return :changed }
+  if not shown.is_empty() { return :changed }
+  if not changes.is_empty() { return :only_small_shifts }
   if has_ride { :usual } else { :no_ride }
 }

@@ -127,6 +127,7 @@ pub fn changes(
 
 // The lines that end an outlook. A changed day is in a block instead.
 const outlook_lines: List<(Standing, Text)> = [
+  (:only_small_shifts, "Only small shifts"),
   (:usual, "As usual"),
   (:no_ride, "No direct ride, as usual"),
   (:nothing_to_compare, "Nothing to compare with"),
@@ -137,8 +138,8 @@ const outlook_lines: List<(Standing, Text)> = [
 pub fn outlook(subject: Str, weeks: Span, days: [Prospect]) -> Text {
   var text = "{printf.replace_control_chars(subject)}, {weeks.first} to {weeks.last}\n"
   positions = List.filled_by(days.size, at => at)
-  changed = positions.filter(at => not days[at].changes.is_empty())
-  for printed, block in changed.group_by(at => change_table(days[at].changes)) {
+  changed = positions.filter(at => not days[at].shown.is_empty())
+  for printed, block in changed.group_by(at => change_table(days[at].shown)) {
     text.add("\n{date_list(days, block)}\n{printed}")
   }
 
