@@ -1672,7 +1672,14 @@ fn draw_outlook(edit rng: Rng, issues: [Issue]) -> (Text, CommandResult) {
     command.add(" --days {weekdays.map(day => names[day]).join(",")}")
   }
 
-  stdout = model.outlook(issues, question, weeks, weekdays)
+  // Drawn shifts are of about these sizes.
+  var tolerance = 0
+  if rng.below(2) == 0 {
+    tolerance = [0, 1, 4, 5, 10, 29, 30][rng.below(7)]
+    command.add(" --tolerance {tolerance}")
+  }
+
+  stdout = model.outlook(issues, question, weeks, weekdays, tolerance)
     else return (command, refused("no edition covers the days asked about"))
   (command, CommandResult { stdout })
 }

@@ -182,6 +182,7 @@ fn change_rows(
   issues: [Issue],
   question: Question,
   source_for: fn(Int) -> Source?,
+  tolerance: Int = 0,
 ) -> List<List<Text>> {
   var before = List<Ride>(), after = List<Ride>()
   for day in question.day - 7..=question.day + 3 {
@@ -197,7 +198,9 @@ fn change_rows(
 
   var rows = List<(Int, List<Text>)>()
   while take_match(edit before, edit after) is some((was, now)) {
-    if was != now and (question.wants(was) or question.wants(now)) {
+    is_small =
+      [now.leaves - was.leaves, now.arrives - was.arrives].all(move => move.abs() <= tolerance)
+    if not is_small and (question.wants(was) or question.wants(now)) {
       rows.push((was.leaves, ["shifted", was.route, was.span(), now.span()]))
     }
   }
@@ -275,21 +278,31 @@ fn date_list(chosen: [Int], asked: [Int]) -> Text {
 }
 
 // What `outlook` prints, or none if it refuses the days. Among `weekdays`, Monday is 0.
-pub fn outlook(issues: [Issue], question: Question, weeks: Int, weekdays: [Int]) -> Text? {
+pub fn outlook(
+  issues: [Issue],
+  question: Question,
+  weeks: Int,
+  weekdays: [Int],
+  tolerance: Int,
+) -> Text? {
   Question { origin, destination, day: start, .. } = question
   asked = List.filled_by(7 * weeks, at => start + at).filter(day => weekdays.has(weekday(day)))
   var blocks = Map<List<List<Text>>, List<Int>>()
-  var same = List<Int>(), rideless = List<Int>(), new = List<Int>(), uncovered = List<Int>()
+  var nudged = List<Int>(), same = List<Int>(), rideless = List<Int>()
+  var new = List<Int>(), uncovered = List<Int>()
   for day in asked {
     daily = Question { ..question, day }
     rows = change_rows(issues, daily, service_day => usual(issues, service_day, start))
-    if not rows.is_empty() { blocks.get_or_insert(rows, []).push(day) }
+    left = change_rows(issues, daily, service_day => usual(issues, service_day, start), tolerance)
+    if not left.is_empty() { blocks.get_or_insert(left, []).push(day) }
     if governor(issues, day) is none {
       uncovered.push(day)
     } else if usual(issues, day, start) is none {
       new.push(day)
     } else if rows.is_empty() {
       if has_ride(issues, daily) { same.push(day) } else { rideless.push(day) }
+    } else if left.is_empty() {
+      nudged.push(day)
     }
   }
 
@@ -301,9 +314,15 @@ pub fn outlook(issues: [Issue], question: Question, weeks: Int, weekdays: [Int])
     paragraphs.push("{date_list(days, asked)}\n{unicode.format_table([header] + rows, [])}")
   }
 
-  labels = ["As usual", "No direct ride, as usual", "Nothing to compare with", "No edition covers"]
+  labels = [
+    "Only small shifts",
+    "As usual",
+    "No direct ride, as usual",
+    "Nothing to compare with",
+    "No edition covers",
+  ]
   var lines = ""
-  for index, days in [same, rideless, new, uncovered] {
+  for index, days in [nudged, same, rideless, new, uncovered] {
     if not days.is_empty() { lines.add("{labels[index]}: {date_list(days, asked)}\n") }
   }
 
