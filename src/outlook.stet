@@ -1,7 +1,7 @@
 // How the coming days of a journey differ from the usual service of their weekdays.
 import time { Date }
 import ./comparisons { Comparison }
-import ./difference { Difference }
+import ./difference { Difference, copies_gained, copies_lost }
 import ./editions { Edition, ServiceDay }
 import ./journeys { Ride, copies_among }
 import ./small_shifts { Tolerance }
@@ -134,6 +134,53 @@ spec fn fits(
   }
 }
 
+// Whether a ride that a day lost is shown, as often as it was lost, unless the day gained another
+// on its route within the tolerance. Likewise for a ride that it gained.
+pub spec fn hides_nothing_large(
+  prospect: Prospect,
+  all: [Edition],
+  timetables: Map<Int, Timetable>,
+  question: Question,
+  ride: Ride,
+) -> Bool {
+  more = gained_on(all, timetables, question, prospect.date, ride)
+  (copies_lost(prospect.shown, ride) == max(-more, 0)
+      and copies_gained(prospect.shown, ride) == max(more, 0))
+    or any other: Ride {
+      opposite = gained_on(all, timetables, question, prospect.date, other)
+      other.route == ride.route
+        and small_shifts.are_close(ride, other, question.tolerance)
+        and (more < 0 < opposite or opposite < 0 < more)
+    }
+}
+
+// A change that isn't shown is a small shift, so its other end is the ride that's close.
+proof fn follows_from_is_right(
+  prospect: Prospect,
+  all: [Edition],
+  timetables: Map<Int, Timetable>,
+  question: Question,
+  ride: Ride,
+) {
+  require is_right(prospect, all, timetables, question)
+  claim if question.window.has(ride.leaves) {
+    hides_nothing_large(prospect, all, timetables, question, ride)
+  }
+
+  Prospect { date, changes, shown, .. } = prospect
+  if changes.shifted.first_where(
+    each => (each.was == ride or each.now == ride)
+      and small_shifts.are_close(each.was, each.now, question.tolerance)
+  ) is some(shift) {
+    prove copies_lost(changes, shift.was) > 0 and copies_gained(changes, shift.now) > 0
+    prove gained_on(all, timetables, question, date, shift.was) < 0
+    prove gained_on(all, timetables, question, date, shift.now) > 0
+  } else {
+    prove copies_lost(shown, ride) == copies_lost(changes, ride)
+    prove copies_gained(shown, ride) == copies_gained(changes, ride)
+  }
+}
+
 // What each of `dates` holds for the rider. `timetables` is by edition.
 pub fn prospects(
   all: [Edition],
@@ -152,6 +199,22 @@ pub fn prospects(
         gained_on(all, timetables, question, each.date, ride) == 0
       }
     }
+  }
+
+  // Each ride in the rider's hours that comes, goes or moves by more than the tolerance is shown.
+  claim every each in result {
+    every ride: Ride {
+      if question.window.has(ride.leaves) {
+        hides_nothing_large(each, all, timetables, question, ride)
+      }
+    }
+  } by {
+    follows_from_is_right(each, all, timetables, question, ride)
+  }
+
+  // A tolerance of 0 hides nothing.
+  claim every each in result {
+    if question.tolerance == 0 { each.shown == each.changes }
   }
 
   var compared = Map<ServiceDay, Comparison>(), found = List<Prospect>()
