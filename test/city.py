@@ -93,3 +93,13 @@ assert outlook.split("\n\n")[1:] == [
 
 # It takes far less of the processor's time than asking about each of them would.
 assert ended - between < 20 * (between - began) / 4
+
+# A minute's tolerance leaves only the bus that's back, which leaves on the day after its service's.
+assert run("outlook", *question[:3], "--weeks", "12", "--tolerance", "1").splitlines()[2:] == [
+    "Wed 2027-01-13 to Mon 2027-02-01",
+    "Change  Route  Was  Now",
+    "added   0           00:54 to 01:52",
+    "",
+    "Only small shifts: Tue 2027-01-12",
+    "No edition covers: Mon 2027-02-01 to Mon 2027-04-05",
+]
