@@ -44,6 +44,15 @@ Build it with `stet build -o tmp/timetable`, and put tmp/ on your PATH. `store` 
     No direct ride, as usual: Sat 2027-01-16 to Sun 2027-01-17, Sat 2027-01-23 to Sun 2027-01-24
     No edition covers: Mon 2027-01-25 to Sun 2027-01-31
 
+    $ timetable store outlook Harbor University 2027-01-11 --weeks 1 --between 07:00-09:00 --tolerance 5
+    Outlook from Harbor to University, 2027-01-11 to 2027-01-17
+
+    Mon 2027-01-11 to Fri 2027-01-15
+    Change   Route  Was             Now
+    removed  4      08:30 to 08:54
+
+    No direct ride, as usual: Sat 2027-01-16 to Sun 2027-01-17
+
     $ timetable store rebuild 1 --out rebuilt && diff -r example/week1 rebuilt
 
 - An edition covers from the earliest start date to the latest end date among the rows of its calendar.txt that run on some day of the week. With no such row, it covers from the first date that calendar_dates.txt adds to the last that it adds, so there an added holiday still widens its dates. With neither, it has no dates of its own.
@@ -54,6 +63,7 @@ Build it with `stet build -o tmp/timetable`, and put tmp/ on your PATH. `store` 
 - `changes` compares editions, not weeks. So it doesn't report an older edition resuming when a short one ends, or a change within one edition. A change needs `--since` once a later edition repeats it. `outlook` shows all three.
 - A holiday is a date on which an edition's calendar_dates.txt removes a service that its calendar.txt runs. If a service day that isn't a holiday is compared with an earlier date that was, `changes` uses what calendar.txt alone runs on that date. For the day asked about, its second line then ends with "as if it weren't a holiday". A service that's given only by calendar_dates.txt can't be told from a holiday's, so its trips then show as added.
 - `outlook` compares each coming day with its weekday's usual service: what ran on the last such day before the outlook that an edition covers, under the edition that riders had then. It asks about 4 weeks, or 1 to 12 with `--weeks`, and `--days mon,wed,fri` keeps only those weekdays. Days with the same changes share a table, and the rest are listed as usual, with no direct ride, with nothing to compare with, or uncovered. A run of dates has only the days asked about.
+- `--tolerance N` leaves small shifts out of an outlook's tables. N is a whole number of minutes from 0 to 30, and without the option it's 0, which hides nothing. A shift is small if its departure and its arrival each move by N minutes or less, earlier or later. Seconds count, and from 23:59 to 00:01 is 2 minutes. Added and removed rides are always shown, and days share a table if their remaining rows are the same. A day whose changes are all small shifts isn't usual, so it's listed under `Only small shifts:`.
 - A past holiday isn't taken as usual: `outlook` uses what calendar.txt alone runs on that date. But a past holiday that's given only by added dates is taken as usual, so its extra trips show as removed in the coming weeks.
 - A service day that no edition covers has no changes, even for a bus that would run into the next morning. So `outlook` can list a Monday as usual though nothing says whether Sunday night's 00:10 runs.
 - The exit code is 1 for a failure, and 2 for a wrong command line.
@@ -90,7 +100,9 @@ The proofs start from exports that have been read, and from the stops that a rid
 **Outlook**
 - A weekday's usual service is that of the latest covered date before the outlook that falls on it, with any holiday set aside. Its edition is the latest published before that date, of those that cover it, or else the earliest published.
 - Each day asked about gets an answer, and no other day does. It's called uncovered, or said to have nothing to compare with, exactly when that's so.
-- Within the rider's hours, each ride that a day lost or gained against the usual services is among its changes, and none is invented or wholly outside those hours. So no day is called usual if such a ride differs. Shifts and service days are limited as in `changes`.
+- Within the rider's hours, each ride that a day lost or gained against the usual services is among its changes, and none is invented or wholly outside those hours. So no day is called usual if such a ride differs, whatever the tolerance. Shifts and service days are limited as in `changes`.
+- Of a day's changes, just the shifts whose departure and arrival both move by the tolerance or less are left out. So a ride in the rider's hours that a day lost is shown unless it gained one that close on the same route, and the other way round. A tolerance of 0 leaves nothing out.
+- A day is said to have only small shifts exactly when it's covered, has a usual service and has changes, all of which are left out.
 - Republishing the latest published edition, for the same days, changes neither the edition that governs a date nor the one that was ridden on it, except from that one to its copy. That the whole outlook then stays the same is only tested.
 
 The proofs about departures and changes go as far as the cells of the table that ends the answer, which has one row for each departure or change. Those about an outlook go as far as each day's answer, as it's handed over for printing.
