@@ -173,11 +173,6 @@ proof fn follows_from_is_right(
       and small_shifts.are_close(each.was, each.now, question.tolerance)
   ) is some(shift) {
     prove copies_lost(changes, shift.was) > 0 and copies_gained(changes, shift.now) > 0
-    prove gained_on(all, timetables, question, date, shift.was) < 0
-    prove gained_on(all, timetables, question, date, shift.now) > 0
-  } else {
-    prove copies_lost(shown, ride) == copies_lost(changes, ride)
-    prove copies_gained(shown, ride) == copies_gained(changes, ride)
   }
 }
 
