@@ -74,11 +74,11 @@ Each edition is one checksummed file. It has the difference from the trips of th
 On a generated feed of 100,000 trips (105 MB), an import takes about 4 seconds and 450 MB of memory, and a question about half a second. An outlook on twelve weeks, each with its own edition, takes 3 seconds and 400 MB. Its editions take from 10 KB, if only renumbered, to 900 KB, if also shuffled. Imports and questions slow down in step with all that has ever changed: after 52 editions that each changed all of 5,000 trips, `changes` takes 4 seconds, and an outlook 5.
 
 ## What's proved
-The proofs start from exports that have been read, and from the stops that a rider's words were taken to mean. They cover commands that finish, and don't rule out a panic.
+The proofs cover commands that finish, and don't rule out a panic. They take as given the files that an import read, the dates that it found for them, and the stops that a rider's words were taken to mean. A holiday here is only a date on which calendar_dates.txt removes a service that calendar.txt runs.
 
 **The store**
 - The difference between two lists of trips has all that changed and nothing else, and applying it to the first gives the second. It's empty exactly when they have the same trips, in any order. Trips hold no trip IDs.
-- An edition gives riders the trips that were imported, in their order, whatever was imported later. That supposes that the store gives back the differences and the order of trips that its import and the earlier ones worked out. Saving and reading those, and its stops, routes, calendars and frequencies, is only checked and tested.
+- An edition gives riders the trips that were imported, in their order, whatever was imported later, as long as the store's files give back what was saved. That they do is only checked and tested, and so are the edition's stops, routes, calendars and frequencies.
 - An import saves its edition under the next number, with the dates that were worked out for it.
 - A trip with no stop times is never sealed without `--allow-empty-trips`. Which trip the refusal names is only tested, and so is that the option lets the import through.
 - Apart from `rebuild`, the program writes files only by calls that can't replace or remove one. That `rebuild` refuses an existing folder is only tested.
@@ -86,24 +86,31 @@ The proofs start from exports that have been read, and from the stops that a rid
 **Days**
 - A day is governed by the latest published edition that covers it. An import never takes over a day that it doesn't cover, or one that a later published edition governs. Neither `departures` nor `changes` calls a covered day uncovered.
 - A trip runs on its calendar's weekdays and dates, apart from its exceptions. It sets out at every interval of its frequencies, or else once.
-- In `changes`, a service day is compared with the latest date that's itself or the same day of an earlier week, among those that the rider's editions cover, under the latest published of them that covers it. Those are the editions published before the day's own, or with `--since`, that one and those both published and imported before it. A later import never counts as seen.
-- That date's holiday is set aside exactly when it's another date, and the day itself isn't a holiday.
+- In `changes`, the rider has seen the editions that were published before the day's own. With `--since N`, they've seen edition N and those both published and imported before it, and never a later import.
+- A service day is compared with the same date in those editions, or else with the last earlier date on its weekday that they cover. The latest published of them that covers that date is used.
+- If that date was a holiday, the holiday is set aside, unless it's the same date or the day itself is a holiday.
 
 **Departures**
 - Each departure is shown once, on the day that it leaves, under the edition of the day on which its service began. They're in order of time, and no other is shown. That's for times up to 99:59:59, and it's only tested that an import refuses later ones.
 
-**Changes**
-- Within the rider's hours, each ride that the timetables lost or gained is reported, with its route, departure and arrival. No change is invented, and none is reported that's wholly outside those hours. That counts the service days from four days before the day asked about to two days after it.
+**Changes, in `changes` and `outlook`**
+- Every ride in the rider's hours that a day lost or gained is among its changes, with its route, departure and arrival. There are no others, apart from the far end of a shift into or out of those hours.
 - A shift stays on its route, and moves the departure by 30 minutes at most.
-- No change is reported if two editions have the same trips, in any order and under any trip or service IDs, and each service day runs the same ones as the day that it's compared with. That's for editions that give those trips the same route names and frequencies, and list the same stops in the same order.
+- Renumbering trips or services, or reordering trips, makes `changes` report nothing. That's proved where the days compared run the same trips, with the same route names and frequencies, and their editions list the same stops in the same order.
+
+These rules, and the outlook's, have three limits:
+- They count the service days from four days before the day asked about to two days after it. One that's uncovered, or has nothing to compare with, counts as unchanged, even if its night bus would run into that day.
+- Where a holiday is set aside, the comparison is with all that calendar.txt runs, which riders may never have had. So an outlook can show a vacation bus as removed on an ordinary term day.
+- Which old ride is paired with which new one is only tested. So it isn't proved that a bus which moves a little is shown as a shift, or that a tolerance leaves it out.
 
 **Outlook**
-- A weekday's usual service is that of the latest covered date before the outlook that falls on it, with any holiday set aside. Its edition is the latest published before that date, of those that cover it, or else the earliest published.
+- A weekday's usual service is what ran on the last covered date on that weekday before the outlook, with any holiday set aside. Of the editions that cover that date, it comes from the latest published before the date, or else the earliest published.
 - Each day asked about gets an answer, and no other day does. It's called uncovered, or said to have nothing to compare with, exactly when that's so.
-- Within the rider's hours, each ride that a day lost or gained against the usual services is among its changes, and none is invented or wholly outside those hours. So no day is called usual if such a ride differs, whatever the tolerance. Shifts and service days are limited as in `changes`.
-- Of a day's changes, just the shifts whose departure and arrival both move by the tolerance or less are left out. So a ride in the rider's hours that a day lost is shown unless it gained one that close on the same route, and the other way round. A tolerance of 0 leaves nothing out.
-- A day is said to have only small shifts exactly when it's covered, has a usual service and has changes, all of which are left out.
-- Republishing the latest published edition, for the same days, changes neither the edition that governs a date nor the one that was ridden on it, except from that one to its copy. That the whole outlook then stays the same is only tested.
+- No day is called usual if a ride in the rider's hours differs from the usual service, whatever the tolerance.
+- A tolerance leaves out just the shifts whose departure and arrival both move by that much or less. A tolerance of 0 leaves nothing out.
+- So a lost ride in the rider's hours is shown unless the day gained one that close on the same route, and likewise for a gained ride. The other ride may be a different bus, or just outside those hours.
+- A day has "Only small shifts" exactly when it's covered, has a usual service, and has changes that are all left out.
+- If the latest published edition is published again for the same days, the copy takes no other edition's place, for a coming day or for a usual service. That the whole outlook then stays the same is only tested.
 
 The proofs about departures and changes go as far as the cells of the table that ends the answer, which has one row for each departure or change. Those about an outlook go as far as each day's answer, as it's handed over for printing.
 
