@@ -1,7 +1,7 @@
 # Notes
 
 ## Open questions about the spec
-- **Where does a day go if `--tolerance` leaves out all of its changes?** The ticket doesn't say. It has no rows for a block, and rule 13 lets it be neither dropped nor called usual. So it's listed on a line of its own, `Only small shifts:`. Listing it under `As usual:` would need the owner to change rule 13.
+None.
 
 ## Rules that must always hold
 1. Every export that I imported comes back byte for byte.
