@@ -1454,9 +1454,10 @@ test "an outlook takes no other values" with scenarios {
 }
 
 // Route 1 between Alder and Cedar. Each bus is its service, and then two stops, each with its time.
-fn shuttle(calendar_rows: Str, buses: [Str]) -> Files {
+fn shuttle(calendar_rows: Str, buses: [Str], first_id: Int = 0) -> Files {
   var trips = "", calls = ""
-  for id, bus in buses {
+  for index, bus in buses {
+    id = first_id + index
     [service, origin, leaves, destination, arrives] =
       bus.words().list() else panic("it has five words")
     trips.add("{id},r1,{service},\n")
@@ -1771,4 +1772,78 @@ test "republishing doesn't let a future edition turn a stop's ID into a name"
 test "republishing changes no outlook, whatever the editions call the stops" (seed: u64)
     with Fs, Disk, FileInfo, FileControl = FakeDisk.new() {
   check_republishing(draw_weeks(seed), each(1, 2))
+}
+
+// A week's export, from a day of January. Route 1's service "wk" runs on its weekdays, and route
+// 2's service "long" runs daily to January 31.
+fn outlasting_week(first: Int, buses: [Str]) -> Files {
+  (start, end) = (gtfs_date(first), gtfs_date(first + 6))
+  rows = "wk,{workdays},{start},{end}\nlong,1,1,1,1,1,1,1,{start},20270131\n"
+  var files = shuttle(rows, buses, first_id: 100 * first)
+  files["stops.txt"] =
+    concat(["stop_id,stop_name\nA,Alder\nB,Birch\nC,Cedar\nT,TAKSİM\nK,KADIKÖY\n"])
+  files["routes.txt"] = concat(["route_id,route_short_name\nr1,1\nr2,2\n"])
+  files["trips.txt"] = files["trips.txt"].replace("r1,long", "r2,long")
+  files
+}
+
+// The second week cancels two buses and shifts four, and the third only repeats it.
+fn with_outlasting_weeks(scene: fn()) {
+  before: [Str] = [
+    "wk A 08:00:00 C 08:20:00",
+    "wk A 08:30:00 C 08:50:00",
+    "wk A 09:00:00 C 09:20:00",
+    "long B 24:07:00 C 24:19:00",
+    "long T 12:00:00 K 12:25:00",
+    "long C 08:00:00 A 08:10:00",
+    "long C 08:00:00 A 08:30:00",
+    "long C 17:00:00 A 17:10:00",
+    "long C 17:00:00 A 17:30:00",
+  ]
+  after: [Str] = [
+    "wk A 08:00:00 C 08:20:00",
+    "wk A 09:00:00 C 09:20:00",
+    "long B 24:22:00 C 24:34:00",
+    "long T 12:00:00 K 12:25:00",
+    "long C 08:01:00 A 08:11:00",
+    "long C 08:01:00 A 08:31:00",
+    "long C 17:01:00 A 17:13:00",
+  ]
+  scenarios.run(main, autostart: false, () => {
+    sealed = [
+      publish(outlasting_week(4, before), 1),
+      publish(outlasting_week(11, after), 7),
+      publish(outlasting_week(18, after), 14),
+    ]
+    expect sealed.join("") == """
+      Sealed edition 1, covering 2027-01-04 to 2027-01-31.
+      9 trips: 9 added, 0 removed, 0 shifted.
+      Sealed edition 2, covering 2027-01-11 to 2027-01-31.
+      7 trips: 0 added, 2 removed, 4 shifted.
+      Sealed edition 3, covering 2027-01-18 to 2027-01-31.
+      7 trips: 0 added, 0 removed, 0 shifted.
+
+      """
+
+    scene()
+  })
+}
+
+test "an expired timetable neither adds my buses nor hides a cancelled one" with scenarios {
+  with_outlasting_weeks(() => {
+    expect output_of("store changes Alder Cedar 2027-01-19") == """
+      Changes from Alder to Cedar on Tuesday 2027-01-19, edition 3
+      Compared with edition 2 on 2027-01-12
+      No changes.
+
+      """
+
+    expect output_of("store changes Alder Cedar 2027-01-19 --since 1") == """
+      Changes from Alder to Cedar on Tuesday 2027-01-19, edition 3
+      Compared with edition 1 on 2027-01-05
+      Change   Route  Was             Now
+      removed  1      08:30 to 08:50
+
+      """
+  })
 }
