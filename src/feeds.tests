@@ -76,7 +76,7 @@ fn draw_calendar(edit rng: Rng) -> Calendar {
   weekly = Weekly {
     weekdays: List.filled_by(7, _ => not one_in(edit rng, 5)),
     first: one_of(edit rng, [1, 1, 9]),
-    last: one_of(edit rng, [16, 31, 31]),
+    last: one_of(edit rng, [10, 16, 16, 31, 31, 31]),
   }
 
   exceptions = List.filled_by(1 + rng.below(8), _ => (4 + rng.below(21), one_in(edit rng, 3)))

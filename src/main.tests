@@ -1847,3 +1847,41 @@ test "an expired timetable neither adds my buses nor hides a cancelled one" with
       """
   })
 }
+
+type LateDay = Int where 11 <= it <= 31
+type IdleDay = Int where 11 <= it <= 17
+
+test "an edition that outlasts my buses gives the changes that it would if it ended with them" (
+  before: List<Run>,
+  after: List<Run>?,
+  last: LateDay,
+  holidays: List<IdleDay>?,
+) with scenarios {
+  // Either a school's row outlasts them, and its holidays have an extra bus, or feed_info.txt does.
+  exceptions = (holidays else []).map(day => Exception { service: :extra, day, runs: true })
+  var long = Week { runs: before, exceptions }.export(4, 10)
+  if holidays is some(dates) {
+    long["calendar.txt"].extend("school,1,1,1,1,1,1,1,20270104,{gtfs_date(last)}\n")
+    for day in dates {
+      long["calendar_dates.txt"].extend("school,{gtfs_date(day)},2\n")
+    }
+  } else {
+    long["feed_info.txt"] = concat(["feed_end_date\n", gtfs_date(last)])
+  }
+
+  scenarios.run(main, autostart: false, () => {
+    write_export("short", Week { runs: before, exceptions: [] }.export(4, 10))
+    write_export("long", long)
+    write_export("next", Week { runs: after else before, exceptions: [] }.export(18, 24))
+    for folder in ["short", "long"] {
+      _ = output_of("{folder}-store import {folder} --published 2027-01-01")
+      _ = output_of("{folder}-store import next --published 2027-01-05")
+    }
+
+    for day in january(18).through(january(24)) {
+      told = output_of("long-store changes A C {day}")
+      expect told.lines()[2..] == output_of("short-store changes A C {day}").lines()[2..]
+      if after is none { expect told.ends_with("\nNo changes.\n") }
+    }
+  })
+}

@@ -128,20 +128,38 @@ fn Source.rides(self, question: Question, midnight: Int) -> List<Ride> {
   found
 }
 
+// If the journey has run out, the last such weekday on which calendar.txt ran it.
+fn Source.ran_out_after(self, question: Question) -> Int? {
+  if not @rides(question, 0).is_empty() { return none }
+  last = try List
+    .filled_by(21, week => @day + 7 * (week - 10))
+    .last_where(
+      day => not Source { issue: @issue, day, as_usual: true }.rides(question, 0).is_empty()
+    )
+  if last < @day { last } else { none }
+}
+
+// One of its dates, as `own` is compared with it.
+fn Issue.beside(self, own: Source, day: Int) -> Source {
+  as_usual = day < own.day and @is_holiday(day) and not own.issue.is_holiday(own.day)
+  Source { issue: self, day, as_usual }
+}
+
 // Goes back a week at a time, until an edition that the rider has seen covers the day.
-fn compared_with(issues: [Issue], day: Int, since: Int?) -> Source? {
-  own = try governor(issues, day)
-  seen = issues.filter(issue => match since {
+fn compared_with(issues: [Issue], day: Int, question: Question) -> Source? {
+  own = Source { issue: try governor(issues, day), day }
+  seen = issues.filter(issue => match question.since {
     some(number) =>
       issue.number == number or (issue.rank() < issues[number - 1].rank() and issue.number < number)
-    none => issue.rank() < own.rank()
+    none => issue.rank() < own.issue.rank()
   })
 
   for weeks in 0..10 {
-    earlier = day - 7 * weeks
-    issue = governor(seen, earlier) else continue
-    as_usual = weeks > 0 and issue.is_holiday(earlier) and not own.is_holiday(day)
-    return Source { issue, day: earlier, as_usual }
+    issue = governor(seen, day - 7 * weeks) else continue
+    earlier = issue.beside(own, day - 7 * weeks)
+    last = earlier.ran_out_after(question) else return earlier
+    goes_back = issue.first <= last <= issue.last and own.ran_out_after(question) is none
+    return if goes_back { issue.beside(own, last) } else { earlier }
   }
 
   none
@@ -220,10 +238,11 @@ fn Question.wants(self, ride: Ride) -> Bool { @first <= ride.leaves <= @last }
 
 // What `changes` prints, or none if it refuses the day.
 pub fn changes(issues: [Issue], question: Question) -> Text? {
-  Question { origin, destination, day, since, .. } = question
+  Question { origin, destination, day, .. } = question
   var text = "Changes from {origin} to {destination} {heading(issues, day)}"
-  var rows = change_rows(issues, question, service_day => compared_with(issues, service_day, since))
-  if compared_with(issues, day, since) is some(earlier) {
+  var rows =
+    change_rows(issues, question, service_day => compared_with(issues, service_day, question))
+  if compared_with(issues, day, question) is some(earlier) {
     text.add("Compared with edition {earlier.issue.number}")
     if earlier.day < day { text.add(" on {january(earlier.day)}") }
     text.add(if earlier.as_usual { ", as if it weren't a holiday\n" } else { "\n" })
