@@ -5,6 +5,7 @@ import time { Date }
 import ./bag { copies_in }
 import ./difference { Difference, copies_gained, copies_lost }
 import ./editions { Edition, ServiceDay }
+import ./expiry
 import ./times { Window }
 import ./timetable { Sought, Timetable }
 import ./trips { Offset, Trip }
@@ -23,9 +24,29 @@ pub spec fn copies_among(passages: [Passage], ride: Ride) -> Int {
   passages.count(each => each.ride == ride)
 }
 
-// What `day` is compared with, given the `earlier` service day that a rider expected. A holiday on
-// another date says nothing of an ordinary day, so it's set aside.
+// What `day` is compared with, given the `earlier` service day that a rider expected. If only the
+// earlier one's journey has run out, it's the last such weekday on which that edition ran it.
 pub fn baseline(
+  all: [Edition],
+  timetables: Map<Int, Timetable>,
+  day: ServiceDay,
+  earlier: ServiceDay,
+  origin: Sought,
+  destination: Sought,
+) -> ServiceDay {
+  // This comes first, or a holiday's extra bus would hide that the regular ones had run out.
+  expected = holiday_aside(timetables, day, earlier)
+  if expiry.ran_out_after(timetables[earlier.edition], expected, origin, destination) is some(last)
+      and all[earlier.edition - 1].covers.has(last)
+      and expiry.ran_out_after(timetables[day.edition], day, origin, destination) is none {
+    return holiday_aside(timetables, day, ServiceDay { ..earlier, date: last })
+  }
+
+  expected
+}
+
+// A holiday on another date says nothing of an ordinary day, so it's set aside.
+fn holiday_aside(
   timetables: Map<Int, Timetable>,
   day: ServiceDay,
   earlier: ServiceDay,
@@ -201,13 +222,16 @@ pub fn compared_with(
   timetables: Map<Int, Timetable>,
   day: ServiceDay,
   last_seen: Int?,
+  origin: Sought,
+  destination: Sought,
 ) -> ServiceDay {
   claim match editions.expected(all, day, last_seen) {
-    some(earlier) => result == baseline(timetables, day, earlier)
+    some(earlier) => result == baseline(all, timetables, day, earlier, origin, destination)
     none => result == ServiceDay { ..day, as_usual: false }
   }
 
-  baseline(timetables, day, editions.expected(all, day, last_seen) else day)
+  earlier = editions.expected(all, day, last_seen) else return ServiceDay { ..day, as_usual: false }
+  baseline(all, timetables, day, earlier, origin, destination)
 }
 
 // Whether `found` tells of a ride that now runs `more` times than it did, or fewer if that's
@@ -311,7 +335,7 @@ pub fn changes_on(
     days = editions.service_days(all, day, 2)
     runs = days.sum(each => offered(timetables, each, origin, destination, ride))
     ran = days
-      .map(each => compared_with(all, timetables, each, last_seen))
+      .map(each => compared_with(all, timetables, each, last_seen, origin, destination))
       .sum(each => offered(timetables, each, origin, destination, ride))
     tells_of(result, window, ride, runs - ran)
   }
@@ -321,7 +345,7 @@ pub fn changes_on(
     every each in editions.service_days(all, day, 2) {
       offered(
         timetables,
-        compared_with(all, timetables, each, last_seen),
+        compared_with(all, timetables, each, last_seen, origin, destination),
         origin,
         destination,
         ride,
@@ -334,7 +358,7 @@ pub fn changes_on(
   claim touches(result, window) and has_near_shifts(result)
 
   now = editions.service_days(all, day, days_after)
-  was = now.map(each => compared_with(all, timetables, each, last_seen))
+  was = now.map(each => compared_with(all, timetables, each, last_seen, origin, destination))
   prove every ride: Ride {
     if every at in 0..now.size {
       offered(timetables, was[at], origin, destination, ride)

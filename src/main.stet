@@ -250,7 +250,7 @@ fn show_changes(
   if own is none and found.is_empty() { fail Refusal.not_covered(day) }
   baseline = if own is some(service)
       and editions.expected(all, service, last_seen) is some(earlier) {
-    journeys.baseline(timetables, service, earlier)
+    journeys.baseline(all, timetables, service, earlier, start, end)
   } else {
     none
   }

@@ -34,6 +34,14 @@ pub fn Service.usually_runs_on(self, day: Date) -> Bool {
   @weekly is some(weekly) and weekly.span.has(day) and weekly.weekdays & weekday_bit(day) != 0
 }
 
+// The last date on which calendar.txt alone runs it, of those on the same day of the week as
+// `like`.
+pub fn Service.last_usual_day(self, like: Date) -> Date? {
+  end = (try @weekly).span.last
+  last = try end.plus_days(-(end.weekday() - like.weekday()).floor_mod(7))
+  if @usually_runs_on(last) { last } else { none }
+}
+
 // The days of the week on which it usually runs. Trips are matched by these and not by their dates,
 // which move on with every export.
 pub fn Service.weekdays(self) -> u8 {
