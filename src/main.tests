@@ -3,6 +3,7 @@ import random { Rng }
 import server/scenarios {
   CommandResult, check_all_or_nothing, check_concurrent, read_file_bytes, run_command, write_file,
 }
+import sim
 import system { FakeDisk }
 import ./feeds { Feed }
 import ./gtfs/tables { Files }
@@ -1882,6 +1883,31 @@ test "an edition that outlasts my buses gives the changes that it would if it en
       told = output_of("long-store changes A C {day}")
       expect told.lines()[2..] == output_of("short-store changes A C {day}").lines()[2..]
       if after is none { expect told.ends_with("\nNo changes.\n") }
+    }
+  })
+}
+
+const changed_export = "the export changed while it was read, so import it again once it's whole"
+
+test "an export that's replaced during its import isn't sealed as a mix" with scenarios {
+  scenarios.run(main, autostart: false, () => {
+    write_export("feed", weekday_buses(4, 10))
+    write_export("next", weekday_buses(11, 17, [45]))
+    (ran, _) = sim.pause_at_file_operation(
+      each(5..25),
+      1m,
+      () => run_command("store import feed --published 2027-01-01"),
+      _ => {
+        io.rename("feed", "old")
+        io.rename("next", "feed")
+      },
+    )
+
+    if ran.stdout.contains("covering 2027-01-04") {
+      expect output_of("store departures Alder 2027-01-05").ends_with(three_departures)
+    } else if ran != refused(changed_export) {
+      expect output_of("store departures Alder 2027-01-12")
+        .ends_with("From\n08:45  1      Cedar  Alder\n")
     }
   })
 }
