@@ -20,6 +20,7 @@
 14. Republishing the latest published edition with only its trips renumbered never changes my outlook.
 15. My outlook shows every ride in my hours that's added, removed, or moved by more than my tolerance. Without `--tolerance`, it leaves nothing out.
 16. My journey running out during one edition doesn't make the next one's renumbered buses look added.
+17. An export that's replaced during its import is never sealed as a mix.
 
 ## Other rules
 Importing
@@ -27,6 +28,8 @@ Importing
 - The publication date only orders editions. It isn't compared with today's, and an edition counts from its import.
 - An import seals nothing if its files and dates are those of the last edition with its publication date. It fails if that edition is damaged, and doesn't repair it.
 - An export is refused if it has a subfolder, a link that leads out of it, a file whose name begins with `.partial-tree-of-`, a repeated ID, an unknown one other than a parent station, or a trip that goes back in time or runs past 99:59:59.
+- An export counts as changed during its import even if a file was only touched, or given new permissions. If that's a store's first import, it may leave the store's folder, empty.
+- If a link is switched in the very instant that the import follows it, the refusal can say that access is denied.
 - Repeating an import of trips with no stop times needs `--allow-empty-trips` again. Such trips never run.
 - A file needs its columns even if it has no rows. An optional file that's blank counts as missing.
 - An import refuses a store that's the export's folder or inside it. An export may be inside the store.

@@ -30,7 +30,7 @@ claim never uses files except [
 claim never uses io.save_new except [store.import_export]
 
 // A trip with no stop times is never sealed, unless the command line allows it.
-claim before store.import_export(_, export, _, _) {
+claim before store.import_export(_, export, _, _, _) {
   export.has_stops_for_every_trip() or any cli.read<Options>(_, _, _, _, _) returned options {
     options.command is :import(_, settings) and settings.allow_empty_trips
   }
@@ -125,7 +125,8 @@ Refusal is Shown {
 fn import_folder(store_folder: Path, folder: Path, options: Import) -> Text {
   if io.is_within(store_folder, folder) { fail Refusal.store_in_export }
 
-  files = folders.load(folder)
+  source = folders.Source.open(folder)
+  files = source.load()
   bounds = calendar.bounds(files)
   export = Export.of(files)
   if not options.allow_empty_trips and export.first_empty_trip() is some(id) {
@@ -137,7 +138,16 @@ fn import_folder(store_folder: Path, folder: Path, options: Import) -> Text {
   if last < first { fail Refusal.backward(first, last) }
 
   covers = Span { first, last }
-  report.imported(store.import_export(store_folder, export, options.published, covers))
+
+  // A slow replacement may have paused while the files were read, and gone on since.
+  imported = store.import_export(
+    store_folder,
+    export,
+    options.published,
+    covers,
+    before_saving: () => source.check_unchanged(),
+  )
+  report.imported(imported)
 }
 
 fn known_edition(sealed: Archive, number: Int) -> Int {

@@ -673,7 +673,7 @@ fn gained_at(printed: Str, minute: Int) -> Int {
 
 fn seal(files: Files, published: Int, first: Int, last: Int) {
   covers = Span { first: january(first), last: january(last) }
-  _ = store.import_export("store", Export.of(files), january(published), covers)
+  _ = store.import_export("store", Export.of(files), january(published), covers, () => {})
 }
 
 // Checks each day of `after`'s week. If the rider `missed_one`, they look past it with --since.
@@ -1896,7 +1896,7 @@ test "an export that's replaced during its import isn't sealed as a mix" with sc
     write_export("feed", weekday_buses(4, 10))
     write_export("next", weekday_buses(11, 17, [45]))
     (ran, _) = sim.pause_at_file_operation(
-      each(5..25),
+      each(1..=operation_count),
       1m,
       () => run_command(import_feed),
       _ => {

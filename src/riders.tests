@@ -49,6 +49,7 @@ fn publish(issues: [Issue]) -> archive.Archive {
       Export.of(town_with(issue.runs, index * 1000)),
       january(issue.published),
       covers,
+      () => {},
     )
   }
 

@@ -43,8 +43,15 @@ pub fn Export.first_empty_trip(self) -> Text? {
 
 pub data Imported { header: Header, is_new: Bool }
 
-// Seals an export as the store's next edition, unless that would only repeat an import.
-pub fn import_export(folder: Path, export: Export, published: Date, covers: Span) -> Imported {
+// Seals an export as the store's next edition, unless that would only repeat an import. If
+// `before_saving` fails, nothing is sealed.
+pub fn import_export<E>(
+  folder: Path,
+  export: Export,
+  published: Date,
+  covers: Span,
+  before_saving: fn() fails E,
+) -> Imported {
   // An edition is only saved once its own bytes have given the export back.
   claim before Archive.save(saved) {
     last rebuild_from(saved, saved.size(), _) returned rebuilt and rebuilt == export.files
@@ -101,6 +108,7 @@ pub fn import_export(folder: Path, export: Export, published: Date, covers: Span
 
   store.stage(header, draft)
   check_edition(store, store.size(), export)
+  before_saving()
   store.save()
   Imported { header, is_new: true }
 }

@@ -6,10 +6,8 @@ import ./samples { Run, exceptions_of, january, town_with }
 with Fs, Disk, FileInfo, FileControl = FakeDisk.new()
 
 fn add(files: Files) -> Imported {
-  import_export("store", Export.of(files), january(1), Span {
-    first: january(4),
-    last: january(31),
-  })
+  covers = Span { first: january(4), last: january(31) }
+  import_export("store", Export.of(files), january(1), covers, () => {})
 }
 
 test "every edition is rebuilt exactly, whatever came after it" (

@@ -2,6 +2,7 @@
 """Imports on a real disk while a link keeps switching between two exports, and back again."""
 import os
 import pathlib
+import re
 import subprocess
 
 PROGRAM = os.environ["PROGRAM"]
@@ -47,6 +48,6 @@ for attempt in range(200):
     else:
         assert not is_still and running.returncode == 1, error
         # Stet's own check of the limits refuses a link that switches just as it's being opened.
-        unopened = error.startswith('Limits: denied a read of "feed", since a symbolic link')
+        unopened = re.match(r'Limits: denied a read of "feed\S*", since a symbolic link', error)
         assert unopened or "the export changed while it was read" in error, error
         assert not os.path.exists(f"{store}/000001.edition")
