@@ -2004,3 +2004,22 @@ test "a half-replaced export is refused if the rest comes before its edition is 
     expect ran == refused(changed_export) and read_file_bytes("store/000001.edition") is none
   })
 }
+
+test "buses that leave together keep their own arrivals" with scenarios {
+  with_outlasting_weeks(() => {
+    expect output_of("store changes Cedar Alder 2027-01-12") == """
+      Changes from Cedar to Alder on Tuesday 2027-01-12, edition 2
+      Compared with edition 1
+      Change   Route  Was             Now
+      shifted  2      08:00 to 08:10  08:01 to 08:11
+      shifted  2      08:00 to 08:30  08:01 to 08:31
+      removed  2      17:00 to 17:30
+      shifted  2      17:00 to 17:10  17:01 to 17:13
+
+      """
+
+    expect output_of(
+      "store outlook Cedar Alder 2027-01-11 --weeks 1 --between 07:00-09:00 --tolerance 2"
+    ).ends_with("17\n\nOnly small shifts: Mon 2027-01-11 to Sun 2027-01-17\n")
+  })
+}
