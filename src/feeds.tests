@@ -86,23 +86,41 @@ fn draw_calendar(edit rng: Rng) -> Calendar {
   }
 }
 
-pub fn Feed.draw(edit rng: Rng) -> Feed {
-  Feed {
-    buses: List.filled_by(rng.below(16), _ => draw_bus(edit rng)),
-    calendars: List.filled_by(calendar_count, _ => draw_calendar(edit rng)),
+// Makes a bus take a little longer to each of its stops.
+fn Bus.slow_down(edit self, edit rng: Rng) {
+  delay = 1 + rng.below(4)
+  for edit call in @calls[1..] {
+    call.arrives += delay
+    call.departs += delay
   }
 }
 
-// Changes about half of the buses, and perhaps a calendar.
+// Some of its buses leave together, and differ only in how long they take.
+pub fn Feed.draw(edit rng: Rng) -> Feed {
+  var buses = List.filled_by(rng.below(16), _ => draw_bus(edit rng))
+  for _ in 0..rng.below(6) {
+    var twin = buses.last() else break
+    twin.slow_down(edit rng)
+    buses.push(twin)
+  }
+
+  Feed { buses, calendars: List.filled_by(calendar_count, _ => draw_calendar(edit rng)) }
+}
+
+// Changes about half of the buses, and perhaps a calendar. Now and then, all of them move later
+// too.
 pub fn Feed.revise(edit self, edit rng: Rng) {
   @buses.retain(_ => not one_in(edit rng, 8))
   if rng.choice(@buses) is some(twin) { @buses.push(twin) }
+  later = if one_in(edit rng, 5) { 1 } else { 0 }
   for edit bus in @buses {
+    bus.start += later
     match rng.below(10) {
       0..=2 => bus.start = max(bus.start + one_of(edit rng, [-31, -30, -5, 1, 5, 10, 30, 31]), 0)
       3 => bus.calls = draw_calls(edit rng)
       4 => bus.route = rng.below(route_names.size)
       5 => for edit frequency in bus.frequencies { frequency.interval += 5 }
+      6 => bus.slow_down(edit rng)
       else => {}
     }
   }

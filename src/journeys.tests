@@ -88,3 +88,27 @@ test "a day's changes add up to what a model says" (before: List<Run>, after: Li
       == model_count(after, minute) - model_count(before, minute)
   }
 }
+
+type Move = Int where -1800 <= it <= 1800
+
+test "rides that leave together and move together are each shifted by just that much" (
+  lengths: List<u8>,
+  move: Move,
+  has_new_stop: Bool,
+) {
+  before = lengths.map(length => Ride { ..usual, arrives: usual.leaves + length })
+  shifts = before.map(was => difference.Shift {
+    was,
+    now: Ride { ..was, leaves: was.leaves + move, arrives: was.arrives + move },
+  })
+
+  via: List<Text> = if has_new_stop { ["B"] } else { [] }
+  found = changes(
+    in_order(before.flat_map(nonstop)),
+    in_order(shifts.map(shift => Passage { ride: shift.now, via })),
+    times.whole_day,
+  )
+  expect found.added.is_empty() and found.removed.is_empty()
+  expect found.shifted.sorted_by(shift => shift.was.arrives)
+    == shifts.filter(shift => shift.was != shift.now).sorted_by(shift => shift.was.arrives)
+}

@@ -166,12 +166,13 @@ fn compared_with(issues: [Issue], day: Int, question: Question) -> Source? {
 }
 
 // Lower is matched first: rides that are the same, then those with the same stops, then the
-// nearest, and then the earliest. The arrivals settle a tie between rides that leave together, as
-// NOTES.md describes.
+// nearest, and then the earliest. Where rides leave together, it's those whose lengths differ
+// least, and then the shortest.
 fn distance(was: Ride, now: Ride) -> List<Int> {
   (first, second) = if was.leaves <= now.leaves { (was, now) } else { (now, was) }
   kind = if was == now { 0 } else if was.via == now.via { 1 } else { 2 }
-  [kind, second.leaves - first.leaves, first.leaves, -first.arrives, second.arrives]
+  (took, takes) = (was.arrives - was.leaves, now.arrives - now.leaves)
+  [kind, second.leaves - first.leaves, first.leaves, (takes - took).abs(), min(took, takes)]
 }
 
 // Removes the best match from both lists, and returns it.
