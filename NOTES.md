@@ -51,7 +51,7 @@ Changes
 - `changes` compares editions, not weeks.
 - A journey is one ride, so one that needs a transfer always has no changes.
 - Rides are matched by their route's name and nearest departures, up to 30 minutes apart. Those that serve the same stops on the way are matched first, so an express stays an express. Of equally near pairs, the earlier goes first.
-- Arrivals don't count in matching. If two rides with the same route and stops leave together and both change, the slower of the earlier two is matched with the faster of the later two. Every old and new time is still shown.
+- Where rides that leave together leave a choice, the old and new ride whose lengths differ least are matched first. Of equally close pairs, the one with the shortest ride goes first. Lengths never alter which times of departure are paired, even if an earlier and a later one are equally near.
 - Other stops on the way, with the same departure and arrival, are no change. In matching, such rides all count as serving the stops whose IDs sort last.
 - A route's name is its short name, or else its long one, or else its ID. So if it has neither name, a new ID shows its rides as removed and added.
 - If no earlier edition covers the day, it's compared with the last such weekday that one covers. A service day with no such weekday has no changes.

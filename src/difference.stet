@@ -1,7 +1,7 @@
 // What turns one collection of trips, or of a rider's rides, into another. Neither has IDs or an
 // order, so renumbering them can't make a difference.
 import ./bag { Bag, copies_in }
-import ./nearest
+import ./nearest { Interval }
 
 // In seconds. Something that moves further than this was removed, and another was added.
 pub const max_shift = 30 * 60
@@ -31,11 +31,13 @@ pub spec fn copies_gained<T: Equal>(difference: Difference<T>, item: T) -> Int {
 }
 
 // Leaves out what's in both lists, and matches the rest by their nearest `start` within a `series`.
+// Among those that start together, it goes by the nearest `length`.
 pub fn between<T: Key + Copy + Owned, K: Key + Copy + Owned>(
   before: [T],
   after: [T],
   series: pure fn(T) -> K,
   start: pure fn(T) -> Int,
+  length: pure fn(T) -> Int,
 ) -> Difference<T> {
   // It has all that changed, and nothing else.
   claim every item: T {
@@ -56,7 +58,7 @@ pub fn between<T: Key + Copy + Owned, K: Key + Copy + Owned>(
 
   gone = bag.without(before, after)
   fresh = bag.without(after, before)
-  shifted = nearest_shifts(gone, fresh, series, start)
+  shifted = nearest_shifts(gone, fresh, series, start, length)
   added = unmatched(fresh, shifted.map(shift => shift.now))
   removed = unmatched(gone, shifted.map(shift => shift.was))
 
@@ -75,6 +77,7 @@ fn nearest_shifts<T: Copy + Owned, K: Key + Copy + Owned>(
   fresh: [T],
   series: pure fn(T) -> K,
   start: pure fn(T) -> Int,
+  length: pure fn(T) -> Int,
 ) -> List<Shift<T>> {
   claim every shift in result {
     series(shift.was) == series(shift.now)
@@ -85,7 +88,9 @@ fn nearest_shifts<T: Copy + Owned, K: Key + Copy + Owned>(
   var shifts = List<Shift<T>>()
   for key, was in gone.group_by(series) {
     now = fresh_by_series.get(key) else continue
-    for pair in nearest.pairs(was.map(start), now.map(start), max_shift) {
+    before = was.map(item => Interval { start: start(item), length: length(item) })
+    after = now.map(item => Interval { start: start(item), length: length(item) })
+    for pair in nearest.interval_pairs(before, after, max_shift) {
       shifts.push(Shift { was: was[pair.before], now: now[pair.after] })
     }
   }
@@ -129,10 +134,11 @@ pub fn leads_to_after<T: Key + Copy + Owned, K: Key + Copy + Owned>(
   after: [T],
   series: pure fn(T) -> K,
   start: pure fn(T) -> Int,
+  length: pure fn(T) -> Int,
 ) -> ProofOnly<Bool> {
   claim result
 
   var items = Bag.of(before)
-  fits = between(before, after, series, start).apply_to(edit items)
+  fits = between(before, after, series, start, length).apply_to(edit items)
   proof_only(fits and every item: T { items.count(item) == copies_in(after, item) })
 }

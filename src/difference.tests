@@ -2,7 +2,7 @@ type Line = red | blue
 data Run { line: Line, minute: u8 }
 
 fn compare(before: [Run], after: [Run]) -> Difference<Run> {
-  between(before, after, run => run.line, run => Int(run.minute) * 60)
+  between(before, after, run => run.line, run => Int(run.minute) * 60, _ => 0)
 }
 
 fn red(minute: u8) -> Run { Run { line: :red, minute } }

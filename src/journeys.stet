@@ -16,6 +16,8 @@ pub const days_after = 2
 // One way to make the journey without changing vehicles. It holds nothing that an export numbers.
 pub data Ride { route: Text, leaves: Int, arrives: Int }
 
+fn Ride.length(self) -> Int { @arrives - @leaves }
+
 // A ride with the IDs of the stops on its way. They tell an express from a local when rides are
 // matched, but other stops at the same times are no change to the journey.
 pub data Passage { ride: Ride, via: List<Text> }
@@ -295,8 +297,15 @@ fn compare(before: [Passage], after: [Passage]) -> Difference<Ride> {
     after.map(each => each.ride),
     ride => (ride.route, via.get(ride)),
     ride => ride.leaves,
+    ride => ride.length(),
   )
-  rest = difference.between(alike.removed, alike.added, ride => ride.route, ride => ride.leaves)
+  rest = difference.between(
+    alike.removed,
+    alike.added,
+    ride => ride.route,
+    ride => ride.leaves,
+    ride => ride.length(),
+  )
   Difference { ..rest, shifted: alike.shifted + rest.shifted }
 }
 

@@ -1,4 +1,5 @@
 // Pairs the times in one list with the nearest times in another.
+import ./bag
 
 // A position in each list.
 pub data Pair { before: Size, after: Size }
@@ -80,4 +81,40 @@ fn pair_of(a: Point, b: Point) -> Pair {
     :before => Pair { before: a.index, after: b.index }
     :after => Pair { before: b.index, after: a.index }
   }
+}
+
+pub data Interval { start: Int, length: Int }
+
+// Pairs the same starts as `pairs` does, in the same order. Where intervals that start together
+// leave a choice, it pairs their lengths by that rule too.
+pub fn interval_pairs(before: [Interval], after: [Interval], max_gap: Int) -> List<Pair> {
+  claim every pair in result {
+    is_within(pair, before.map(each => each.start), after.map(each => each.start), max_gap)
+  }
+
+  var unpaired_before = positions_by_start(before), unpaired_after = positions_by_start(after)
+  var found = List<Pair>()
+  for near in pairs(before.map(each => each.start), after.map(each => each.start), max_gap) {
+    edit was = unpaired_before[before[near.before].start]
+    edit now = unpaired_after[after[near.after].start]
+
+    // The first pair with these two starts settled all of them.
+    if was.is_empty() or now.is_empty() { continue }
+
+    closest = pairs(
+      was.map(at => before[at].length),
+      now.map(at => after[at].length),
+      Int.max_value(),
+    ).map(pair => Pair { before: was[pair.before], after: now[pair.after] })
+    was = bag.without(was, closest.map(pair => pair.before))
+    now = bag.without(now, closest.map(pair => pair.after))
+    found.append(closest)
+  }
+
+  found
+}
+
+fn positions_by_start(intervals: [Interval]) -> Map<Int, List<Size>> {
+  positions: List<Size> = List.filled_by(intervals.size, at => at)
+  positions.group_by(at => intervals[at].start)
 }

@@ -13,6 +13,7 @@ pub data Offset { arrives: Int, departs: Int }
 // and running times than trips, so trips share them.
 pub data Trip { pattern: Frozen<Pattern>, start: Int, offsets: Frozen<List<Offset>> }
 
+// It ignores their lengths, since an import only tells how many trips were matched, and not which.
 pub fn compare(before: [Trip], after: [Trip]) -> Difference<Trip> {
-  difference.between(before, after, trip => trip.pattern, trip => trip.start)
+  difference.between(before, after, trip => trip.pattern, trip => trip.start, _ => 0)
 }
