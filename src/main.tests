@@ -2023,3 +2023,22 @@ test "buses that leave together keep their own arrivals" with scenarios {
     ).ends_with("17\n\nOnly small shifts: Mon 2027-01-11 to Sun 2027-01-17\n")
   })
 }
+
+test "a night bus's change names the editions that it comes from" with scenarios {
+  with_outlasting_weeks(() => {
+    expect output_of("store changes Birch Cedar 2027-01-18") == """
+      Changes from Birch to Cedar on Monday 2027-01-18, edition 3
+      Compared with edition 2
+      Sunday's service is from edition 2, compared with edition 1
+      Change   Route  Was             Now
+      shifted  2      00:07 to 00:19  00:22 to 00:34
+
+      """
+
+    // The heading names Monday's editions, or Sunday's bus isn't in the table.
+    expect output_of("store changes Birch Cedar 2027-01-12")
+      .contains("Compared with edition 1\nChange ")
+    expect output_of("store changes Birch Cedar 2027-01-18 --between 01:00-02:00")
+      .ends_with("edition 3\nCompared with edition 2\nNo changes.\n")
+  })
+}
