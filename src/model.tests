@@ -196,13 +196,16 @@ fn Ride.going_one_way(self, all: [Ride]) -> Ride {
 
 fn Ride.span(self) -> Text { "{clock(@leaves)} to {clock(@arrives)}" }
 
+// A row of a table of changes, with the rides that it shows.
+data Row { rides: List<Ride>, cells: List<Text> }
+
 // `source_for` gives what a service day is compared with.
 fn change_rows(
   issues: [Issue],
   question: Question,
   source_for: fn(Int) -> Source?,
   tolerance: Int = 0,
-) -> List<List<Text>> {
+) -> List<Row> {
   var before = List<Ride>(), after = List<Ride>()
   for day in question.day - 7..=question.day + 3 {
     issue = governor(issues, day) else continue
@@ -215,38 +218,69 @@ fn change_rows(
   before = before.map(ride => ride.going_one_way(all))
   after = after.map(ride => ride.going_one_way(all))
 
-  var rows = List<(Int, List<Text>)>()
+  var rows = List<Row>()
   while take_match(edit before, edit after) is some((was, now)) {
     is_small =
       [now.leaves - was.leaves, now.arrives - was.arrives].all(move => move.abs() <= tolerance)
     if not is_small and (question.wants(was) or question.wants(now)) {
-      rows.push((was.leaves, ["shifted", was.route, was.span(), now.span()]))
+      rows.push(Row { rides: [was, now], cells: ["shifted", was.route, was.span(), now.span()] })
     }
   }
 
   for ride in before.filter(each => question.wants(each)) {
-    rows.push((ride.leaves, ["removed", ride.route, ride.span()]))
+    rows.push(Row { rides: [ride], cells: ["removed", ride.route, ride.span()] })
   }
 
   for ride in after.filter(each => question.wants(each)) {
-    rows.push((ride.leaves, ["added", ride.route, "", ride.span()]))
+    rows.push(Row { rides: [ride], cells: ["added", ride.route, "", ride.span()] })
   }
 
-  rows.sorted().map(row => row.1)
+  rows.sorted_by(row => (row.rides[0].leaves, row.cells[..]))
 }
 
 fn Question.wants(self, ride: Ride) -> Bool { @first <= ride.leaves <= @last }
+
+// How it's named, when `day` is compared with it.
+fn Source.name(self, day: Int) -> Text {
+  date = if @day < day { " on {january(@day)}" } else { "" }
+  "edition {@issue.number}{date}{if @as_usual { ", as if it weren't a holiday" } else { "" }}"
+}
+
+fn copies_of(ride: Ride, rides: [Ride]) -> Int {
+  rides.count(each => each == Ride { ..ride, via: each.via })
+}
+
+// A line for each other service day that lost or gained a ride that's shown, unless the heading
+// names both of its editions.
+fn other_days(issues: [Issue], question: Question, shown: [Ride]) -> Text {
+  named = (
+    governor(issues, question.day)?.number,
+    compared_with(issues, question.day, question)?.issue.number,
+  )
+  var text = ""
+  for day in question.day - 7..=question.day + 3 {
+    issue = governor(issues, day) else continue
+    earlier = compared_with(issues, day, question) else continue
+    if named == (some(issue.number), some(earlier.issue.number)) { continue }
+
+    midnight = (day - question.day) * 1440
+    (was, now) =
+      (earlier.rides(question, midnight), Source { issue, day }.rides(question, midnight))
+    if shown.all(ride => copies_of(ride, was) == copies_of(ride, now)) { continue }
+    text.add("{weekday_name(day)}'s service is from edition {issue.number}, ")
+    text.add("compared with {earlier.name(day)}\n")
+  }
+
+  text
+}
 
 // What `changes` prints, or none if it refuses the day.
 pub fn changes(issues: [Issue], question: Question) -> Text? {
   Question { origin, destination, day, .. } = question
   var text = "Changes from {origin} to {destination} {heading(issues, day)}"
-  var rows =
-    change_rows(issues, question, service_day => compared_with(issues, service_day, question))
+  rows = change_rows(issues, question, service_day => compared_with(issues, service_day, question))
   if compared_with(issues, day, question) is some(earlier) {
-    text.add("Compared with edition {earlier.issue.number}")
-    if earlier.day < day { text.add(" on {january(earlier.day)}") }
-    text.add(if earlier.as_usual { ", as if it weren't a holiday\n" } else { "\n" })
+    text.add("Compared with {earlier.name(day)}\n")
     if rows.is_empty() { text.add("No changes.\n") }
   } else if governor(issues, day) is not none {
     text.add("No earlier edition has a {weekday_name(day)} to compare with.\n")
@@ -255,8 +289,9 @@ pub fn changes(issues: [Issue], question: Question) -> Text? {
   }
 
   if rows.is_empty() { return text }
-  rows.insert(0, ["Change", "Route", "Was", "Now"])
-  text + unicode.format_table(rows, [])
+  text.add(other_days(issues, question, rows.flat_map(row => row.rides)))
+  header: List<Text> = ["Change", "Route", "Was", "Now"]
+  text + unicode.format_table([header] + rows.map(row => row.cells), [])
 }
 
 // Goes back a day at a time from `start`, to a covered one that falls on the same weekday as `day`.
@@ -314,7 +349,10 @@ pub fn outlook(
     daily = Question { ..question, day }
     rows = change_rows(issues, daily, service_day => usual(issues, service_day, start))
     left = change_rows(issues, daily, service_day => usual(issues, service_day, start), tolerance)
-    if not left.is_empty() { blocks.get_or_insert(left, []).push(day) }
+    if not left.is_empty() {
+      blocks.get_or_insert(left.map(row => row.cells), []).push(day)
+    }
+
     if governor(issues, day) is none {
       uncovered.push(day)
     } else if usual(issues, day, start) is none {
