@@ -21,6 +21,7 @@
 15. My outlook shows every ride in my hours that's added, removed, or moved by more than my tolerance. Without `--tolerance`, it leaves nothing out.
 16. My journey running out during one edition doesn't make the next one's renumbered buses look added.
 17. An export that's replaced during its import is never sealed as a mix.
+18. `changes` names the editions behind every change that it shows.
 
 ## Other rules
 Importing

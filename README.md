@@ -62,6 +62,7 @@ Build it with `stet build -o tmp/timetable`, and put tmp/ on your PATH. `store` 
 - A stop is an ID or a name, and a station stands for all of its stops. An edition that has no such stop uses the IDs that bear the name in the latest published edition that has it and starts on or before the day asked about, or else in the first imported edition that has it. So a renamed stop answers to its old name and its new one. A stop can't be followed if its name and ID both change, or while another stop keeps the name.
 - `changes` compares a day with the edition that governed it before. `--since 1` compares it with edition 1 and those that were both published and imported before it. A time on the next or the previous day is shown as `00:10+1` or `23:55-1`.
 - `changes` compares editions, not weeks. So it doesn't report an older edition resuming when a short one ends, or a change within one edition. A change needs `--since` once a later edition repeats it. `outlook` shows all three.
+- A ride in `changes` can belong to another service day, as a night bus does. Each such day that itself lost or gained a ride in the table gets a line just above it, in order of date, such as `Sunday's service is from edition 2, compared with edition 1`. The line ends as that day's second line would, with any date and holiday. It's left out if the heading already names those two editions, in those roles.
 - A journey has run out in an edition on a date if it has no ride then, at any hour, and calendar.txt runs one on that weekday earlier, but never again. In place of such a date, `changes` compares a service day with the last such weekday on which that edition's calendar.txt ran the journey. It does so only if the edition covers that date, and the journey hasn't run out on the service day in its own edition. While another ride on the journey runs on, or if only added dates gave them, expired rides still show as added. `outlook` keeps its usual service.
 - A holiday is a date on which an edition's calendar_dates.txt removes a service that its calendar.txt runs. If a service day that isn't a holiday is compared with an earlier date that was, `changes` uses what calendar.txt alone runs on that date. For the day asked about, its second line then ends with "as if it weren't a holiday". A service that's given only by calendar_dates.txt can't be told from a holiday's, so its trips then show as added.
 - `outlook` compares each coming day with its weekday's usual service: what ran on the last such day before the outlook that an edition covers, under the edition that riders had then. It asks about 4 weeks, or 1 to 12 with `--weeks`, and `--days mon,wed,fri` keeps only those weekdays. Days with the same changes share a table, and the rest are listed as usual, with no direct ride, with nothing to compare with, or uncovered. A run of dates has only the days asked about.

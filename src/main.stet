@@ -3,6 +3,7 @@ import cli
 import io
 import time { Date }
 import ./archive { Archive }
+import ./attribution
 import ./days { Span, Weekdays }
 import ./editions { ServiceDay }
 import ./gtfs/calendar
@@ -221,7 +222,7 @@ fn show_changes(
   claim if succeeds {
     last store.timetables returned loaded
       and last known_stop(text: destination) returned to
-      and last report.changes(_, date, number, _, told) returned text
+      and last report.changes(_, date, number, _, _, told) returned text
       and result == text
       and date == day
       and number == editions.governing(sealed.editions(), day)?.number
@@ -258,14 +259,12 @@ fn show_changes(
 
   own = now.first_where(each => each.date == day)
   if own is none and found.is_empty() { fail Refusal.not_covered(day) }
-  baseline = if own is some(service)
-      and editions.expected(all, service, last_seen) is some(earlier) {
-    journeys.baseline(all, timetables, service, earlier, start, end)
-  } else {
-    none
-  }
 
-  report.changes("Changes from {origin} to {destination}", day, own?.edition, baseline, found)
+  compared = attribution.compared_days(all, timetables, now, last_seen, start, end)
+  named = compared.first_where(each => each.day.date == day)
+  others = attribution.others_behind(found, compared, named, timetables, start, end)
+  subject = "Changes from {origin} to {destination}"
+  report.changes(subject, day, own?.edition, named, others, found)
 }
 
 fn show_outlook(

@@ -3,9 +3,9 @@ import printf
 import time { Date }
 import unicode
 import ./archive { Header }
+import ./attribution { Compared }
 import ./days { Span }
 import ./difference { Difference }
-import ./editions { ServiceDay }
 import ./journeys { Ride }
 import ./outlook { Prospect, Standing }
 import ./riders { Departure }
@@ -95,33 +95,44 @@ spec fn shows(row: [Text], clock: Str, each: Departure) -> Bool {
     and row[3] == each.stop
 }
 
-// `baseline` is what the day's own service was compared with.
+// `own` is the day's own service, if it was compared with anything. Each of `others` gets a line.
 pub fn changes(
   subject: Str,
   day: Date,
   edition: Int?,
-  baseline: ServiceDay?,
+  own: Compared?,
+  others: [Compared],
   found: Difference<Ride>,
 ) -> Text {
   claim if not found.is_empty() { result.ends_with(change_table(found)) }
-  claim if found.is_empty() and baseline is not none { result.ends_with("No changes.\n") }
+  claim if found.is_empty() and own is not none { result.ends_with("No changes.\n") }
 
   var text = "{heading(subject, day, edition)}\n"
-  if baseline is some(earlier) {
-    text.add("Compared with edition {earlier.edition}")
-    if earlier.date != day { text.add(" on {earlier.date}") }
-    if earlier.as_usual { text.add(", as if it weren't a holiday") }
-    text.add("\n")
+  if own is some(compared) {
+    text.add("Compared with {baseline_name(compared)}\n")
   } else if edition is not none {
     text.add("No earlier edition has a {weekday_of(day)} to compare with.\n")
   }
 
+  for other in others {
+    text.add("{weekday_of(other.day.date)}'s service is from edition {other.day.edition}, ")
+    text.add("compared with {baseline_name(other)}\n")
+  }
+
   if not found.is_empty() {
     text.add(change_table(found))
-  } else if baseline is not none {
+  } else if own is not none {
     text.add("No changes.\n")
   }
 
+  text
+}
+
+fn baseline_name(compared: Compared) -> Text {
+  Compared { day, baseline } = compared
+  var text = "edition {baseline.edition}"
+  if baseline.date != day.date { text.add(" on {baseline.date}") }
+  if baseline.as_usual { text.add(", as if it weren't a holiday") }
   text
 }
 
