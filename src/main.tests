@@ -2042,3 +2042,16 @@ test "a night bus's change names the editions that it comes from" with scenarios
       .ends_with("edition 3\nCompared with edition 2\nNo changes.\n")
   })
 }
+
+test "a Turkish name's case doesn't matter" with scenarios {
+  with_outlasting_weeks(() => {
+    expect output_of("store departures Taksim 2027-01-05") == """
+      Departures from Taksim on Tuesday 2027-01-05, edition 1
+      Time   Route  To       From
+      12:00  2      KADIKÖY  TAKSİM
+
+      """
+
+    expect output_of("store changes Taksim Kadıköy 2027-01-12").ends_with("\nNo changes.\n")
+  })
+}
