@@ -107,3 +107,10 @@ test "a frequency that can't be run is refused" {
   )
   expect Export.of(shuttle(rows)) fails Invalid { file: "frequencies.txt", .. }
 }
+
+test "an ID's letters have to be exact, though a name's needn't" {
+  var files = town("t,r1,all,", "t,8:00:00,,I,1,\nt,8:10:00,,C,2,")
+  files["stops.txt"].extend("I,Ivy,\n")
+  expect board(files, "I", 4) == ["08:00 Cedar"]
+  expect board(files, each("i", "İ", "ı"), 4) == []
+}
