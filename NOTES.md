@@ -71,7 +71,7 @@ Outlook
 - An outlook is refused if no day asked about is covered, even if a night trip runs into one. So is one whose weeks go past 9999-12-31.
 
 Stops
-- A name's case doesn't matter, but an ID's does. An ID comes before a name.
+- A name's case doesn't matter, but an ID's does. In a name, I, i, İ and ı count as one letter. An ID comes before a name.
 - Headings repeat what the rider typed, and the From column gives each edition's own name.
 - A stop is refused if none of the editions that the question uses has it, under its name or its IDs. One that lacks it, when another has it, runs nothing from there, so its rides show as added or removed.
 - Only one edition says which IDs a name means where it's missing, even if those IDs are gone and another edition's aren't.

@@ -101,13 +101,21 @@ pub fn load_places(files: Files) -> Map<Text, Place> {
 
 // The IDs of the places that bear this name.
 pub fn ids_named(places: Map<Text, Place>, name: Str) -> Set<Text> {
-  key = unicode.name_key(name)
+  key = name_key(name)
   var ids = Set<Text>()
   for id, place in places {
-    if unicode.name_key(place.name) == key { ids.add(id) }
+    if name_key(place.name) == key { ids.add(id) }
   }
 
   ids
+}
+
+// Unicode's key, but with I, i, İ and ı as one letter. It makes İ an i with a separate dot, and
+// accents are set apart so that ı can take the same ones as i.
+fn name_key(name: Str) -> Text {
+  key = unicode.name_key(name)
+  if key.is_ascii() { return key }
+  unicode.nfd(key).replace("ı", "i").replace("i\u{307}", "i")
 }
 
 fn load_route_names(files: Files) -> Map<Text, Text> {
