@@ -1,32 +1,11 @@
 // Which editions the changes to a journey come from.
 import ./bag { Bag }
 import ./difference { Difference }
-import ./editions { Edition, ServiceDay }
-import ./journeys { Ride }
+import ./journeys { Compared, Ride }
 import ./timetable { Sought, Timetable }
 
-// A service day, and what it's compared with.
-pub data Compared { day: ServiceDay, baseline: ServiceDay }
-
-pub fn Compared.editions(self) -> (Int, Int) { (@day.edition, @baseline.edition) }
-
-// Those of these service days that have something to be compared with.
-pub fn compared_days(
-  all: [Edition],
-  timetables: Map<Int, Timetable>,
-  days: [ServiceDay],
-  last_seen: Int?,
-  origin: Sought,
-  destination: Sought,
-) -> List<Compared> {
-  days.filter(day => editions.expected(all, day, last_seen) is not none).map(day => Compared {
-    day,
-    baseline: journeys.compared_with(all, timetables, day, last_seen, origin, destination),
-  })
-}
-
-// Those that themselves lost or gained a ride that's shown, apart from any with the editions of
-// `named`.
+// The service days that themselves lost or gained a ride that's shown, apart from any with the
+// editions of `named`.
 pub fn others_behind(
   shown: Difference<Ride>,
   days: [Compared],
@@ -43,18 +22,22 @@ pub fn others_behind(
     + shown.shifted.map(shift => shift.now)
   days.filter(
     each => named?.editions() != each.editions()
-      and each.alters_any(rides, timetables, origin, destination)
+      and alters_any(each, rides, timetables, origin, destination)
   )
 }
 
-fn Compared.alters_any(
-  self,
+fn alters_any(
+  compared: Compared,
   rides: [Ride],
   timetables: Map<Int, Timetable>,
   origin: Sought,
   destination: Sought,
 ) -> Bool {
-  was = Bag.of(journeys.rides(timetables, [@baseline], origin, destination).map(each => each.ride))
-  now = Bag.of(journeys.rides(timetables, [@day], origin, destination).map(each => each.ride))
+  was = Bag.of(
+    journeys.rides(timetables, [compared.baseline], origin, destination).map(each => each.ride)
+  )
+  now = Bag.of(
+    journeys.rides(timetables, [compared.day], origin, destination).map(each => each.ride)
+  )
   rides.any(ride => was.count(ride) != now.count(ride))
 }

@@ -329,45 +329,75 @@ fn within(all: Difference<Ride>, window: Window) -> Difference<Ride> {
   }
 }
 
-// The changes to a journey on `day`, for a rider who has seen the editions up to `last_seen`.
-pub fn changes_on(
+// A service day, and what it's compared with.
+pub data Compared { day: ServiceDay, baseline: ServiceDay }
+
+pub fn Compared.editions(self) -> (Int, Int) { (@day.edition, @baseline.edition) }
+
+// Whether it lost or gained a ride.
+pub spec fn Compared.alters(
+  self,
+  timetables: Map<Int, Timetable>,
+  origin: Sought,
+  destination: Sought,
+  ride: Ride,
+) -> Bool {
+  offered(timetables, @baseline, origin, destination, ride)
+    != offered(timetables, @day, origin, destination, ride)
+}
+
+// The service days around `day`, in order, for a rider who has seen the editions up to `last_seen`.
+pub fn compared_days(
   all: [Edition],
   timetables: Map<Int, Timetable>,
   origin: Sought,
   destination: Sought,
   day: Date,
-  window: Window,
   last_seen: Int?,
+) -> List<Compared> {
+  claim result.map(each => each.day) == editions.service_days(all, day, 2)
+  claim every each in result {
+    each.baseline == compared_with(all, timetables, each.day, last_seen, origin, destination)
+  }
+
+  editions.service_days(all, day, days_after).map(each => Compared {
+    day: each,
+    baseline: compared_with(all, timetables, each, last_seen, origin, destination),
+  })
+}
+
+// The changes that these service days make to a journey.
+pub fn changes_on(
+  timetables: Map<Int, Timetable>,
+  days: [Compared],
+  origin: Sought,
+  destination: Sought,
+  window: Window,
 ) -> Difference<Ride> {
   // It has every change that the timetables make to the journey, and no other.
   claim every ride: Ride {
-    days = editions.service_days(all, day, 2)
-    runs = days.sum(each => offered(timetables, each, origin, destination, ride))
-    ran = days
-      .map(each => compared_with(all, timetables, each, last_seen, origin, destination))
-      .sum(each => offered(timetables, each, origin, destination, ride))
+    runs = days.sum(each => offered(timetables, each.day, origin, destination, ride))
+    ran = days.sum(each => offered(timetables, each.baseline, origin, destination, ride))
     tells_of(result, window, ride, runs - ran)
   }
 
-  // So it's empty if each service day offers the rides of the one that it's compared with.
-  claim if every ride: Ride {
-    every each in editions.service_days(all, day, 2) {
-      offered(
-        timetables,
-        compared_with(all, timetables, each, last_seen, origin, destination),
-        origin,
-        destination,
-        ride,
-      ) == offered(timetables, each, origin, destination, ride)
+  // So a ride is only shown if one of the service days itself lost or gained it.
+  claim every ride: Ride {
+    if copies_lost(result, ride) + copies_gained(result, ride) > 0 {
+      any each in days { each.alters(timetables, origin, destination, ride) }
     }
+  }
+
+  // And it's empty if each service day offers the rides of the one that it's compared with.
+  claim if every ride: Ride {
+    every each in days { not each.alters(timetables, origin, destination, ride) }
   } {
     result.is_empty()
   }
 
   claim touches(result, window) and has_near_shifts(result)
 
-  now = editions.service_days(all, day, days_after)
-  was = now.map(each => compared_with(all, timetables, each, last_seen, origin, destination))
+  (was, now) = (days.map(each => each.baseline), days.map(each => each.day))
   prove every ride: Ride {
     if every at in 0..now.size {
       offered(timetables, was[at], origin, destination, ride)

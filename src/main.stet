@@ -229,13 +229,11 @@ fn show_changes(
       and any known_stop(_, _, name, _, _) returned from {
         name == origin
           and told == journeys.changes_on(
-            sealed.editions(),
             loaded,
+            journeys.compared_days(sealed.editions(), loaded, from, to, day, options.since),
             from,
             to,
-            day,
             options.between,
-            options.since,
           )
       }
   }
@@ -251,7 +249,8 @@ fn show_changes(
   timetables = timetables_for(sealed, now + expected)
   (start, end) =
     (known_stop(sealed, timetables, origin, day), known_stop(sealed, timetables, destination, day))
-  found = journeys.changes_on(all, timetables, start, end, day, options.between, last_seen)
+  compared = journeys.compared_days(all, timetables, start, end, day, last_seen)
+  found = journeys.changes_on(timetables, compared, start, end, options.between)
 
   prove if editions.governing(all, day) is some(edition) {
     now.has(ServiceDay { edition: edition.number, date: day, offset: 0 })
@@ -260,8 +259,9 @@ fn show_changes(
   own = now.first_where(each => each.date == day)
   if own is none and found.is_empty() { fail Refusal.not_covered(day) }
 
-  compared = attribution.compared_days(all, timetables, now, last_seen, start, end)
-  named = compared.first_where(each => each.day.date == day)
+  named = compared.first_where(
+    each => each.day == own and editions.expected(all, each.day, last_seen) is not none
+  )
   others = attribution.others_behind(found, compared, named, timetables, start, end)
   subject = "Changes from {origin} to {destination}"
   report.changes(subject, day, own?.edition, named, others, found)

@@ -3,10 +3,9 @@ import printf
 import time { Date }
 import unicode
 import ./archive { Header }
-import ./attribution { Compared }
 import ./days { Span }
 import ./difference { Difference }
-import ./journeys { Ride }
+import ./journeys { Compared, Ride }
 import ./outlook { Prospect, Standing }
 import ./riders { Departure }
 import ./store { Imported }
