@@ -95,6 +95,8 @@ pub fn interval_pairs(before: [Interval], after: [Interval], max_gap: Int) -> Li
   var unpaired_before = positions_by_start(before), unpaired_after = positions_by_start(after)
   var found = List<Pair>()
   for near in pairs(before.map(each => each.start), after.map(each => each.start), max_gap) {
+    invariant is_by_start(unpaired_before, before) and is_by_start(unpaired_after, after)
+
     edit was = unpaired_before[before[near.before].start]
     edit now = unpaired_after[after[near.after].start]
 
@@ -114,7 +116,15 @@ pub fn interval_pairs(before: [Interval], after: [Interval], max_gap: Int) -> Li
   found
 }
 
+spec fn is_by_start(groups: Map<Int, List<Size>>, intervals: [Interval]) -> Bool {
+  every start, positions in groups {
+    every at in positions { intervals.get(at)?.start == start }
+  }
+}
+
 fn positions_by_start(intervals: [Interval]) -> Map<Int, List<Size>> {
+  claim is_by_start(result, intervals)
+
   positions: List<Size> = List.filled_by(intervals.size, at => at)
   positions.group_by(at => intervals[at].start)
 }
