@@ -36,6 +36,21 @@ pub fn baseline(
   origin: Sought,
   destination: Sought,
 ) -> ServiceDay {
+  claim result == holiday_aside(timetables, day, ServiceDay { ..earlier, date: result.date })
+
+  // It goes back exactly when the journey has run out there, but not in the day's own edition, and
+  // only to a date that's covered.
+  claim every last: Date {
+    was = holiday_aside(timetables, day, earlier)
+    goes_back = expiry.has_run_out(timetables[earlier.edition], was, origin, destination, last)
+      and all[earlier.edition - 1].covers.has(last)
+      and every end: Date {
+        not expiry.has_run_out(timetables[day.edition], day, origin, destination, end)
+      }
+
+    (result.date == last and last != earlier.date) == goes_back
+  }
+
   // This comes first, or a holiday's extra bus would hide that the regular ones had run out.
   expected = holiday_aside(timetables, day, earlier)
   if expiry.ran_out_after(timetables[earlier.edition], expected, origin, destination) is some(last)

@@ -37,6 +37,16 @@ pub fn Service.usually_runs_on(self, day: Date) -> Bool {
 // The last date on which calendar.txt alone runs it, of those on the same day of the week as
 // `like`.
 pub fn Service.last_usual_day(self, like: Date) -> Date? {
+  claim if result is some(found) {
+    @usually_runs_on(found) and found.weekday() == like.weekday()
+  }
+
+  claim every date: Date {
+    if @usually_runs_on(date) and date.weekday() == like.weekday() {
+      result is some(found) and date <= found
+    }
+  }
+
   end = (try @weekly).span.last
   last = try end.plus_days(-(end.weekday() - like.weekday()).floor_mod(7))
   if @usually_runs_on(last) { last } else { none }
