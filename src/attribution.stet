@@ -1,6 +1,6 @@
 // Which editions the changes to a journey come from.
 import ./bag { Bag }
-import ./difference { Difference }
+import ./difference { Difference, copies_gained, copies_lost }
 import ./journeys { Compared, Ride }
 import ./timetable { Sought, Timetable }
 
@@ -14,16 +14,35 @@ pub fn others_behind(
   origin: Sought,
   destination: Sought,
 ) -> List<Compared> {
+  claim every each: Compared {
+    is_unnamed = days.has(each)
+      and (named?.day.edition != each.day.edition
+        or named?.baseline.edition != each.baseline.edition)
+    result.has(each)
+      == (is_unnamed and any ride: Ride {
+        copies_lost(shown, ride) + copies_gained(shown, ride) > 0
+          and each.alters(timetables, origin, destination, ride)
+      })
+  }
+
   if shown.is_empty() { return [] }
 
-  rides = shown.removed
-    + shown.added
-    + shown.shifted.map(shift => shift.was)
-    + shown.shifted.map(shift => shift.now)
+  rides = rides_in(shown)
   days.filter(
     each => named?.editions() != each.editions()
       and alters_any(each, rides, timetables, origin, destination)
   )
+}
+
+fn rides_in(shown: Difference<Ride>) -> List<Ride> {
+  claim every ride: Ride {
+    result.has(ride) == (copies_lost(shown, ride) + copies_gained(shown, ride) > 0)
+  }
+
+  shown.removed
+    + shown.added
+    + shown.shifted.map(shift => shift.was)
+    + shown.shifted.map(shift => shift.now)
 }
 
 fn alters_any(
@@ -33,6 +52,8 @@ fn alters_any(
   origin: Sought,
   destination: Sought,
 ) -> Bool {
+  claim result == any ride in rides { compared.alters(timetables, origin, destination, ride) }
+
   was = Bag.of(
     journeys.rides(timetables, [compared.baseline], origin, destination).map(each => each.ride)
   )

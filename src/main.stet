@@ -218,23 +218,20 @@ fn show_changes(
   day: Date,
   options: Changes,
 ) -> Text {
-  // What's printed is the report of the changes that the rider asked for.
+  // What's printed is the report of the changes that the rider asked for, and of their editions.
   claim if succeeds {
     last store.timetables returned loaded
       and last known_stop(text: destination) returned to
-      and last report.changes(_, date, number, _, _, told) returned text
+      and last report.changes(_, date, number, heading, lines, told) returned text
       and result == text
       and date == day
       and number == editions.governing(sealed.editions(), day)?.number
       and any known_stop(_, _, name, _, _) returned from {
+        around = journeys.compared_days(sealed.editions(), loaded, from, to, day, options.since)
         name == origin
-          and told == journeys.changes_on(
-            loaded,
-            journeys.compared_days(sealed.editions(), loaded, from, to, day, options.since),
-            from,
-            to,
-            options.between,
-          )
+          and told == journeys.changes_on(loaded, around, from, to, options.between)
+          and (if heading is some(first) { around.has(first) and first.day.edition == number })
+          and lines == attribution.others_behind(told, around, heading, loaded, from, to)
       }
   }
 
