@@ -58,7 +58,7 @@ Build it with `stet build -o tmp/timetable`, and put tmp/ on your PATH. `store` 
 - An edition covers from the earliest start date to the latest end date among the rows of its calendar.txt that run on some day of the week. With no such row, it covers from the first date that calendar_dates.txt adds to the last that it adds, so there an added holiday still widens its dates. With neither, it has no dates of its own.
 - feed_info.txt overrides those dates, and `--first-day` and `--last-day` override that. Service that calendar_dates.txt adds outside them needs one of those overrides. An edition keeps the dates that it was sealed with.
 - An export is refused if a trip has no row in stop_times.txt, as after a cut-off download. If it really has unused trips, import it with `--allow-empty-trips`. A cut that leaves every trip a row isn't noticed.
-- An export is refused if it changes at any time from when the import opens it to just before its edition is saved: if its folder is moved or replaced, a link to it is switched, or its files are rewritten, added or removed. A half-replaced export that stays still during the import isn't noticed.
+- An import seals one export whole, or else seals nothing and says that the export changed while it was read. Up to just before it saves the edition, it looks for a folder that was moved or replaced, a link that was switched, and files that were rewritten, added or removed. A half-replaced export that stays still during the import isn't noticed.
 - A stop is an ID or a name, and a station stands for all of its stops. An edition that has no such stop uses the IDs that bear the name in the latest published edition that has it and starts on or before the day asked about, or else in the first imported edition that has it. So a renamed stop answers to its old name and its new one. A stop can't be followed if its name and ID both change, or while another stop keeps the name.
 - `changes` compares a day with the edition that governed it before. `--since 1` compares it with edition 1 and those that were both published and imported before it. A time on the next or the previous day is shown as `00:10+1` or `23:55-1`.
 - `changes` compares editions, not weeks. So it doesn't report an older edition resuming when a short one ends, or a change within one edition. A change needs `--since` once a later edition repeats it. `outlook` shows all three.
@@ -91,7 +91,8 @@ The proofs cover commands that finish, and don't rule out a panic. They take as 
 - A trip runs on its calendar's weekdays and dates, apart from its exceptions. It sets out at every interval of its frequencies, or else once.
 - In `changes`, the rider has seen the editions that were published before the day's own. With `--since N`, they've seen edition N and those both published and imported before it, and never a later import.
 - A service day is compared with the same date in those editions, or else with the last earlier date on its weekday that they cover. The latest published of them that covers that date is used.
-- If that date was a holiday, the holiday is set aside, unless it's the same date or the day itself is a holiday.
+- It's compared with the journey's last such weekday in that edition instead exactly when the journey has run out there, the edition covers that last date, and the journey hasn't run out on the service day itself. A ride here is a running trip that lets riders on at the origin, and later off at the destination.
+- If the date that's used was a holiday, the holiday is set aside, unless it's the same date or the day itself is a holiday.
 
 **Departures**
 - Each departure is shown once, on the day that it leaves, under the edition of the day on which its service began. They're in order of time, and no other is shown. That's for times up to 99:59:59, and it's only tested that an import refuses later ones.
@@ -99,6 +100,7 @@ The proofs cover commands that finish, and don't rule out a panic. They take as 
 **Changes, in `changes` and `outlook`**
 - Every ride in the rider's hours that a day lost or gained is among its changes, with its route, departure and arrival. There are no others, apart from the far end of a shift into or out of those hours.
 - A shift stays on its route, and moves the departure by 30 minutes at most.
+- Each ride that `changes` shows was itself lost or gained by some service day. Every such day is handed over for a line of its own, unless the heading has its two editions, and no other day is. The lines' order and wording are only tested.
 - Renumbering trips or services, or reordering trips, makes `changes` report nothing. That's proved where the days compared run the same trips, with the same route names and frequencies, and their editions list the same stops in the same order.
 
 These rules, and the outlook's, have three limits:
@@ -123,13 +125,14 @@ The proofs about departures and changes go as far as the cells of the table that
 - No trip or ride is matched twice.
 
 ## What's only tested
-- Reading GTFS and the command line, compressing, and choosing which rides or trips make a shift, by their stops and nearest times.
-- Finding the dates that an export covers, and the stops that an ID or a name means, after a renaming too. Each is compared with a simple model.
+- Reading GTFS and the command line, compressing, and choosing which rides or trips make a shift, by their stops, nearest times and lengths.
+- Finding the dates that an export covers, and the stops that an ID or a name means, after a renaming too. Each is compared with a simple model, and names are also tried in drawn spellings.
 - That an import changes no departures that riders could already see for a day before it starts, whatever it calls their stops.
 - Spelling times, the headings, the "Compared with" line, the note on another day's service, and laying out and printing the tables.
 - Answering for an uncovered day that a night trip runs into.
 - Whether an outlook's usual day has a ride in the rider's hours, and gathering its days into blocks, lines and runs of dates.
 - The three questions from end to end. All that they print is compared with a plain model, on drawn feeds with holidays, frequencies, overlapping editions and every option.
+- That an export which changes during its import is sealed whole or refused. It's changed in six ways at each of the import's file operations, and by a switching link on a real disk.
 - That a garbled export is either refused or sealed, and causes no panic.
 - That new stop sequence numbers and orders of rows change no answer.
 - That an import which is killed, loses power or meets a failing disk leaves all of its edition or none, and that commands can run at the same time.
