@@ -226,11 +226,13 @@ fn show_changes(
       and result == text
       and date == day
       and number == editions.governing(sealed.editions(), day)?.number
+      and last journeys.compared_days returned around
+      and (if heading is some(first) { around.has(first) and first.day.date == day })
       and any known_stop(_, _, name, _, _) returned from {
-        around = journeys.compared_days(sealed.editions(), loaded, from, to, day, options.since)
         name == origin
+          and around
+            == journeys.compared_days(sealed.editions(), loaded, from, to, day, options.since)
           and told == journeys.changes_on(loaded, around, from, to, options.between)
-          and (if heading is some(first) { around.has(first) and first.day.edition == number })
           and lines == attribution.others_behind(told, around, heading, loaded, from, to)
       }
   }
