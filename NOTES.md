@@ -1,8 +1,5 @@
 # Notes
 
-## Open questions about the spec
-- **Has a journey run out on a past holiday whose only ride is one that the holiday added?** By the ticket's words it hasn't, since it has a ride then. But that holiday would then make the next edition's regular buses look added, against rule 8. So where `changes` sets a holiday aside, it sets that ride aside too.
-
 ## Rules that must always hold
 1. Every export that I imported comes back byte for byte.
 2. A sealed edition never changes, and an import that's cut short leaves all of its edition or none.
@@ -57,6 +54,7 @@ Changes
 - A route's name is its short name, or else its long one, or else its ID. So if it has neither name, a new ID shows its rides as removed and added.
 - If no earlier edition covers the day, it's compared with the last such weekday that one covers. A service day with no such weekday has no changes.
 - A journey runs out on each day of the week by itself, so Sunday rides that go on don't keep it running on Tuesdays. A ride past midnight counts for the day on which its service began.
+- Where `changes` sets a past holiday aside, a ride that the holiday added doesn't keep the journey from having run out.
 - A day that's itself a holiday, or that's compared with the same date in an earlier edition, is compared with what really ran. One removed service makes a holiday, even if it has no trips on the rider's journey.
 - `--between` includes both ends, and goes on into the next day if its end is before its start. A shift is shown if its old or its new time is inside.
 
