@@ -7,6 +7,7 @@ import server/scenarios {
 import sim
 import system { FakeDisk }
 import tasks
+import ./end_to_end/exports { export_of, holidays_on, past_eight, weekday_buses }
 import ./feeds { Feed }
 import ./gtfs/tables { Files }
 import ./model { Issue, Question }
@@ -332,33 +333,31 @@ const ways = ["AC", "ABC", "ADC", "ABDC"]
 type Minute = Int where 0 <= it <= 30
 type Starts = [Minute?; 4]
 
-fn ride_on(way: Int, start: Minute) -> (Int, Int) {
-  leaves = (8 * 60 + start) * 60
-  (leaves, leaves + (way + 1) * 600)
+// When it leaves and arrives.
+fn ride_on(way: Int, start: Minute) -> (Text, Text) {
+  (past_eight(start), past_eight(start + 10 * (way + 1)))
 }
 
-fn export_of(starts: Starts) -> Files {
-  var trips = "", rows = ""
+fn bus_on_each_way(starts: Starts) -> Files {
+  var buses = List<Text>()
   for way, start in starts {
     (leaves, arrives) = ride_on(way, start else continue)
-    trips.add("{way},r1,all,\n")
-    for at, stop in ways[way].bytes {
-      rows.add("{way},{times.spell(if at == 0 { leaves } else { arrives })},,{Char(stop)},{at},\n")
-    }
+    later = ways[way].bytes[1..].map(stop => "{Char(stop)} {arrives}")
+    buses.push("1 all A {leaves} {later.join(" ")}")
   }
 
-  town(trips, rows)
+  export_of(buses, [("all", :daily, 4, 31)])
 }
 
 test "a bus that keeps its stops is never mistaken for one with others" (was: Starts, now: Starts)
     with Fs, Disk, FileInfo, FileControl = FakeDisk.new() {
-  seal(export_of(was), 1, 4, 31)
-  seal(export_of(now), 2, 4, 31)
+  seal(bus_on_each_way(was), 1, 4, 31)
+  seal(bus_on_each_way(now), 2, 4, 31)
   printed = show_changes(archive.open("store"), "A", "C", january(11), Changes { since: none })
   for way in 0..ways.size {
     (some(first), some(second)) = (was[way], now[way]) else continue
     spans = [ride_on(way, first), ride_on(way, second)].map(
-      ((leaves, arrives)) => "{times.show(leaves)} to {times.show(arrives)}"
+      ((leaves, arrives)) => "{leaves} to {arrives}"
     )
     expect printed.contains("shifted  1      {spans.join("  ")}\n") == (first != second)
   }
@@ -458,22 +457,6 @@ test "an edition that's cut short isn't called already sealed" with scenarios {
     write_file("store/000001.edition", file[..file.size - 1])
     expect run_command(import_first) == refused("the store is damaged: 000001.edition is cut short")
   })
-}
-
-// Weekday buses from Alder to Cedar, which leave at these minutes past 08:00. The calendar runs
-// between two days of January, and the trip IDs depend on the first.
-fn weekday_buses(first: Int, last: Int, minutes: [Int] = [0, 30, 60]) -> Files {
-  var trips = "", rows = ""
-  for minute in minutes {
-    id = first * 100 + minute
-    leaves = (8 * 60 + minute) * 60
-    trips.add("{id},r1,work,\n")
-    rows.add("{id},{times.spell(leaves)},,A,1,\n{id},{times.spell(leaves + 1200)},,C,2,\n")
-  }
-
-  var files = town(trips, rows)
-  files["calendar.txt"] = calendar_of(first, last)
-  files
 }
 
 // Imports an export that was published on a day of January, and returns what that prints.
@@ -1016,41 +999,33 @@ test "a future edition doesn't take over a stop's ID by using it as a name"
   check_earlier_answers_stay(each([with_id, without_id, future], [without_id, with_id, future]))
 }
 
-// One of two weeks that run a Sunday's bus on their holidays, and list each other's. Its weekday
-// buses leave at these minutes past 08:00.
-fn holiday_week(first: Int, minutes: [Int]) -> Files {
-  var trips = "", rows = ""
-  for minute in minutes + [120] {
-    id = first * 1000 + minute
-    trips.add("{id},r1,{if minute == 120 { "sunday" } else { "work" }},\n")
-    for at, stop in ["A", "B", "C"] {
-      rows.add("{id},{times.spell((8 * 60 + minute + 10 * at) * 60)},,{stop},{at},\n")
-    }
-  }
-
-  var files = town(trips, rows)
-  dates = "{gtfs_date(first)},{gtfs_date(first + 6)}"
-  files["calendar.txt"] =
-    concat([calendar_header, "work,1,1,1,1,1,0,0,{dates}\nsunday,0,0,0,0,0,0,1,{dates}\n"])
-  files["calendar_dates.txt"] = exceptions_of(
-    [4, 7, 13, 14, 151].flat_map(day => [("work", day, false), ("sunday", day, true)].list())
+// Route 4's buses on a service, which leave Alder at these minutes past 08:00 and go by Birch.
+fn route_4(service: Str, minutes: [Int]) -> List<Text> {
+  minutes.map(
+    at => "4 {service} A {past_eight(at)} B {past_eight(at + 10)} C {past_eight(at + 20)}"
   )
-  files["routes.txt"] = copy "route_id,route_short_name\nr1,4\n".bytes
-  files["stops.txt"] = copy "stop_id,stop_name,parent_station\nA,Alder,\nB,Birch,\nC,Cedar,\n".bytes
-  files
+}
+
+// One of two weeks that run a Sunday's bus on their holidays, and list each other's.
+fn holiday_week(first: Int, minutes: [Int], birch: Str) -> Files {
+  export_of(
+    route_4("work", minutes) + route_4("sunday", [120]),
+    [("work", :weekdays, first, first + 6), ("sunday", :sundays, first, first + 6)],
+    exceptions: holidays_on([4, 7, 13, 14, 151], removed: ["work"], added: "sunday"),
+    stops: [("A", "Alder"), ("B", birch), ("C", "Cedar")],
+    first_id: 1000 * first,
+  )
 }
 
 test "holidays, a cancelled bus and a renamed stop in one fortnight" with scenarios {
   scenarios.run(main, autostart: false, () => {
-    var second = holiday_week(11, [0, 60])
-    rename(edit second, "Birch", "Birch Road")
-    expect publish(holiday_week(4, [0, 30, 60]), 1) == """
+    expect publish(holiday_week(4, [0, 30, 60], "Birch"), 1) == """
       Sealed edition 1, covering 2027-01-04 to 2027-01-10.
       4 trips: 4 added, 0 removed, 0 shifted.
 
       """
 
-    expect publish(second, 5) == """
+    expect publish(holiday_week(11, [0, 60], "Birch Road"), 5) == """
       Sealed edition 2, covering 2027-01-11 to 2027-01-17.
       3 trips: 0 added, 1 removed, 0 shifted.
 
@@ -1109,38 +1084,33 @@ test "holidays, a cancelled bus and a renamed stop in one fortnight" with scenar
   })
 }
 
-// The buses of `holiday_week`, with a Sunday's that only runs on two of the year's holidays.
-fn week_with_yearly_holidays(first: Int, minutes: [Int]) -> Files {
-  var files = holiday_week(first, minutes)
-  files["calendar.txt"] = calendar_of(first, first + 6)
-  files["calendar.txt"].extend("sunday,0,0,0,0,0,0,0,20270101,20271231\n")
-  files["calendar_dates.txt"] = exceptions_of([("sunday", 1, true), ("sunday", 151, true)])
-  files
+// A week whose Sunday's bus only runs on two of the year's holidays.
+fn week_with_yearly_holidays(first: Int, minutes: [Int], alder: Str) -> Files {
+  export_of(
+    route_4("work", minutes) + route_4("sunday", [120]),
+    [("work", :weekdays, first, first + 6), ("sunday", :no_days, 1, 365)],
+    exceptions: holidays_on([1, 151], removed: [], added: "sunday"),
+    stops: [("A", alder), ("B", "Birch"), ("C", "Cedar")],
+    first_id: 1000 * first,
+  )
 }
 
 // January 18 to 22, by calendar_dates.txt alone. The name Alder has gone to a new stop.
 fn week_with_new_alder() -> Files {
-  var files = holiday_week(18, [0, 60])
-  files.swap_remove("calendar.txt")
-  files["calendar_dates.txt"] =
-    exceptions_of([1, 18, 19, 20, 21, 22, 151].map(day => ("work", day, 18 <= day <= 22)))
-  rename(edit files, "Alder", "Alder Road")
-  files["stops.txt"].extend("N,Alder,\n")
-
-  // Its bus takes the place of the Sunday's, which is the last trip.
-  files["trips.txt"] = files["trips.txt"].replace("sunday", "work")
-  others = files["stop_times.txt"].cut_bytes("18120,").0
-  files["stop_times.txt"] = concat([others, "18120,12:00:00,,N,1,\n18120,12:10:00,,C,2,\n"])
-  files
+  export_of(
+    route_4("work", [0, 60]) + ["4 work N 12:00 C 12:10"],
+    calendar: [],
+    exceptions: [1, 18, 19, 20, 21, 22, 151].map(day => ("work", day, 18 <= day <= 22)),
+    stops: [("A", "Alder Road"), ("B", "Birch"), ("C", "Cedar"), ("N", "Alder")],
+    first_id: 18_000,
+  )
 }
 
 test "a year's holidays, a late import and a name that moves in three weeks" with scenarios {
   scenarios.run(main, autostart: false, () => {
-    var second = week_with_yearly_holidays(11, [0, 60])
-    rename(edit second, "Alder", "Alder Road")
     sealed = [
-      publish(week_with_yearly_holidays(4, [0, 30, 60]), 1),
-      publish(second, -1),  // Day -1 is December 30.
+      publish(week_with_yearly_holidays(4, [0, 30, 60], "Alder"), 1),
+      publish(week_with_yearly_holidays(11, [0, 60], "Alder Road"), -1),  // Day -1 is December 30.
       publish(week_with_new_alder(), 5),
     ]
     expect sealed.join("") == """
@@ -1255,71 +1225,43 @@ test "both questions print exactly what a model does, on every day" (seed: u64) 
   })
 }
 
-// Route 4 and the night route N1, from Alder to Cedar. Each bus is a service and when it leaves,
-// and takes twenty minutes. Each row of the calendar is a service, its weekdays and two days of
-// January. On a holiday, the Sunday's service runs in place of the weekdays'.
-fn alder_line(
-  name: Str,
-  buses: [(Str, Str)],
-  rows: [(Str, Str, Int, Int)],
-  holidays: [Int] = [],
-) -> Files {
-  var trips = "", calls = "", weeks = "", exceptions = List<(Str, Int, Bool)>()
-  for id, (service, clock) in buses {
-    leaves = times.parse("{clock}:00") else panic("it's a time")
-    trips.add("{id},{if leaves < times.day { "r" } else { "n" }},{service},\n")
-    calls.add("{id},{clock}:00,,A,1,\n{id},{times.spell(leaves + 1200)},,C,2,\n")
-  }
-
-  for (service, weekdays, first, last) in rows {
-    weeks.add("{service},{weekdays},{gtfs_date(first)},{gtfs_date(last)}\n")
-    if weekdays == workdays or service == "sun" {
-      for day in holidays { exceptions.push((service, day, service == "sun")) }
-    }
-  }
-
-  var files = town(trips, calls)
-  files["stops.txt"] = concat(["stop_id,stop_name\nA,{name}\nC,Cedar\n"])
-  files["routes.txt"] = concat(["route_id,route_short_name\nr,4\nn,N1\n"])
-  files["calendar.txt"] = concat([calendar_header, weeks])
-  files["calendar_dates.txt"] = exceptions_of(exceptions)
-  files
-}
-
-const workdays = "1,1,1,1,1,0,0"
-const sundays = "0,0,0,0,0,0,1"
-
 // A winter timetable, a revision that reaches back over it, and two days of roadworks.
 fn with_winter(scene: fn()) {
-  winter = alder_line(
-    "Alder",
-    [("wk", "8:00"), ("wk", "8:30"), ("wk", "9:00"), ("sun", "10:00"), ("night", "24:10")],
-    [("wk", workdays, 4, 31), ("sun", sundays, 4, 31), ("night", sundays, 4, 31)],
-    holidays: [4, 18],
-  )
-  revised = alder_line(
-    "Alder Road",
+  winter = export_of(
     [
-      ("wk", "8:00"),
-      ("peak", "8:30"),
-      ("wk", "9:05"),
-      ("sun", "10:00"),
-      ("night", "24:10"),
-      ("later", "24:20"),
+      "4 wk A 08:00 C 08:20",
+      "4 wk A 08:30 C 08:50",
+      "4 wk A 09:00 C 09:20",
+      "4 sun A 10:00 C 10:20",
+      "N1 night A 24:10 C 24:30",
+    ],
+    [("wk", :weekdays, 4, 31), ("sun", :sundays, 4, 31), ("night", :sundays, 4, 31)],
+    exceptions: holidays_on([4, 18], removed: ["wk"], added: "sun"),
+    stops: [("A", "Alder"), ("C", "Cedar")],
+  )
+  revised = export_of(
+    [
+      "4 wk A 08:00 C 08:20",
+      "4 peak A 08:30 C 08:50",
+      "4 wk A 09:05 C 09:25",
+      "4 sun A 10:00 C 10:20",
+      "N1 night A 24:10 C 24:30",
+      "N1 later A 24:20 C 24:40",
     ],
     [
-      ("wk", workdays, 4, 31),
-      ("peak", workdays, 4, 24),
-      ("sun", sundays, 4, 31),
-      ("night", sundays, 4, 24),
-      ("later", sundays, 25, 31),
+      ("wk", :weekdays, 4, 31),
+      ("peak", :weekdays, 4, 24),
+      ("sun", :sundays, 4, 31),
+      ("night", :sundays, 4, 24),
+      ("later", :sundays, 25, 31),
     ],
-    holidays: [4, 18],
+    exceptions: holidays_on([4, 18], removed: ["wk", "peak"], added: "sun"),
+    stops: [("A", "Alder Road"), ("C", "Cedar")],
   )
-  roadworks = alder_line(
-    "Alder Road",
-    [("wk", "7:50"), ("wk", "8:30"), ("wk", "9:05")],
-    [("wk", workdays, 13, 14)],
+  roadworks = export_of(
+    ["4 wk A 07:50 C 08:10", "4 wk A 08:30 C 08:50", "4 wk A 09:05 C 09:25"],
+    [("wk", :weekdays, 13, 14)],
+    stops: [("A", "Alder Road"), ("C", "Cedar")],
   )
   scenarios.run(main, autostart: false, () => {
     expect publish(winter, 1) + publish(revised, 8) + publish(roadworks, 9) == """
@@ -1456,61 +1398,42 @@ test "an outlook takes no other values" with scenarios {
   })
 }
 
-// Route 1 between Alder and Cedar. Each bus is its service, and then two stops, each with its time.
-fn shuttle(calendar_rows: Str, buses: [Str], first_id: Int = 0) -> Files {
-  var trips = "", calls = ""
-  for index, bus in buses {
-    id = first_id + index
-    [service, origin, leaves, destination, arrives] =
-      bus.words().list() else panic("it has five words")
-    trips.add("{id},r1,{service},\n")
-    calls.add("{id},{leaves},{leaves},{origin},1,\n{id},{arrives},{arrives},{destination},2,\n")
-  }
-
-  var files = town(trips, calls)
-  files["calendar.txt"] = concat([calendar_header, calendar_rows])
-  files
-}
-
-const before_nudges = shuttle(
-  """
-    wk,1,1,1,1,1,0,0,20270104,20270110
-    sat,0,0,0,0,0,1,0,20270104,20270110
-    """,
+const before_nudges = export_of(
   [
-    "wk A 07:00:00 C 07:20:00",
-    "wk A 07:30:00 C 07:50:00",
-    "wk A 08:00:00 C 08:20:00",
-    "wk A 08:30:00 C 08:50:00",
-    "wk A 12:00:00 C 12:20:00",
-    "wk A 17:00:00 C 17:20:00",
-    "wk A 19:00:00 C 19:20:00",
-    "wk C 22:00:00 A 22:20:00",
-    "wk C 23:59:00 A 24:19:00",
-    "sat A 10:00:00 C 10:20:00",
+    "1 wk A 07:00 C 07:20",
+    "1 wk A 07:30 C 07:50",
+    "1 wk A 08:00 C 08:20",
+    "1 wk A 08:30 C 08:50",
+    "1 wk A 12:00 C 12:20",
+    "1 wk A 17:00 C 17:20",
+    "1 wk A 19:00 C 19:20",
+    "1 wk C 22:00 A 22:20",
+    "1 wk C 23:59 A 24:19",
+    "1 sat A 10:00 C 10:20",
   ],
+  [("wk", :weekdays, 4, 10), ("sat", :saturdays, 4, 10)],
 )
 
-const after_nudges = shuttle(
-  """
-    first,1,1,1,1,1,0,0,20270111,20270117
-    second,1,1,1,1,1,0,0,20270118,20270124
-    wk,1,1,1,1,1,0,0,20270111,20270124
-    sat,0,0,0,0,0,1,0,20270111,20270124
-    """,
+const after_nudges = export_of(
   [
-    "first A 07:02:00 C 07:22:00",
-    "first A 07:30:00 C 07:50:00",
-    "second A 06:59:00 C 07:19:00",
-    "second A 07:31:00 C 07:49:00",
-    "wk A 08:00:00 C 08:23:00",
-    "wk A 12:30:00 C 12:50:00",
-    "wk A 14:00:00 C 14:20:00",
-    "wk A 17:02:01 C 17:22:00",
-    "wk A 19:01:00 C 19:51:00",
-    "wk C 21:55:00 A 22:20:00",
-    "wk C 24:01:00 A 24:21:00",
-    "sat A 10:00:00 C 10:20:00",
+    "1 first A 07:02 C 07:22",
+    "1 first A 07:30 C 07:50",
+    "1 second A 06:59 C 07:19",
+    "1 second A 07:31 C 07:49",
+    "1 wk A 08:00 C 08:23",
+    "1 wk A 12:30 C 12:50",
+    "1 wk A 14:00 C 14:20",
+    "1 wk A 17:02:01 C 17:22",
+    "1 wk A 19:01 C 19:51",
+    "1 wk C 21:55 A 22:20",
+    "1 wk C 24:01 A 24:21",
+    "1 sat A 10:00 C 10:20",
+  ],
+  [
+    ("first", :weekdays, 11, 17),
+    ("second", :weekdays, 18, 24),
+    ("wk", :weekdays, 11, 24),
+    ("sat", :saturdays, 11, 24),
   ],
 )
 
@@ -1777,40 +1700,37 @@ test "republishing changes no outlook, whatever the editions call the stops" (se
   check_republishing(draw_weeks(seed), each(1, 2))
 }
 
-// A week's export, from a day of January. Route 1's service "wk" runs on its weekdays, and route
-// 2's service "long" runs daily to January 31.
-fn outlasting_week(first: Int, buses: [Str]) -> Files {
-  (start, end) = (gtfs_date(first), gtfs_date(first + 6))
-  rows = "wk,{workdays},{start},{end}\nlong,1,1,1,1,1,1,1,{start},20270131\n"
-  var files = shuttle(rows, buses, first_id: 100 * first)
-  files["stops.txt"] =
-    concat(["stop_id,stop_name\nA,Alder\nB,Birch\nC,Cedar\nT,TAKSİM\nK,KADIKÖY\n"])
-  files["routes.txt"] = concat(["route_id,route_short_name\nr1,1\nr2,2\n"])
-  files["trips.txt"] = files["trips.txt"].replace("r1,long", "r2,long")
-  files
+// A week's export. The service "wk" runs on its weekdays, and "long" runs daily to January 31.
+fn outlasting_week(first: Int, buses: [Text]) -> Files {
+  export_of(
+    buses,
+    [("wk", :weekdays, first, first + 6), ("long", :daily, first, 31)],
+    stops: [("A", "Alder"), ("B", "Birch"), ("C", "Cedar"), ("T", "TAKSİM"), ("K", "KADIKÖY")],
+    first_id: 100 * first,
+  )
 }
 
 // The second week cancels two buses and shifts four, and the third only repeats it.
 fn with_outlasting_weeks(scene: fn()) {
-  before: [Str] = [
-    "wk A 08:00:00 C 08:20:00",
-    "wk A 08:30:00 C 08:50:00",
-    "wk A 09:00:00 C 09:20:00",
-    "long B 24:07:00 C 24:19:00",
-    "long T 12:00:00 K 12:25:00",
-    "long C 08:00:00 A 08:10:00",
-    "long C 08:00:00 A 08:30:00",
-    "long C 17:00:00 A 17:10:00",
-    "long C 17:00:00 A 17:30:00",
+  before: List<Text> = [
+    "1 wk A 08:00 C 08:20",
+    "1 wk A 08:30 C 08:50",
+    "1 wk A 09:00 C 09:20",
+    "2 long B 24:07 C 24:19",
+    "2 long T 12:00 K 12:25",
+    "2 long C 08:00 A 08:10",
+    "2 long C 08:00 A 08:30",
+    "2 long C 17:00 A 17:10",
+    "2 long C 17:00 A 17:30",
   ]
-  after: [Str] = [
-    "wk A 08:00:00 C 08:20:00",
-    "wk A 09:00:00 C 09:20:00",
-    "long B 24:22:00 C 24:34:00",
-    "long T 12:00:00 K 12:25:00",
-    "long C 08:01:00 A 08:11:00",
-    "long C 08:01:00 A 08:31:00",
-    "long C 17:01:00 A 17:13:00",
+  after: List<Text> = [
+    "1 wk A 08:00 C 08:20",
+    "1 wk A 09:00 C 09:20",
+    "2 long B 24:22 C 24:34",
+    "2 long T 12:00 K 12:25",
+    "2 long C 08:01 A 08:11",
+    "2 long C 08:01 A 08:31",
+    "2 long C 17:01 A 17:13",
   ]
   scenarios.run(main, autostart: false, () => {
     sealed = [
@@ -1921,6 +1841,7 @@ fn upset_export(how: Upset, was: Files) -> Files {
   // Its files have the same sizes, so those don't show that they've changed.
   var now = weekday_buses(5, 11, [1, 31, 61])
   now["agency.txt"] = copy "new".bytes
+  expect now.all((name, contents) => contents.size == was[name].size)
   match how {
     :moved => io.rename("export", "old")
     :relinked => {
