@@ -1186,24 +1186,27 @@ fn draw_minute(edit rng: Rng) -> Int {
   ([0, 8, 23][rng.below(3)] * 60 + 5 * rng.below(13) - rng.below(2)).floor_mod(1440)
 }
 
-// Returns the question, and the command that asks it.
-fn draw_question(edit rng: Rng, day: Int) -> (Question, Text) {
+// A journey on a day, perhaps within some hours, and the arguments that ask about it.
+fn draw_journey(edit rng: Rng, day: Int) -> (Question, Text) {
   (origin, destination) = [("A", "C"), ("A", "Birch"), ("Birch", "C"), ("C", "A")][rng.below(4)]
   var question = Question { origin, destination, day, first: 0, last: 1439, since: none }
-  var command = "store changes {origin} {destination} {january(day)}"
+  var arguments = "{origin} {destination} {january(day)}"
   if rng.below(2) == 0 {
     (first, last) = (draw_minute(edit rng), draw_minute(edit rng))
     (question.first, question.last) = (first, first + (last - first).floor_mod(1440))
-    command.add(" --between {model.clock(first)}-{model.clock(last)}")
+    arguments.add(" --between {model.clock(first)}-{model.clock(last)}")
   }
 
-  if rng.below(3) == 0 {
-    number = 1 + rng.below(4)
-    question.since = number
-    command.add(" --since {number}")
-  }
+  (question, arguments)
+}
 
-  (question, command)
+// Returns a drawn question for `changes`, and the command that asks it.
+fn draw_changes(edit rng: Rng, day: Int) -> (Question, Text) {
+  (question, journey) = draw_journey(edit rng, day)
+  if rng.below(3) > 0 { return (question, "store changes {journey}") }
+
+  since = 1 + rng.below(4)
+  (Question { ..question, since }, "store changes {journey} --since {since}")
 }
 
 fn outcome(answer: Text?, day: Int) -> CommandResult {
@@ -1216,7 +1219,7 @@ test "both questions print exactly what a model does, on every day" (seed: u64) 
     var rng = random.new(seed)
     issues = import_drawn(edit rng)
     for day in 1..=31 {
-      (question, command) = draw_question(edit rng, day)
+      (question, command) = draw_changes(edit rng, day)
       expect (command, run_command(command))
         == (command, outcome(model.changes(issues, question), day))
       expect run_command("store departures {question.origin} {january(day)}")
@@ -1585,8 +1588,8 @@ test "a tolerance is 0 to 30 whole minutes, and only an outlook takes one" with 
 
 // Returns the command that asks for a drawn outlook, and what the model says that it does.
 fn draw_outlook(edit rng: Rng, issues: [Issue]) -> (Text, CommandResult) {
-  (question, for_changes) = draw_question(edit rng, 1 + rng.below(28))
-  var command = for_changes.cut_text(" --since").0.replace("changes", "outlook")
+  (question, journey) = draw_journey(edit rng, 1 + rng.below(28))
+  var command = "store outlook {journey}"
   var weeks = 4, weekdays = List.filled_by(7, day => day)
   if rng.below(4) > 0 {
     weeks = [1, 2, 12][rng.below(3)]
