@@ -1,13 +1,16 @@
 // These tests run the real main on a simulated machine.
 import file_details
 import random { Rng }
-import server/scenarios {
-  CommandResult, check_all_or_nothing, check_concurrent, read_file_bytes, run_command, write_file,
-}
 import sim
 import system { FakeDisk }
 import tasks
-import ./end_to_end/exports { export_of, holidays_on, past_eight, weekday_buses }
+import server/scenarios {
+  CommandResult, check_all_or_nothing, check_concurrent, read_file_bytes, run_command, write_file,
+}
+import ./end_to_end/exports {
+  Week, export_of, first_week, holidays_on, outlasting_weeks, past_eight, rename_stop, second_week,
+  three_departures, weekday_buses,
+}
 import ./feeds { Feed }
 import ./gtfs/tables { Files }
 import ./model { Issue, Question }
@@ -16,71 +19,112 @@ import ./samples {
   exceptions_of, gtfs_date, january, town, town_with,
 }
 
-const first_week = town(
-  "1,r1,work,Cedar\n2,r1,work,Cedar\n3,r1,work,Cedar\n4,r2,all,Alder\n",
-  """
-    1,08:00:00,08:00:00,A,1,
-    1,08:10:00,08:11:00,B,2,
-    1,08:20:00,08:20:00,C,3,
-    2,09:00:00,09:00:00,A,1,
-    2,09:10:00,09:11:00,B,2,
-    2,09:20:00,09:20:00,C,3,
-    3,12:00:00,12:00:00,A,1,
-    3,12:10:00,12:11:00,B,2,
-    3,12:20:00,12:20:00,C,3,
-    4,23:50:00,23:50:00,C,1,
-    4,24:10:00,24:10:00,D,2,
-    4,24:20:00,24:20:00,A,3,
-    """,
-)
+// Runs a scene on a simulated machine that has the real main.
+pub fn on_new_machine(scene: fn()) { scenarios.run(main, autostart: false, scene) }
 
-// The 08:00 and the night trip have shifted, the 12:00 has gone and there's a new one at 17:00.
-const second_week = town(
-  "14,r2,all,Alder\n11,r1,work,Cedar\n12,r1,work,Cedar\n13,r1,work,Cedar\n",
-  """
-    11,08:03:00,08:03:00,A,1,
-    11,08:13:00,08:14:00,B,2,
-    11,08:23:00,08:23:00,C,3,
-    12,09:00:00,09:00:00,A,1,
-    12,09:10:00,09:11:00,B,2,
-    12,09:20:00,09:20:00,C,3,
-    13,17:00:00,17:00:00,A,1,
-    13,17:10:00,17:11:00,B,2,
-    13,17:20:00,17:20:00,C,3,
-    14,24:05:00,24:05:00,C,1,
-    14,24:25:00,24:25:00,D,2,
-    14,24:35:00,24:35:00,A,3,
-    """,
-)
+// What a command that succeeds prints.
+pub fn output_of(arguments: Str) -> Text {
+  ran = run_command(arguments)
+  expect (ran.exit_code, ran.stderr) == (0, "")
+  ran.stdout
+}
 
-const import_first = "store import first --published 2027-01-01"
-const import_second = "store import second --published 2027-01-06 --first-day 2027-01-11"
+pub fn refused(message: Str) -> CommandResult {
+  CommandResult { exit_code: 1, stderr: "timetable: {message}\n" }
+}
 
-fn write_export(folder: Str, files: Files) {
+pub fn write_export(folder: Str, files: Files) {
   for name, contents in files { write_file("{folder}/{name}", contents) }
 }
 
-fn with_exports(scene: fn()) {
-  scenarios.run(main, autostart: false, () => {
+// Imports an export that was published on a day of January, and returns what that prints.
+pub fn publish(files: Files, published: Int) -> Text {
+  write_export("export{published}", files)
+  output_of("store import export{published} --published {january(published)}")
+}
+
+pub const import_first = "store import first --published 2027-01-01"
+pub const import_second = "store import second --published 2027-01-06 --first-day 2027-01-11"
+
+pub fn with_two_exports(scene: fn()) {
+  on_new_machine(() => {
     write_export("first", first_week)
     write_export("second", second_week)
     scene()
   })
 }
 
-// What a command that succeeds prints.
-fn output_of(arguments: Str) -> Text {
-  ran = run_command(arguments)
-  expect (ran.exit_code, ran.stderr) == (0, "")
-  ran.stdout
+pub fn with_both_weeks(scene: fn()) {
+  with_two_exports(() => {
+    _ = output_of(import_first) + output_of(import_second)
+    scene()
+  })
 }
 
-fn refused(message: Str) -> CommandResult {
-  CommandResult { exit_code: 1, stderr: "timetable: {message}\n" }
+// Three editions that each go on after their weekday buses have ended.
+pub fn with_outlasting_weeks(scene: fn()) {
+  on_new_machine(() => {
+    weeks = outlasting_weeks()
+    expect publish(weeks[0], 1) + publish(weeks[1], 7) + publish(weeks[2], 14) == """
+      Sealed edition 1, covering 2027-01-04 to 2027-01-31.
+      9 trips: 9 added, 0 removed, 0 shifted.
+      Sealed edition 2, covering 2027-01-11 to 2027-01-31.
+      7 trips: 0 added, 2 removed, 4 shifted.
+      Sealed edition 3, covering 2027-01-18 to 2027-01-31.
+      7 trips: 0 added, 0 removed, 0 shifted.
+
+      """
+
+    scene()
+  })
+}
+
+// `seal` and the `ask_` functions need only a FakeDisk, which is quicker than a whole machine.
+pub fn seal(files: Files, published: Int, first: Int, last: Int) {
+  covers = Span { first: january(first), last: january(last) }
+  _ = store.import_export("store", Export.of(files), january(published), covers, () => {})
+}
+
+// Seals a week of January, where week 0 begins on the 4th.
+pub fn seal_week(take files: Files, week: Int, published: Int) {
+  (first, last) = (4 + 7 * week, 10 + 7 * week)
+  files["calendar.txt"] = calendar_of(first, last)
+  seal(files, published, first, last)
+}
+
+pub fn ask_departures(sealed: Archive, stop: Str, day: Date) -> Text {
+  show_departures(sealed, stop, day)
+}
+
+pub fn ask_changes(sealed: Archive, from: Str, to: Str, day: Date, since: Int? = none) -> Text {
+  show_changes(sealed, from, to, day, Changes { since })
+}
+
+pub fn ask_outlook(
+  sealed: Archive,
+  from: Str,
+  to: Str,
+  day: Date,
+  weeks: Int,
+  weekdays: Weekdays,
+) -> Text {
+  show_outlook(sealed, from, to, day, Outlook { weeks, days: weekdays })
+}
+
+// How many more buses a report of changes has leaving at a minute of its day.
+pub fn gained_at(printed: Str, minute: Int) -> Int {
+  clock = times.show(minute * 60)
+  printed.lines().sum(line => match line.words().list() {
+    ["added", _, now, ..] if now == clock => 1
+    ["removed", _, was, ..] if was == clock => -1
+    ["shifted", _, was, _, _, now, ..] =>
+      (if now == clock { 1 } else { 0 }) - (if was == clock { 1 } else { 0 })
+    else => 0
+  })
 }
 
 test "exports are imported, listed and rebuilt" with scenarios {
-  with_exports(() => {
+  with_two_exports(() => {
     expect output_of(import_first)
       == "Sealed edition 1, covering 2027-01-04 to 2027-01-31.\n4 trips: 4 added, 0 removed, 0 shifted.\n"
     expect output_of(import_second)
@@ -100,7 +144,7 @@ test "exports are imported, listed and rebuilt" with scenarios {
 }
 
 test "what can't be imported or rebuilt is refused, and changes nothing" with scenarios {
-  with_exports(() => {
+  with_two_exports(() => {
     _ = output_of(import_first)
     listed = output_of("store editions")
     expect run_command("{import_second} --last-day 2027-01-10")
@@ -120,7 +164,7 @@ test "what can't be imported or rebuilt is refused, and changes nothing" with sc
 }
 
 test "a failed download of stop_times.txt doesn't cancel every bus" with scenarios {
-  with_exports(() => {
+  with_two_exports(() => {
     write_file("first/stop_times.txt", each("", "<html>502 Bad Gateway</html>"))
     expect run_command(import_first) == refused("stop_times.txt: the file has no trip_id column")
   })
@@ -131,7 +175,7 @@ fn refused_for_empty_trip(id: Int) -> CommandResult {
 }
 
 test "a download that's cut at a line's end doesn't cancel the remaining trips" with scenarios {
-  with_exports(() => {
+  with_two_exports(() => {
     header_and_first_trip = first_week["stop_times.txt"].utf8_lossy().lines()[..4].join("\n")
     write_file("first/stop_times.txt", "{header_and_first_trip}\n")
     expect run_command(import_first) == refused_for_empty_trip(2)
@@ -154,7 +198,7 @@ test "whichever stop times are lost, a trip with none is only sealed if that's a
     for at in rows_kept[index] { text.add(lines[1 + 3 * (id - 11) + at]) }
   }
 
-  with_exports(() => {
+  with_two_exports(() => {
     _ = output_of(import_first)
     write_file("second/stop_times.txt", text)
     var ran = run_command(import_second)
@@ -175,7 +219,7 @@ test "whichever stop times are lost, a trip with none is only sealed if that's a
 }
 
 test "an export is refused if a rebuild couldn't write one of its files" with scenarios {
-  with_exports(() => {
+  with_two_exports(() => {
     name = each(".partial-tree-of-feed", ".Partial-Tree-Of-")
     write_file("first/{name}", "")
     expect run_command(import_first)
@@ -184,7 +228,7 @@ test "an export is refused if a rebuild couldn't write one of its files" with sc
 }
 
 test "an import never writes into its export" with scenarios {
-  with_exports(() => {
+  with_two_exports(() => {
     expect run_command(
       "{each("first", "./first/", "first/store")} import first --published 2027-01-01"
     ) == refused("the store has to be outside the export's folder")
@@ -197,7 +241,7 @@ test "an import never writes into its export" with scenarios {
 }
 
 test "whatever fails, an import leaves all of its edition or none" with scenarios {
-  with_exports(() => {
+  with_two_exports(() => {
     _ = output_of(import_first)
     check_all_or_nothing(import_second, reads: ["store editions"])
   })
@@ -210,17 +254,10 @@ table Concurrent | arguments: Str {
 }
 
 test "two commands at once act as if one ran after the other" (other: Concurrent) with scenarios {
-  with_exports(() => {
+  with_two_exports(() => {
     _ = output_of(import_first)
     check_concurrent(import_second, other.arguments)
     check_concurrent(other.arguments, import_second)
-  })
-}
-
-fn with_both_weeks(scene: fn()) {
-  with_exports(() => {
-    _ = output_of(import_first) + output_of(import_second)
-    scene()
   })
 }
 
@@ -296,7 +333,7 @@ test "a trip that moves across midnight is a shift, on both of its days" with sc
 }
 
 test "the longest window sees a shift into the day after next" with scenarios {
-  scenarios.run(main, autostart: false, () => {
+  on_new_machine(() => {
     _ = publish(town("t,r1,all,", "t,23:50:00,,A,1,\nt,24:10:00,,C,2,"), 1)
     _ = publish(town("t,r1,all,", "t,0:05:00,,A,1,\nt,0:25:30,,C,2,"), 2)
     expect output_of("store changes A C 2027-01-11 --between 23:59-23:58") == """
@@ -311,7 +348,7 @@ test "the longest window sees a shift into the day after next" with scenarios {
 }
 
 test "a cancelled local isn't reported as a cancelled express" with scenarios {
-  scenarios.run(main, autostart: false, () => {
+  on_new_machine(() => {
     local = "l,8:00:00,,A,1,\nl,8:20:00,,B,2,\nl,8:40:00,,C,3,"
     _ = publish(town("l,r1,all,\nx,r1,all,", "{local}\nx,8:00:00,,A,1,\nx,8:15:00,,C,2,"), 1)
     _ = publish(town("y,r1,all,", "y,8:02:00,,A,1,\ny,8:17:00,,C,2,"), 2)
@@ -353,7 +390,7 @@ test "a bus that keeps its stops is never mistaken for one with others" (was: St
     with Fs, Disk, FileInfo, FileControl = FakeDisk.new() {
   seal(bus_on_each_way(was), 1, 4, 31)
   seal(bus_on_each_way(now), 2, 4, 31)
-  printed = show_changes(archive.open("store"), "A", "C", january(11), Changes { since: none })
+  printed = ask_changes(archive.open("store"), "A", "C", january(11))
   for way in 0..ways.size {
     (some(first), some(second)) = (was[way], now[way]) else continue
     spans = [ride_on(way, first), ride_on(way, second)].map(
@@ -376,7 +413,7 @@ test "a rider who missed a week can ask for the changes since then" with scenari
 }
 
 test "--since doesn't hide an export that was imported late" with scenarios {
-  scenarios.run(main, autostart: false, () => {
+  on_new_machine(() => {
     _ = publish(weekday_buses(4, 10), 2) + publish(weekday_buses(11, 17, [0, 60]), 1)
     expect output_of("store changes Alder Cedar 2027-01-12 --since 1") == """
       Changes from Alder to Cedar on Tuesday 2027-01-12, edition 2
@@ -393,7 +430,7 @@ test "renumbering reports no change, whether or not the editions overlap" (
   overlaps: Bool,
   day: u8,
 ) with scenarios {
-  scenarios.run(main, autostart: false, () => {
+  on_new_machine(() => {
     write_export("first", town_with(runs, 1))
     write_export("second", town_with(runs.reversed(), 2))
     _ = output_of(if overlaps { import_first } else { "{import_first} --last-day 2027-01-10" })
@@ -419,10 +456,10 @@ test "new trip, route and service IDs, stop sequences and orders of rows change 
 
   for (origin, destination) in [("A", "C"), ("Birch", "C"), ("C", "A")] {
     day = january(4 + rng.below(21))
-    expect show_changes(after, origin, destination, day, Changes { since: none })
+    expect ask_changes(after, origin, destination, day)
       .ends_with("\nCompared with edition 1\nNo changes.\n")
-    expect show_departures(after, origin, day)
-      == show_departures(before, origin, day).replace("edition 1", "edition 2")
+    expect ask_departures(after, origin, day)
+      == ask_departures(before, origin, day).replace("edition 1", "edition 2")
   }
 }
 
@@ -451,7 +488,7 @@ test "a damaged store gives the right answer or says that it's damaged" (
 }
 
 test "an edition that's cut short isn't called already sealed" with scenarios {
-  with_exports(() => {
+  with_two_exports(() => {
     _ = output_of(import_first)
     file = read_file_bytes("store/000001.edition") else panic("the edition was sealed")
     write_file("store/000001.edition", file[..file.size - 1])
@@ -459,22 +496,8 @@ test "an edition that's cut short isn't called already sealed" with scenarios {
   })
 }
 
-// Imports an export that was published on a day of January, and returns what that prints.
-fn publish(files: Files, published: Int) -> Text {
-  write_export("export{published}", files)
-  output_of("store import export{published} --published {january(published)}")
-}
-
-const three_departures = """
-  Time   Route  To     From
-  08:00  1      Cedar  Alder
-  08:30  1      Cedar  Alder
-  09:00  1      Cedar  Alder
-
-  """
-
 test "a list of holidays doesn't wipe out this week's buses" with scenarios {
-  scenarios.run(main, autostart: false, () => {
+  on_new_machine(() => {
     var first = weekday_buses(4, 10), second = weekday_buses(11, 17)
     holidays = exceptions_of([("work", 1, false), ("work", 151, false)])  // Day 151 is May 31.
     first["calendar_dates.txt"] = holidays
@@ -491,7 +514,7 @@ test "a list of holidays doesn't wipe out this week's buses" with scenarios {
 }
 
 test "next week's holidays don't cancel this week's buses" with scenarios {
-  scenarios.run(main, autostart: false, () => {
+  on_new_machine(() => {
     var second = weekday_buses(11, 17)
     if each(true, false) {
       second["calendar.txt"].extend("holiday,0,0,0,0,0,0,0,20270101,20271231\n")
@@ -510,7 +533,7 @@ test "next week's holidays don't cancel this week's buses" with scenarios {
 }
 
 test "an export that runs nothing has no dates but those that it's given" with scenarios {
-  with_exports(() => {
+  with_two_exports(() => {
     write_file("first/calendar.txt", "{calendar_header}work,0,0,0,0,0,0,0,20270101,20271231\n")
     write_file("first/calendar_dates.txt", exceptions_of([("all", 1, false)]))
     expect run_command(import_first)
@@ -526,7 +549,7 @@ test "an export published ahead changes no answer before it starts, whatever hol
   holiday_service_from: Day?,
   runs_by_date: Bool,
 ) with scenarios {
-  scenarios.run(main, autostart: false, () => {
+  on_new_machine(() => {
     _ = publish(weekday_buses(4, 10), 1)
     questions = january(1)
       .through(january(10))
@@ -556,7 +579,7 @@ test "an export published ahead changes no answer before it starts, whatever hol
 }
 
 test "the week after a holiday doesn't hide a cancelled bus" with scenarios {
-  scenarios.run(main, autostart: false, () => {
+  on_new_machine(() => {
     var first = weekday_buses(4, 10)
     first["calendar_dates.txt"] = exceptions_of([("work", 4, false)])
     _ = publish(first, 1) + publish(weekday_buses(11, 17, [0, 60]), 5)
@@ -573,22 +596,6 @@ test "the week after a holiday doesn't hide a cancelled bus" with scenarios {
   })
 }
 
-// An export of these runs between two days of January. If its exceptions mention the service
-// "extra", that has a trip from Alder at 24:10.
-data Week { runs: List<Run>, exceptions: List<Exception> }
-
-fn Week.export(self, first: Int, last: Int) -> Files {
-  var files = town_with(@runs, first * 1000)
-  files["calendar.txt"] = calendar_of(first, last)
-  files["calendar_dates.txt"] = exceptions_from(@exceptions)
-  if @exceptions.any(row => row.service == :extra) {
-    files["trips.txt"].extend("x,r1,extra,\n")
-    files["stop_times.txt"].extend("x,24:10:00,,A,1,\nx,24:20:00,,C,2,\n")
-  }
-
-  files
-}
-
 type Weekday = Int where 4 <= it <= 8
 
 test "last week's holidays neither invent nor hide a change" (
@@ -600,7 +607,7 @@ test "last week's holidays neither invent nor hide a change" (
   exceptions = holidays.map(day => Exception { service: :work, day, runs: false })
     + before.exceptions.filter(row => holidays.any(day => day == row.day))
 
-  scenarios.run(main, autostart: false, () => {
+  on_new_machine(() => {
     write_export("plain", Week { ..before, exceptions: [] }.export(4, 10))
     write_export("festive", Week { ..before, exceptions }.export(4, 10))
     write_export("next", Week { runs: after, exceptions: [] }.export(11, 17))
@@ -642,23 +649,6 @@ fn Week.minutes(self, is_running: fn(ServiceId) -> Bool) -> List<Int> {
   minutes
 }
 
-// How many more buses a report of changes has leaving at a minute of its day.
-fn gained_at(printed: Str, minute: Int) -> Int {
-  clock = times.show(minute * 60)
-  printed.lines().sum(line => match line.words().list() {
-    ["added", _, now, ..] if now == clock => 1
-    ["removed", _, was, ..] if was == clock => -1
-    ["shifted", _, was, _, _, now, ..] =>
-      (if now == clock { 1 } else { 0 }) - (if was == clock { 1 } else { 0 })
-    else => 0
-  })
-}
-
-fn seal(files: Files, published: Int, first: Int, last: Int) {
-  covers = Span { first: january(first), last: january(last) }
-  _ = store.import_export("store", Export.of(files), january(published), covers, () => {})
-}
-
 // Checks each day of `after`'s week. If the rider `missed_one`, they look past it with --since.
 fn check_changes(before: Week, after: Week, overlaps: Bool, missed_one: Bool) {
   last_before = if overlaps { 13 } else { 10 }
@@ -666,7 +656,7 @@ fn check_changes(before: Week, after: Week, overlaps: Bool, missed_one: Bool) {
   if missed_one { seal(weekday_buses(11, 17), 2, 11, 17) }
   seal(after.export(11, 17), 3, 11, 17)
   sealed = archive.open("store")
-  options = Changes { since: if missed_one { 1 } else { none } }
+  since: Int? = if missed_one { 1 } else { none }
 
   // The minutes from midnight of the buses that were expected, and of those that run.
   var was = List<Int>(), now = List<Int>()
@@ -682,7 +672,7 @@ fn check_changes(before: Week, after: Week, overlaps: Bool, missed_one: Bool) {
     now = now.map(minute => minute - 1440)
       + after.minutes(service => after.has_service(service, day))
 
-    printed = show_changes(sealed, "A", "C", january(day), options)
+    printed = ask_changes(sealed, "A", "C", january(day), since)
     for minute in 0..1440 by 10 {
       expect gained_at(printed, minute)
         == now.count(each => each == minute) - was.count(each => each == minute)
@@ -724,16 +714,10 @@ test "changes match a model, when both editions have exceptions"
   check_changes(each_week(earlier), each_week(later), earlier == later, each(false, true))
 }
 
-// Gives a stop of the sample town another name.
-fn rename(edit files: Files, was: Str, now: Str) {
-  expect files["stops.txt"].contains(",{was},")
-  files["stops.txt"] = files["stops.txt"].replace(",{was},", ",{now},")
-}
-
 test "a renamed stop keeps its buses, under either name" with scenarios {
-  scenarios.run(main, autostart: false, () => {
+  on_new_machine(() => {
     var second = weekday_buses(11, 17)
-    rename(edit second, "Alder", "Alder Road")
+    rename_stop(edit second, "Alder", "Alder Road")
     _ = publish(weekday_buses(4, 17), 1) + publish(second, 5)
 
     for name in ["Alder", "Alder Road"] {
@@ -760,10 +744,10 @@ test "a renamed stop keeps its buses, under either name" with scenarios {
 }
 
 test "a future edition doesn't take a stop's name early" with scenarios {
-  scenarios.run(main, autostart: false, () => {
+  on_new_machine(() => {
     var second = weekday_buses(11, 17, [0, 60]), third = weekday_buses(18, 24)
-    rename(edit second, "Alder", "Alder Road")
-    rename(edit third, "Alder", "Alder Road")
+    rename_stop(edit second, "Alder", "Alder Road")
+    rename_stop(edit third, "Alder", "Alder Road")
     third["stops.txt"].extend("N,Alder,\n")
     _ = publish(weekday_buses(4, 10), 1) + publish(second, 2) + publish(third, 3)
 
@@ -778,13 +762,6 @@ test "a future edition doesn't take a stop's name early" with scenarios {
     expect output_of("store changes Alder Cedar 2027-01-12")
       .ends_with("Now\nremoved  1      08:30 to 08:50\n")
   })
-}
-
-// Seals a week of January, where week 0 begins on the 4th.
-fn seal_week(take files: Files, week: Int, published: Int) {
-  (first, last) = (4 + 7 * week, 10 + 7 * week)
-  files["calendar.txt"] = calendar_of(first, last)
-  seal(files, published, first, last)
 }
 
 table Place   | first_name: Str {
@@ -804,7 +781,7 @@ test "new names never tell a rider that their buses changed" (
     for place in Place.all.filter(each => places.has(each)) {
       edit had = names[Int(place)]
       had.push("{place.first_name} Road {index}")
-      rename(edit files, had[had.size - 2], had[had.size - 1])
+      rename_stop(edit files, had[had.size - 2], had[had.size - 1])
     }
 
     seal_week(files, index + 1, index + 2)
@@ -815,7 +792,7 @@ test "new names never tell a rider that their buses changed" (
     for origin in names[Int(place)] {
       for destination in names[Int(Place.destination)] {
         for (day, since) in [(12, 1), (19, 1), (19, 2)] {
-          expect show_changes(sealed, origin, destination, january(day), Changes { since })
+          expect ask_changes(sealed, origin, destination, january(day), since)
             .ends_with("\nNo changes.\n")
         }
       }
@@ -909,12 +886,12 @@ fn check_stops_against_model(weeks: [Stops]) {
       friday = january(8 + 7 * index)
       places = meant_by(weeks, week, name, [index])
       if places.is_empty() {
-        expect show_departures(sealed, name.name, friday) fails Refusal.no_stop(_)
+        expect ask_departures(sealed, name.name, friday) fails Refusal.no_stop(_)
         continue
       }
 
       leaving = places.filter(((id, _)) => id != "S")
-      expect show_departures(sealed, name.name, friday)
+      expect ask_departures(sealed, name.name, friday)
           .lines()[2..]
           .map(line => line.words().list().join(" "))
         == leaving.map(((id, own)) => "{hour_from(id)}:00 1 Cedar {own.name.upper_ascii()}")
@@ -924,7 +901,7 @@ fn check_stops_against_model(weeks: [Stops]) {
       if (week.published, week.imported) < (before.published, before.imported) { continue }
       was = meant_by(weeks, before, name, [index - 1, index])
       now = meant_by(weeks, week, name, [index - 1, index])
-      printed = show_changes(sealed, name.name, "Cedar", friday, Changes { since: none })
+      printed = ask_changes(sealed, name.name, "Cedar", friday)
       for (stop, minute) in [("elm", 8 * 60), ("B", 10 * 60)] {
         expect gained_at(printed, minute)
           == now.count(((id, _)) => id == stop) - was.count(((id, _)) => id == stop)
@@ -963,12 +940,11 @@ fn answers_before(until: Int) -> Map<Text, Text> {
   for day in [4, 8, 11, 15][..2 * until] {
     for name in Name.all {
       {
-        answers["departures {name} {day}"] = show_departures(sealed, name.name, january(day))
+        answers["departures {name} {day}"] = ask_departures(sealed, name.name, january(day))
       } catch Refusal(_) {}
 
       {
-        answers["changes {name} {day}"] =
-          show_changes(sealed, name.name, "Cedar", january(day), Changes { since: none })
+        answers["changes {name} {day}"] = ask_changes(sealed, name.name, "Cedar", january(day))
       } catch Refusal(_) {}
     }
   }
@@ -1018,7 +994,7 @@ fn holiday_week(first: Int, minutes: [Int], birch: Str) -> Files {
 }
 
 test "holidays, a cancelled bus and a renamed stop in one fortnight" with scenarios {
-  scenarios.run(main, autostart: false, () => {
+  on_new_machine(() => {
     expect publish(holiday_week(4, [0, 30, 60], "Birch"), 1) == """
       Sealed edition 1, covering 2027-01-04 to 2027-01-10.
       4 trips: 4 added, 0 removed, 0 shifted.
@@ -1107,7 +1083,7 @@ fn week_with_new_alder() -> Files {
 }
 
 test "a year's holidays, a late import and a name that moves in three weeks" with scenarios {
-  scenarios.run(main, autostart: false, () => {
+  on_new_machine(() => {
     sealed = [
       publish(week_with_yearly_holidays(4, [0, 30, 60], "Alder"), 1),
       publish(week_with_yearly_holidays(11, [0, 60], "Alder Road"), -1),  // Day -1 is December 30.
@@ -1153,15 +1129,15 @@ test "a year's holidays, a late import and a name that moves in three weeks" wit
 test "a store that's cut short while a name is followed says that it's damaged"
     with Fs, Disk, FileInfo, FileControl = FakeDisk.new() {
   var second = weekday_buses(11, 17)
-  rename(edit second, "Alder", "Alder Road")
+  rename_stop(edit second, "Alder", "Alder Road")
   seal_week(weekday_buses(4, 10), 0, 1)
   seal_week(second, 1, 5)
   sealed = archive.open("store")
   Fs.files["store/000002.edition"].clear()
 
   // Only a name that the day's own edition lacks needs the other one.
-  expect show_departures(sealed, "Alder", january(6)).ends_with(three_departures)
-  expect show_departures(sealed, "Alder Road", january(6)) fails archive.Damaged { edition: 2, .. }
+  expect ask_departures(sealed, "Alder", january(6)).ends_with(three_departures)
+  expect ask_departures(sealed, "Alder Road", january(6)) fails archive.Damaged { edition: 2, .. }
 }
 
 // Imports four revisions of a feed, which may overlap, leave gaps and be published in any order.
@@ -1215,7 +1191,7 @@ fn outcome(answer: Text?, day: Int) -> CommandResult {
 }
 
 test "both questions print exactly what a model does, on every day" (seed: u64) with scenarios {
-  scenarios.run(main, autostart: false, () => {
+  on_new_machine(() => {
     var rng = random.new(seed)
     issues = import_drawn(edit rng)
     for day in 1..=31 {
@@ -1266,7 +1242,7 @@ fn with_winter(scene: fn()) {
     [("wk", :weekdays, 13, 14)],
     stops: [("A", "Alder Road"), ("C", "Cedar")],
   )
-  scenarios.run(main, autostart: false, () => {
+  on_new_machine(() => {
     expect publish(winter, 1) + publish(revised, 8) + publish(roadworks, 9) == """
       Sealed edition 1, covering 2027-01-04 to 2027-01-31.
       5 trips: 5 added, 0 removed, 0 shifted.
@@ -1380,7 +1356,7 @@ test "an outlook needs a covered day, and stops that one of its editions has" wi
 }
 
 test "an outlook reaches the first and the last date, and no further" with scenarios {
-  with_exports(() => {
+  with_two_exports(() => {
     _ = output_of("{import_first} --first-day 0000-01-01 --last-day 9999-12-31")
     expect output_of("store outlook A C 0000-01-01 --weeks 1")
       .ends_with("\n\nNothing to compare with: Sat 0000-01-01 to Fri 0000-01-07\n")
@@ -1392,7 +1368,7 @@ test "an outlook reaches the first and the last date, and no further" with scena
 }
 
 test "an outlook takes no other values" with scenarios {
-  with_exports(() => {
+  with_two_exports(() => {
     _ = output_of(import_first)
     for option in ["weeks=0", "weeks=13", "weeks=1.5", "days=", "days=mo", "between=8", "since=1"] {
       ran = run_command("store outlook A C 2027-01-11 --{option}")
@@ -1442,7 +1418,7 @@ const after_nudges = export_of(
 
 // One week, and then two that each nudge a few buses, and change others by more.
 fn with_nudges(scene: fn()) {
-  scenarios.run(main, autostart: false, () => {
+  on_new_machine(() => {
     expect publish(before_nudges, 1) + publish(after_nudges, 7) == """
       Sealed edition 1, covering 2027-01-04 to 2027-01-10.
       10 trips: 10 added, 0 removed, 0 shifted.
@@ -1615,7 +1591,7 @@ fn draw_outlook(edit rng: Rng, issues: [Issue]) -> (Text, CommandResult) {
 }
 
 test "an outlook prints exactly what a model does" (seed: u64) with scenarios {
-  scenarios.run(main, autostart: false, () => {
+  on_new_machine(() => {
     var rng = random.new(seed)
     issues = import_drawn(edit rng, delays: 12)
     for _ in 0..8 {
@@ -1626,7 +1602,7 @@ test "an outlook prints exactly what a model does" (seed: u64) with scenarios {
 }
 
 test "republishing the latest edition under new IDs changes no outlook" (seed: u64) with scenarios {
-  scenarios.run(main, autostart: false, () => {
+  on_new_machine(() => {
     var rng = random.new(seed)
     issues = import_drawn(edit rng, delays: 12)
     commands = List.filled_by(6, _ => draw_outlook(edit rng, issues).0)
@@ -1645,11 +1621,9 @@ test "republishing the latest edition under new IDs changes no outlook" (seed: u
 const fridays = Weekdays { numbers: [5] }
 
 // The outlook on Fridays from the second week on. A Friday's service days are all in its own week.
-fn friday_outlook(name: Name, weeks: WeekCount) -> Text? {
-  show_outlook(archive.open("store"), name.name, "Cedar", january(11), Outlook {
-    weeks,
-    days: fridays,
-  }) catch Refusal.no_stop(_) {
+fn friday_outlook(name: Name, weeks: Int) -> Text? {
+  sealed = archive.open("store")
+  ask_outlook(sealed, name.name, "Cedar", january(11), weeks, fridays) catch Refusal.no_stop(_) {
     return none
   }
 }
@@ -1682,7 +1656,7 @@ test "an outlook's stops mean what they do on its first day" (seed: u64)
   }
 }
 
-fn check_republishing(weeks: [Stops], count: WeekCount) {
+fn check_republishing(weeks: [Stops], count: Int) {
   seal_weeks(weeks)
   answers = Name.all.map(name => friday_outlook(name, count))
 
@@ -1701,58 +1675,6 @@ test "republishing doesn't let a future edition turn a stop's ID into a name"
 test "republishing changes no outlook, whatever the editions call the stops" (seed: u64)
     with Fs, Disk, FileInfo, FileControl = FakeDisk.new() {
   check_republishing(draw_weeks(seed), each(1, 2))
-}
-
-// A week's export. The service "wk" runs on its weekdays, and "long" runs daily to January 31.
-fn outlasting_week(first: Int, buses: [Text]) -> Files {
-  export_of(
-    buses,
-    [("wk", :weekdays, first, first + 6), ("long", :daily, first, 31)],
-    stops: [("A", "Alder"), ("B", "Birch"), ("C", "Cedar"), ("T", "TAKSİM"), ("K", "KADIKÖY")],
-    first_id: 100 * first,
-  )
-}
-
-// The second week cancels two buses and shifts four, and the third only repeats it.
-fn with_outlasting_weeks(scene: fn()) {
-  before: List<Text> = [
-    "1 wk A 08:00 C 08:20",
-    "1 wk A 08:30 C 08:50",
-    "1 wk A 09:00 C 09:20",
-    "2 long B 24:07 C 24:19",
-    "2 long T 12:00 K 12:25",
-    "2 long C 08:00 A 08:10",
-    "2 long C 08:00 A 08:30",
-    "2 long C 17:00 A 17:10",
-    "2 long C 17:00 A 17:30",
-  ]
-  after: List<Text> = [
-    "1 wk A 08:00 C 08:20",
-    "1 wk A 09:00 C 09:20",
-    "2 long B 24:22 C 24:34",
-    "2 long T 12:00 K 12:25",
-    "2 long C 08:01 A 08:11",
-    "2 long C 08:01 A 08:31",
-    "2 long C 17:01 A 17:13",
-  ]
-  scenarios.run(main, autostart: false, () => {
-    sealed = [
-      publish(outlasting_week(4, before), 1),
-      publish(outlasting_week(11, after), 7),
-      publish(outlasting_week(18, after), 14),
-    ]
-    expect sealed.join("") == """
-      Sealed edition 1, covering 2027-01-04 to 2027-01-31.
-      9 trips: 9 added, 0 removed, 0 shifted.
-      Sealed edition 2, covering 2027-01-11 to 2027-01-31.
-      7 trips: 0 added, 2 removed, 4 shifted.
-      Sealed edition 3, covering 2027-01-18 to 2027-01-31.
-      7 trips: 0 added, 0 removed, 0 shifted.
-
-      """
-
-    scene()
-  })
 }
 
 test "an expired timetable neither adds my buses nor hides a cancelled one" with scenarios {
@@ -1795,7 +1717,7 @@ test "an edition that outlasts my buses gives the changes that it would if it en
     long["feed_info.txt"] = concat(["feed_end_date\n", gtfs_date(last)])
   }
 
-  scenarios.run(main, autostart: false, () => {
+  on_new_machine(() => {
     write_export("short", Week { runs: before, exceptions: [] }.export(4, 10))
     write_export("long", long)
     write_export("next", Week { runs: after else before, exceptions: [] }.export(18, 24))
@@ -1815,7 +1737,7 @@ test "an edition that outlasts my buses gives the changes that it would if it en
 const changed_export = "the export changed while it was read, so import it again once it's whole"
 
 test "an export that's replaced during its import isn't sealed as a mix" with scenarios {
-  scenarios.run(main, autostart: false, () => {
+  on_new_machine(() => {
     write_export("feed", weekday_buses(4, 10))
     write_export("next", weekday_buses(11, 17, [45]))
     (ran, _) = sim.pause_at_file_operation(
@@ -1883,7 +1805,7 @@ const import_feed = "store import feed --published 2027-01-01"
 const operation_count = 200
 
 test "however and whenever an export changes, it's sealed whole or refused" with scenarios {
-  scenarios.run(main, autostart: false, () => {
+  on_new_machine(() => {
     var was = weekday_buses(4, 10)
     was["agency.txt"] = copy "old".bytes
     write_export("export", was)
@@ -1909,7 +1831,7 @@ test "however and whenever an export changes, it's sealed whole or refused" with
 
 test "a half-replaced export is refused if the rest comes before its edition is being saved"
     with scenarios {
-  scenarios.run(main, autostart: false, () => {
+  on_new_machine(() => {
     next = weekday_buses(11, 17, [45])
     write_export("feed", weekday_buses(4, 10))
     write_file("feed/calendar.txt", next["calendar.txt"])
