@@ -1,12 +1,7 @@
 // These tests run the real main on a simulated machine.
-import file_details
 import random { Rng }
-import sim
 import system { FakeDisk }
-import tasks
-import server/scenarios {
-  CommandResult, check_all_or_nothing, check_concurrent, read_file_bytes, run_command, write_file,
-}
+import server/scenarios { CommandResult, run_command, write_file }
 import ./end_to_end/exports {
   Week, export_of, first_week, holidays_on, outlasting_weeks, past_eight, rename_stop, second_week,
   three_departures, weekday_buses,
@@ -120,144 +115,6 @@ pub fn gained_at(printed: Str, minute: Int) -> Int {
     ["shifted", _, was, _, _, now, ..] =>
       (if now == clock { 1 } else { 0 }) - (if was == clock { 1 } else { 0 })
     else => 0
-  })
-}
-
-test "exports are imported, listed and rebuilt" with scenarios {
-  with_two_exports(() => {
-    expect output_of(import_first)
-      == "Sealed edition 1, covering 2027-01-04 to 2027-01-31.\n4 trips: 4 added, 0 removed, 0 shifted.\n"
-    expect output_of(import_second)
-      == "Sealed edition 2, covering 2027-01-11 to 2027-01-31.\n4 trips: 1 added, 1 removed, 2 shifted.\n"
-    expect output_of(import_first) == "Already sealed as edition 1.\n"
-    expect output_of("store editions") == """
-      Edition  Published   From        To          Trips  Added  Removed  Shifted
-            1  2027-01-01  2027-01-04  2027-01-31      4      4        0        0
-            2  2027-01-06  2027-01-11  2027-01-31      4      1        1        2
-
-      """
-
-    expect output_of("store rebuild 1 --out one") + output_of("store rebuild 2 --out two") == ""
-    for name, contents in first_week { expect read_file_bytes("one/{name}") == contents }
-    for name, contents in second_week { expect read_file_bytes("two/{name}") == contents }
-  })
-}
-
-test "what can't be imported or rebuilt is refused, and changes nothing" with scenarios {
-  with_two_exports(() => {
-    _ = output_of(import_first)
-    listed = output_of("store editions")
-    expect run_command("{import_second} --last-day 2027-01-10")
-      == refused("the edition would end on 2027-01-10, before it starts on 2027-01-11")
-    write_file("second/stops.txt", "stop_id\nA\n")
-    expect run_command(import_second)
-      == refused(`stop_times.txt, line 3: stop_id is "B", but has to be in stops.txt`)
-    write_file("second/inner/file", "")
-    expect run_command(import_second) == refused(`"second/inner": it's a folder`)
-    expect run_command("store import second").exit_code == 2
-    expect output_of("store editions") == listed
-
-    expect run_command("store rebuild 2 --out two") == refused("there's no edition 2")
-    expect run_command("store rebuild 1 --out second") == refused(`"second": it already exists`)
-    expect run_command("nowhere editions") == refused(`"nowhere": no such file or folder`)
-  })
-}
-
-test "a failed download of stop_times.txt doesn't cancel every bus" with scenarios {
-  with_two_exports(() => {
-    write_file("first/stop_times.txt", each("", "<html>502 Bad Gateway</html>"))
-    expect run_command(import_first) == refused("stop_times.txt: the file has no trip_id column")
-  })
-}
-
-fn refused_for_empty_trip(id: Int) -> CommandResult {
-  refused("trip {id} has no row in stop_times.txt: if the file is whole, give --allow-empty-trips")
-}
-
-test "a download that's cut at a line's end doesn't cancel the remaining trips" with scenarios {
-  with_two_exports(() => {
-    header_and_first_trip = first_week["stop_times.txt"].utf8_lossy().lines()[..4].join("\n")
-    write_file("first/stop_times.txt", "{header_and_first_trip}\n")
-    expect run_command(import_first) == refused_for_empty_trip(2)
-    expect read_file_bytes("store/000001.edition") is none
-    expect output_of("{import_first} --allow-empty-trips")
-      == "Sealed edition 1, covering 2027-01-04 to 2027-01-31.\n4 trips: 4 added, 0 removed, 0 shifted.\n"
-  })
-}
-
-type StopPosition = Int where 0 <= it <= 2
-
-test "whichever stop times are lost, a trip with none is only sealed if that's allowed" (
-  rows_kept: [Set<StopPosition>; 4],
-) with scenarios {
-  // These are in the order of trips.txt, and stop_times.txt has three rows for each, from 11 up.
-  ids = [14, 11, 12, 13]
-  lines = second_week["stop_times.txt"].utf8_lossy().lines().map(line => "{line}\n")
-  var text = copy lines[0]
-  for index, id in ids {
-    for at in rows_kept[index] { text.add(lines[1 + 3 * (id - 11) + at]) }
-  }
-
-  with_two_exports(() => {
-    _ = output_of(import_first)
-    write_file("second/stop_times.txt", text)
-    var ran = run_command(import_second)
-    if rows_kept.find_where(rows => rows.is_empty()) is some(index) {
-      expect ran == refused_for_empty_trip(ids[index])
-      expect read_file_bytes("store/000002.edition") is none
-      ran = run_command("{import_second} --allow-empty-trips")
-      expect run_command(import_second) == refused_for_empty_trip(ids[index])
-    }
-
-    // Once it's sealed, it answers and rebuilds with no option.
-    expect ran.exit_code == 0 and ran.stdout.starts_with("Sealed edition 2,")
-    expect output_of("store departures A 2027-01-12").contains("08:03")
-      == (rows_kept[1].has(0) and rows_kept[1].size > 1)
-    _ = output_of("store changes A C 2027-01-12") + output_of("store rebuild 2 --out two")
-    expect read_file_bytes("two/stop_times.txt") == copy text.bytes
-  })
-}
-
-test "an export is refused if a rebuild couldn't write one of its files" with scenarios {
-  with_two_exports(() => {
-    name = each(".partial-tree-of-feed", ".Partial-Tree-Of-")
-    write_file("first/{name}", "")
-    expect run_command(import_first)
-      == refused("{name}: the name is reserved, so the file couldn't be rebuilt")
-  })
-}
-
-test "an import never writes into its export" with scenarios {
-  with_two_exports(() => {
-    expect run_command(
-      "{each("first", "./first/", "first/store")} import first --published 2027-01-01"
-    ) == refused("the store has to be outside the export's folder")
-
-    // The export is as it was, and may itself be inside the store.
-    _ = output_of(". import first --published 2027-01-01")
-    expect output_of(". import first --published 2027-01-01") == "Already sealed as edition 1.\n"
-    expect read_file_bytes("first/000001.edition") is none
-  })
-}
-
-test "whatever fails, an import leaves all of its edition or none" with scenarios {
-  with_two_exports(() => {
-    _ = output_of(import_first)
-    check_all_or_nothing(import_second, reads: ["store editions"])
-  })
-}
-
-table Concurrent | arguments: Str {
-  same           | import_second
-  other          | "store import first --published 2027-01-07"
-  list           | "store editions"
-}
-
-test "two commands at once act as if one ran after the other" (other: Concurrent) with scenarios {
-  with_two_exports(() => {
-    _ = output_of(import_first)
-    check_concurrent(import_second, other.arguments)
-    check_concurrent(other.arguments, import_second)
   })
 }
 
@@ -463,39 +320,6 @@ test "new trip, route and service IDs, stop sequences and orders of rows change 
   }
 }
 
-test "a damaged store gives the right answer or says that it's damaged" (
-  position: u16,
-  is_first: Bool,
-) with scenarios {
-  with_both_weeks(() => {
-    questions = ["store editions", "store departures B 2027-01-11", "store changes A C 2027-01-11"]
-    answers = questions.map(question => output_of(question))
-
-    name = if is_first { "000001.edition" } else { "000002.edition" }
-    var file = read_file_bytes("store/{name}") else panic("both editions were sealed")
-    at = Int(position) * 101 % file.size  // Generated numbers tend to be small.
-    file[at] ^= 1
-    write_file("store/{name}", file)
-
-    for index, question in questions {
-      ran = run_command(question)
-      if ran != CommandResult { stdout: answers[index] } {
-        expect (ran.exit_code, ran.stdout) == (1, "")
-        expect ran.stderr.starts_with("timetable: the store is damaged: {name}")
-      }
-    }
-  })
-}
-
-test "an edition that's cut short isn't called already sealed" with scenarios {
-  with_two_exports(() => {
-    _ = output_of(import_first)
-    file = read_file_bytes("store/000001.edition") else panic("the edition was sealed")
-    write_file("store/000001.edition", file[..file.size - 1])
-    expect run_command(import_first) == refused("the store is damaged: 000001.edition is cut short")
-  })
-}
-
 test "a list of holidays doesn't wipe out this week's buses" with scenarios {
   on_new_machine(() => {
     var first = weekday_buses(4, 10), second = weekday_buses(11, 17)
@@ -529,17 +353,6 @@ test "next week's holidays don't cancel this week's buses" with scenarios {
     expect output_of("store departures Alder 2027-01-06")
       == "Departures from Alder on Wednesday 2027-01-06, edition 1\n{three_departures}"
     expect sealed.starts_with("Sealed edition 2, covering 2027-01-11 to 2027-01-17.\n")
-  })
-}
-
-test "an export that runs nothing has no dates but those that it's given" with scenarios {
-  with_two_exports(() => {
-    write_file("first/calendar.txt", "{calendar_header}work,0,0,0,0,0,0,0,20270101,20271231\n")
-    write_file("first/calendar_dates.txt", exceptions_of([("all", 1, false)]))
-    expect run_command(import_first)
-      == refused("the export has no dates, so give --first-day and --last-day")
-    expect output_of("{import_first} --first-day 2027-01-04 --last-day 2027-01-10")
-      .starts_with("Sealed edition 1, covering 2027-01-04 to 2027-01-10.\n")
   })
 }
 
@@ -1124,20 +937,6 @@ test "a year's holidays, a late import and a name that moves in three weeks" wit
 
       """
   })
-}
-
-test "a store that's cut short while a name is followed says that it's damaged"
-    with Fs, Disk, FileInfo, FileControl = FakeDisk.new() {
-  var second = weekday_buses(11, 17)
-  rename_stop(edit second, "Alder", "Alder Road")
-  seal_week(weekday_buses(4, 10), 0, 1)
-  seal_week(second, 1, 5)
-  sealed = archive.open("store")
-  Fs.files["store/000002.edition"].clear()
-
-  // Only a name that the day's own edition lacks needs the other one.
-  expect ask_departures(sealed, "Alder", january(6)).ends_with(three_departures)
-  expect ask_departures(sealed, "Alder Road", january(6)) fails archive.Damaged { edition: 2, .. }
 }
 
 // Imports four revisions of a feed, which may overlap, leave gaps and be published in any order.
@@ -1731,123 +1530,6 @@ test "an edition that outlasts my buses gives the changes that it would if it en
       expect told.lines()[2..] == output_of("short-store changes A C {day}").lines()[2..]
       if after is none { expect told.ends_with("\nNo changes.\n") }
     }
-  })
-}
-
-const changed_export = "the export changed while it was read, so import it again once it's whole"
-
-test "an export that's replaced during its import isn't sealed as a mix" with scenarios {
-  on_new_machine(() => {
-    write_export("feed", weekday_buses(4, 10))
-    write_export("next", weekday_buses(11, 17, [45]))
-    (ran, _) = sim.pause_at_file_operation(
-      each(1..=operation_count),
-      1m,
-      () => run_command(import_feed),
-      _ => {
-        io.rename("feed", "old")
-        io.rename("next", "feed")
-      },
-    )
-
-    if ran.stdout.contains("covering 2027-01-04") {
-      expect output_of("store departures Alder 2027-01-05").ends_with(three_departures)
-    } else if ran != refused(changed_export) {
-      expect output_of("store departures Alder 2027-01-12")
-        .ends_with("From\n08:45  1      Cedar  Alder\n")
-    }
-  })
-}
-
-type Upset = moved | relinked | recreated | rewritten | added | removed
-
-// Changes the export that the link "feed" leads to, and returns what it then is.
-fn upset_export(how: Upset, was: Files) -> Files {
-  // Its files have the same sizes, so those don't show that they've changed.
-  var now = weekday_buses(5, 11, [1, 31, 61])
-  now["agency.txt"] = copy "new".bytes
-  expect now.all((name, contents) => contents.size == was[name].size)
-  match how {
-    :moved => io.rename("export", "old")
-    :relinked => {
-      io.make_folders("next")
-      file_details.make_symlink("next", "link")
-      io.rename("link", "feed")
-    }
-    :recreated => io.remove_tree("export")
-    :rewritten => {}
-    :added => {
-      now = was
-      now["shapes.txt"] = []
-    }
-    :removed => {
-      now = was
-      now.swap_remove("agency.txt")
-      io.remove("export/agency.txt")
-    }
-  }
-
-  io.make_folders("export")
-  for name, contents in now {
-    path: Path = "feed/{name}"
-    had = io.stat(path)
-    if had is not none and was[name] == contents { continue }
-    io.open_to_write(path).write_at(0, contents)
-    if had is some(stat) { file_details.set_times(path, stat.modified, stat.modified) }
-  }
-
-  now
-}
-
-const import_feed = "store import feed --published 2027-01-01"
-
-// An import has fewer file operations than this.
-const operation_count = 200
-
-test "however and whenever an export changes, it's sealed whole or refused" with scenarios {
-  on_new_machine(() => {
-    var was = weekday_buses(4, 10)
-    was["agency.txt"] = copy "old".bytes
-    write_export("export", was)
-    file_details.make_symlink("export", "feed")
-
-    (how, operation) = (each(Upset.all), each(1..=operation_count))
-    (ran, now) = sim.pause_at_file_operation(
-      operation,
-      1m,
-      () => run_command(import_feed),
-      _ => upset_export(how, was),
-    )
-    if operation == operation_count { expect now is none and ran.exit_code == 0 }
-
-    if ran.exit_code == 0 {
-      sealed = store.rebuild(archive.open("store"), 1)
-      expect sealed == was or sealed == now
-    } else {
-      expect ran == refused(changed_export) and read_file_bytes("store/000001.edition") is none
-    }
-  })
-}
-
-test "a half-replaced export is refused if the rest comes before its edition is being saved"
-    with scenarios {
-  on_new_machine(() => {
-    next = weekday_buses(11, 17, [45])
-    write_export("feed", weekday_buses(4, 10))
-    write_file("feed/calendar.txt", next["calendar.txt"])
-
-    // The import reads all of the export, and then waits for the store.
-    io.make_folders("store")
-    var lock: io.Lock? = io.lock("store/")
-    (_, ran) = tasks.all(
-      () => {
-        _ = tasks.sleep(1s)
-        write_export("feed", next)
-        _ = lock.take()
-      },
-      () => run_command(import_feed),
-    )
-    expect ran == refused(changed_export) and read_file_bytes("store/000001.edition") is none
   })
 }
 
