@@ -95,7 +95,7 @@ Outlook is cli.Cli {
   tolerance as "--tolerance N"
 }
 
-type Refusal =
+pub type Refusal =
   | no_edition(Int)
   | store_in_export
   | empty_trip(Text)
@@ -106,7 +106,7 @@ type Refusal =
   | past_last_date
   | no_stop(Text)
 
-Refusal is Shown {
+pub Refusal is Shown {
   fn text(self) -> LogLine {
     match self {
       :no_edition(number) => "there's no edition {number}"
