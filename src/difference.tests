@@ -1,11 +1,11 @@
 type Line = red | blue
-data Run { line: Line, minute: u8 }
+data Train { line: Line, minute: u8 }
 
-fn compare(before: [Run], after: [Run]) -> Difference<Run> {
-  between(before, after, run => run.line, run => Int(run.minute) * 60, _ => 0)
+fn compare(before: [Train], after: [Train]) -> Difference<Train> {
+  between(before, after, train => train.line, train => Int(train.minute) * 60, _ => 0)
 }
 
-fn red(minute: u8) -> Run { Run { line: :red, minute } }
+fn red(minute: u8) -> Train { Train { line: :red, minute } }
 
 test "what didn't move is left out, even if it's nearest to something that did" {
   expect compare([red(0), red(10)], [red(10), red(11)])
@@ -24,18 +24,22 @@ test "one of two copies can be removed" {
 }
 
 test "a difference doesn't apply to what lacks its removals" {
-  var runs = Bag.of([red(1)])
-  expect not compare([red(2)], []).apply_to(edit runs)
+  var trains = Bag.of([red(1)])
+  expect not compare([red(2)], []).apply_to(edit trains)
 }
 
-test "shifts stay in their series, and none is missed" (before: List<Run>, after: List<Run>) {
+test "shifts stay in their series, and none is missed" (before: List<Train>, after: List<Train>) {
   found = compare(before, after)
   for shift in found.shifted { expect is_near(shift.was, shift.now) }
   for was in found.removed { expect not found.added.any(now => is_near(was, now)) }
 
-  var runs = Bag.of(before)
-  expect found.apply_to(edit runs)
-  for run in before + after { expect runs.count(run) == after.count(each => each == run) }
+  var trains = Bag.of(before)
+  expect found.apply_to(edit trains)
+  for train in before + after {
+    expect trains.count(train) == after.count(each => each == train)
+  }
 }
 
-fn is_near(a: Run, b: Run) -> Bool { a.line == b.line and (Int(a.minute) - b.minute).abs() <= 30 }
+fn is_near(a: Train, b: Train) -> Bool {
+  a.line == b.line and (Int(a.minute) - b.minute).abs() <= 30
+}

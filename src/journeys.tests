@@ -1,5 +1,5 @@
 import ./gtfs/stop_times
-import ./samples { Run, january, timetable_of, town, town_with }
+import ./samples { TownTrip, january, timetable_of, town, town_with }
 
 // The minutes at which one trip with these rows leaves A and reaches B.
 fn minutes(rows: Str) -> List<(Int, Int)> {
@@ -63,15 +63,15 @@ fn weekend(edition: Int) -> List<ServiceDay> {
   [-1, 0, 1].map(offset => ServiceDay { edition, date: january(9 + offset), offset })
 }
 
-// How many of these runs leave A for C at a minute of Saturday.
-fn model_count(runs: [Run], minute: Int) -> Int {
-  runs.count(
-    run => run.way != :back
-      and (run.minute_at(0) == minute + 1440 or (run.is_daily and run.minute_at(0) == minute))
+// How many of these trips leave A for C at a minute of Saturday.
+fn model_count(trips: [TownTrip], minute: Int) -> Int {
+  trips.count(
+    trip => trip.way != :back
+      and (trip.minute_at(0) == minute + 1440 or (trip.is_daily and trip.minute_at(0) == minute))
   )
 }
 
-test "a day's changes add up to what a model says" (before: List<Run>, after: List<Run>) {
+test "a day's changes add up to what a model says" (before: List<TownTrip>, after: List<TownTrip>) {
   timetables =
     Map.of_pairs([(1, timetable_of(town_with(before, 1))), (2, timetable_of(town_with(after, 1)))])
   (origin, destination) = (Sought { text: "A" }, Sought { text: "C" })

@@ -2,7 +2,7 @@ import system { FakeDisk }
 import ./archive
 import ./days { Span }
 import ./gtfs/tables { Files, Invalid }
-import ./samples { Run, january, timetable_of, town, town_with }
+import ./samples { TownTrip, january, timetable_of, town, town_with }
 import ./store { Export }
 
 with Fs, Disk, FileInfo, FileControl = FakeDisk.new()
@@ -36,18 +36,22 @@ test "24:00 belongs to the next day, and a trip can run for days" {
 }
 
 type Few = Int where 0 <= it <= 3
-data Issue { runs: List<Run>, published: Few, delay: Few, length: Few }
+data ShortEdition { trips: List<TownTrip>, published: Few, delay: Few, length: Few }
 
 // Editions begin from Thursday the 7th, so that they take in a weekend.
-fn Issue.covers(self, day: Int) -> Bool { 7 + @delay <= day <= 7 + @delay + @length }
+fn ShortEdition.covers(self, day: Int) -> Bool { 7 + @delay <= day <= 7 + @delay + @length }
 
-fn publish(issues: [Issue]) -> archive.Archive {
-  for index, issue in issues {
-    covers = Span { first: january(7 + issue.delay), last: january(7 + issue.delay + issue.length) }
+fn store_of(drawn: [ShortEdition]) -> archive.Archive {
+  for index, edition in drawn {
+    covers = Span {
+      first: january(7 + edition.delay),
+      last: january(7 + edition.delay + edition.length),
+    }
+
     _ = store.import_export(
       "store",
-      Export.of(town_with(issue.runs, index * 1000)),
-      january(issue.published),
+      Export.of(town_with(edition.trips, index * 1000)),
+      january(edition.published),
       covers,
       () => {},
     )
@@ -56,25 +60,29 @@ fn publish(issues: [Issue]) -> archive.Archive {
   archive.open("store")
 }
 
-// The spec's rule, worked out from the runs: the minutes of a day at which they leave a stop.
-fn model_departures(issues: [Issue], stop: u8, day: Int) -> List<Int> {
+// The spec's rule, worked out from the trips: the minutes of a day at which they leave a stop.
+fn model_departures(drawn: [ShortEdition], stop: u8, day: Int) -> List<Int> {
   var minutes = List<Int>()
   for service_day in [day - 1, day] {
-    issue = issues.sorted_by(each => each.published).last_where(each => each.covers(service_day))
+    edition = drawn.sorted_by(each => each.published).last_where(each => each.covers(service_day))
       else continue
-    for run in issue.runs {
-      if not run.is_daily and service_day is 9 | 10 { continue }
-      at = run.way.stops.find(stop) else continue
-      minute = run.minute_at(at) - (day - service_day) * 1440
-      if at < run.way.stops.size - 1 and 0 <= minute < 1440 { minutes.push(minute) }
+    for trip in edition.trips {
+      if not trip.is_daily and service_day is 9 | 10 { continue }
+      at = trip.way.stops.find(stop) else continue
+      minute = trip.minute_at(at) - (day - service_day) * 1440
+      if at < trip.way.stops.size - 1 and 0 <= minute < 1440 { minutes.push(minute) }
     }
   }
 
   minutes.sorted()
 }
 
-test "departures match a model, for editions that overlap" (a: Issue, b: Issue, c: Issue) {
-  sealed = publish([a, b, c])
+test "departures match a model, for editions that overlap" (
+  a: ShortEdition,
+  b: ShortEdition,
+  c: ShortEdition,
+) {
+  sealed = store_of([a, b, c])
   timetables = store.timetables(sealed, sealed.editions().map(edition => edition.number))
   for day in 6..=15 {
     found = editions.service_days(sealed.editions(), january(day), 0)
@@ -85,15 +93,16 @@ test "departures match a model, for editions that overlap" (a: Issue, b: Issue, 
   }
 }
 
-fn shuttle(frequencies: Str) -> Files {
+fn with_frequencies(frequencies: Str) -> Files {
   var files = town("t,r1,all,Far", "t,5:00:00,,A,1,\nt,5:10:00,,B,2,\nt,5:20:00,,C,3,")
   files["frequencies.txt"] = concat(["trip_id,start_time,end_time,headway_secs\n", frequencies])
   files
 }
 
 test "a trip with a frequency runs at each interval, and not at its own times" {
-  files =
-    shuttle("t,23:00:00,24:30:00,1800\nt,7:00:00,7:00:01,9223372036854775807\nt,8:00:00,8:00:00,60")
+  files = with_frequencies(
+    "t,23:00:00,24:30:00,1800\nt,7:00:00,7:00:01,9223372036854775807\nt,8:00:00,8:00:00,60"
+  )
   expect board(files, "B", 4) == ["07:10 Far", "08:10 Far", "23:10 Far", "23:40 Far"]
   expect board(files, "B", 5) == ["00:10 Far"]
 }
@@ -105,7 +114,7 @@ test "a frequency that can't be run is refused" {
     "t,8:00:00,7:00:00,60",
     "t,99:00:00,99:50:00,60",
   )
-  expect Export.of(shuttle(rows)) fails Invalid { file: "frequencies.txt", .. }
+  expect Export.of(with_frequencies(rows)) fails Invalid { file: "frequencies.txt", .. }
 }
 
 test "an ID's letters have to be exact, though a name's needn't" {

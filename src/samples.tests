@@ -83,26 +83,26 @@ pub table Way | stops: Str {
   express     | "AC"
 }
 
-pub data Run { way: Way, is_daily: Bool, is_late: Bool, slot: Slot }
+pub data TownTrip { way: Way, is_daily: Bool, is_late: Bool, slot: Slot }
 
-// Late runs start from 23:20 to 25:00, and each stop is ten minutes from the last.
-pub fn Run.minute_at(self, stop: Int) -> Int {
+// Late trips start from 23:20 to 25:00, and each stop is ten minutes from the last.
+pub fn TownTrip.minute_at(self, stop: Int) -> Int {
   (if @is_late { 23 * 60 + 20 } else { 0 }) + @slot * 20 + stop * 10
 }
 
-// An export of these runs, with trip IDs that count up from `first_id`.
-pub fn town_with(runs: [Run], first_id: Int) -> Files {
-  var trips = "", rows = ""
-  for index, run in runs {
+// An export of these trips, with trip IDs that count up from `first_id`.
+pub fn town_with(trips: [TownTrip], first_id: Int) -> Files {
+  var labels = "", rows = ""
+  for index, trip in trips {
     id = first_id + index
-    trips.add("{id},r1,{if run.is_daily { "all" } else { "work" }},{run.way.name}\n")
-    for at, stop in run.way.stops.bytes {
-      time = "{run.minute_at(at) / 60}:{(run.minute_at(at) % 60).zero_pad(2)}:00"
+    labels.add("{id},r1,{if trip.is_daily { "all" } else { "work" }},{trip.way.name}\n")
+    for at, stop in trip.way.stops.bytes {
+      time = "{trip.minute_at(at) / 60}:{(trip.minute_at(at) % 60).zero_pad(2)}:00"
       rows.add("{id},{time},{time},{Char(stop)},{at},\n")
     }
   }
 
-  town(trips, rows)
+  town(labels, rows)
 }
 
 pub fn timetable_of(files: Files) -> Timetable {

@@ -1,7 +1,7 @@
 import random
 import system { FakeDisk }
 import ./feeds { Feed }
-import ./samples { Run, exceptions_of, january, town_with }
+import ./samples { TownTrip, exceptions_of, january, town_with }
 
 with Fs, Disk, FileInfo, FileControl = FakeDisk.new()
 
@@ -11,9 +11,9 @@ fn add(files: Files) -> Imported {
 }
 
 test "every edition is rebuilt exactly, whatever came after it" (
-  a: List<Run>,
-  b: List<Run>,
-  c: List<Run>,
+  a: List<TownTrip>,
+  b: List<TownTrip>,
+  c: List<TownTrip>,
 ) {
   exports = [town_with(a, 1), town_with(b, 100), town_with(a + c, 2), town_with(c + b, 1)]
   numbers = exports.map(files => add(files).header.edition.number)
@@ -40,13 +40,13 @@ test "every edition gives riders its export's timetable, whatever came after it"
   }
 }
 
-test "renumbering and reordering trips seals no change" (runs: List<Run>) {
-  _ = add(town_with(runs, 1))
-  expect add(town_with(runs.reversed(), 500)).header.counts
-    == archive.Counts { trips: runs.size, added: 0, removed: 0, shifted: 0 }
+test "renumbering and reordering trips seals no change" (trips: List<TownTrip>) {
+  _ = add(town_with(trips, 1))
+  expect add(town_with(trips.reversed(), 500)).header.counts
+    == archive.Counts { trips: trips.size, added: 0, removed: 0, shifted: 0 }
 }
 
-const early = Run { way: :out, is_daily: true, is_late: false, slot: 0 }
+const early = TownTrip { way: :out, is_daily: true, is_late: false, slot: 0 }
 
 test "renumbering stores nothing again but trips.txt" {
   _ = add(town_with([early], 1))

@@ -8,7 +8,7 @@ import /src/main {
   ask_changes, ask_departures, import_first, import_second, on_new_machine, output_of, publish,
   refused, seal, with_both_weeks, with_outlasting_weeks, write_export,
 }
-import /src/samples { Exception, Run, gtfs_date, january, town, town_with }
+import /src/samples { Exception, TownTrip, gtfs_date, january, town, town_with }
 import ./exports { Week, weekday_buses }
 
 test "a rider sees what changed on their journey" with scenarios {
@@ -104,13 +104,13 @@ test "--since doesn't hide an export that was imported late" with scenarios {
 }
 
 test "renumbering reports no change, whether or not the editions overlap" (
-  runs: List<Run>,
+  trips: List<TownTrip>,
   overlaps: Bool,
   day: u8,
 ) with scenarios {
   on_new_machine(() => {
-    write_export("first", town_with(runs, 1))
-    write_export("second", town_with(runs.reversed(), 2))
+    write_export("first", town_with(trips, 1))
+    write_export("second", town_with(trips.reversed(), 2))
     _ = output_of(if overlaps { import_first } else { "{import_first} --last-day 2027-01-10" })
     expect output_of(import_second).ends_with(" 0 added, 0 removed, 0 shifted.\n")
     for journey in ["A C", "Birch A"] {
@@ -164,14 +164,14 @@ type LateDay = Int where 11 <= it <= 31
 type IdleDay = Int where 11 <= it <= 17
 
 test "an edition that outlasts my buses gives the changes that it would if it ended with them" (
-  before: List<Run>,
-  after: List<Run>?,
+  before: List<TownTrip>,
+  after: List<TownTrip>?,
   last: LateDay,
   holidays: List<IdleDay>?,
 ) with scenarios {
   // Either a school's row outlasts them, and its holidays have an extra bus, or feed_info.txt does.
   exceptions = (holidays else []).map(day => Exception { service: :extra, day, runs: true })
-  var long = Week { runs: before, exceptions }.export(4, 10)
+  var long = Week { trips: before, exceptions }.export(4, 10)
   if holidays is some(dates) {
     long["calendar.txt"].extend("school,1,1,1,1,1,1,1,20270104,{gtfs_date(last)}\n")
     for day in dates {
@@ -182,9 +182,9 @@ test "an edition that outlasts my buses gives the changes that it would if it en
   }
 
   on_new_machine(() => {
-    write_export("short", Week { runs: before, exceptions: [] }.export(4, 10))
+    write_export("short", Week { trips: before, exceptions: [] }.export(4, 10))
     write_export("long", long)
-    write_export("next", Week { runs: after else before, exceptions: [] }.export(18, 24))
+    write_export("next", Week { trips: after else before, exceptions: [] }.export(18, 24))
     for folder in ["short", "long"] {
       _ = output_of("{folder}-store import {folder} --published 2027-01-01")
       _ = output_of("{folder}-store import next --published 2027-01-05")

@@ -1,8 +1,8 @@
 // Builds the exports that the tests in this folder import. Days count from the start of January.
 import /src/gtfs/tables { Files }
 import /src/samples {
-  Exception, Run, calendar_header, calendar_of, exceptions_from, exceptions_of, gtfs_date, town,
-  town_with,
+  Exception, TownTrip, calendar_header, calendar_of, exceptions_from, exceptions_of, gtfs_date,
+  town, town_with,
 }
 import /src/times
 
@@ -133,12 +133,12 @@ pub const second_week = town(
     """,
 )
 
-// An export of these runs between two days of January. If its exceptions mention the service
+// An export of these trips between two days of January. If its exceptions mention the service
 // "extra", that has a trip from Alder at 24:10.
-pub data Week { runs: List<Run>, exceptions: List<Exception> }
+pub data Week { trips: List<TownTrip>, exceptions: List<Exception> }
 
 pub fn Week.export(self, first: Int, last: Int) -> Files {
-  var files = town_with(@runs, first * 1000)
+  var files = town_with(@trips, first * 1000)
   files["calendar.txt"] = calendar_of(first, last)
   files["calendar_dates.txt"] = exceptions_from(@exceptions)
   if @exceptions.any(row => row.service == :extra) {

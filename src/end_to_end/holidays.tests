@@ -4,7 +4,7 @@ import server/scenarios { run_command }
 import /src/archive
 import /src/main { ask_changes, gained_at, on_new_machine, output_of, publish, seal, write_export }
 import /src/samples {
-  Day, Exception, Run, ServiceId, calendar_header, calendar_of, consistent, exceptions_from,
+  Day, Exception, TownTrip, ServiceId, calendar_header, calendar_of, consistent, exceptions_from,
   exceptions_of, gtfs_date, january, town_with,
 }
 import ./exports { Week, three_departures, weekday_buses }
@@ -46,7 +46,7 @@ test "next week's holidays don't cancel this week's buses" with scenarios {
 }
 
 test "an export published ahead changes no answer before it starts, whatever holidays it lists" (
-  runs: List<Run>,
+  trips: List<TownTrip>,
   exceptions: List<Exception>,
   holiday_service_from: Day?,
   runs_by_date: Bool,
@@ -58,7 +58,7 @@ test "an export published ahead changes no answer before it starts, whatever hol
       .flat_map(day => ["store departures Alder {day}", "store changes Alder Cedar {day}"].list())
     answers = questions.map(question => run_command(question))
 
-    var ahead = town_with(runs, 1)
+    var ahead = town_with(trips, 1)
     if runs_by_date {
       // A date that it added before the 11th would be its start.
       opening =
@@ -102,7 +102,7 @@ type Weekday = Int where 4 <= it <= 8
 
 test "last week's holidays neither invent nor hide a change" (
   before: Week,
-  after: List<Run>,
+  after: List<TownTrip>,
   holidays: List<Weekday>,
 ) with scenarios {
   // Each holiday loses the weekday service, and may have other exceptions too.
@@ -112,7 +112,7 @@ test "last week's holidays neither invent nor hide a change" (
   on_new_machine(() => {
     write_export("plain", Week { ..before, exceptions: [] }.export(4, 10))
     write_export("festive", Week { ..before, exceptions }.export(4, 10))
-    write_export("next", Week { runs: after, exceptions: [] }.export(11, 17))
+    write_export("next", Week { trips: after, exceptions: [] }.export(11, 17))
     for folder in ["plain", "festive"] {
       _ = output_of("{folder}-store import {folder} --published 2027-01-01")
       _ = output_of("{folder}-store import next --published 2027-01-05")
@@ -144,9 +144,9 @@ fn Week.has_service(self, service: ServiceId, day: Int) -> Bool {
 
 // The minutes of a service day at which a bus leaves Alder for Cedar, if these services run.
 fn Week.minutes(self, is_running: fn(ServiceId) -> Bool) -> List<Int> {
-  var minutes = @runs
-    .filter(run => run.way != :back and is_running(if run.is_daily { :all } else { :work }))
-    .map(run => run.minute_at(0))
+  var minutes = @trips
+    .filter(trip => trip.way != :back and is_running(if trip.is_daily { :all } else { :work }))
+    .map(trip => trip.minute_at(0))
   if is_running(:extra) { minutes.push(24 * 60 + 10) }
   minutes
 }
@@ -197,8 +197,8 @@ test "changes match a model, whichever days are holidays" (
 
 // Each service runs by day and past midnight, and has one of the kinds of exception on `day`.
 fn each_week(day: Int) -> Week {
-  runs = [(false, false, 0), (true, false, 1), (false, true, 4), (true, true, 5)].list()
-    .map(((is_daily, is_late, slot)) => Run { way: :out, is_daily, is_late, slot })
+  trips = [(false, false, 0), (true, false, 1), (false, true, 4), (true, true, 5)].list()
+    .map(((is_daily, is_late, slot)) => TownTrip { way: :out, is_daily, is_late, slot })
   removal = Exception {
     service: each(ServiceId.work, ServiceId.all, ServiceId.extra),
     day,
@@ -206,7 +206,7 @@ fn each_week(day: Int) -> Week {
   }
 
   addition = Exception { service: each(ServiceId.work, ServiceId.extra), day, runs: true }
-  Week { runs, exceptions: [removal, addition] }
+  Week { trips, exceptions: [removal, addition] }
 }
 
 // Drawn exceptions seldom fall exactly a week apart, or on one date in both editions.

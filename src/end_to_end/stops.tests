@@ -5,7 +5,7 @@ import /src/archive
 import /src/main {
   ask_changes, on_new_machine, output_of, publish, seal_week, with_outlasting_weeks,
 }
-import /src/samples { Run, january, town_with }
+import /src/samples { TownTrip, january, town_with }
 import ./exports { rename_stop, three_departures, weekday_buses }
 
 test "a renamed stop keeps its buses, under either name" with scenarios {
@@ -58,7 +58,7 @@ test "a future edition doesn't take a stop's name early" with scenarios {
   })
 }
 
-table Place   | first_name: Str {
+table Role    | first_name: Str {
   origin      | "Alder"
   destination | "Cedar"
   platform    | "Birch 1"
@@ -66,15 +66,15 @@ table Place   | first_name: Str {
 }
 
 test "new names never tell a rider that their buses changed" (
-  runs: List<Run>,
-  renamed: [List<Place>; 2],
+  trips: List<TownTrip>,
+  renamed: [List<Role>; 2],
 ) with Fs, Disk, FileInfo, FileControl = FakeDisk.new() {
-  var files = town_with(runs, 1), names = Place.all.map(place => ["{place.first_name}"].list())
+  var files = town_with(trips, 1), names = Role.all.map(role => ["{role.first_name}"].list())
   seal_week(files, 0, 1)
-  for index, places in renamed {
-    for place in Place.all.filter(each => places.has(each)) {
-      edit had = names[Int(place)]
-      had.push("{place.first_name} Road {index}")
+  for index, roles in renamed {
+    for role in Role.all.filter(each => roles.has(each)) {
+      edit had = names[Int(role)]
+      had.push("{role.first_name} Road {index}")
       rename_stop(edit files, had[had.size - 2], had[had.size - 1])
     }
 
@@ -82,9 +82,9 @@ test "new names never tell a rider that their buses changed" (
   }
 
   sealed = archive.open("store")
-  for place in [Place.origin, Place.platform, Place.station] {
-    for origin in names[Int(place)] {
-      for destination in names[Int(Place.destination)] {
+  for role in [Role.origin, Role.platform, Role.station] {
+    for origin in names[Int(role)] {
+      for destination in names[Int(Role.destination)] {
         for (day, since) in [(12, 1), (19, 1), (19, 2)] {
           expect ask_changes(sealed, origin, destination, january(day), since)
             .ends_with("\nNo changes.\n")
