@@ -74,8 +74,8 @@ pub fn naming_order(editions: [Edition], day: Date, answered_by: Int?) -> List<E
 }
 
 // The trips that an edition runs on a date, placed `offset` days after the day that's asked about.
-// With `as_usual`, they're those that its calendar.txt alone runs, as if it weren't a holiday.
-pub data ServiceDay { edition: Int, date: Date, offset: Int, as_usual: Bool = false }
+// With `weekly_only`, they're those that its calendar.txt alone runs, as if it weren't a holiday.
+pub data ServiceDay { edition: Int, date: Date, offset: Int, weekly_only: Bool = false }
 
 // The same trips, timed from their own midnight.
 pub fn ServiceDay.unplaced(self) -> ServiceDay { ServiceDay { ..self, offset: 0 } }
@@ -84,7 +84,7 @@ pub fn ServiceDay.unplaced(self) -> ServiceDay { ServiceDay { ..self, offset: 0 
 pub spec fn is_in_force(service: ServiceDay, editions: [Edition], day: Date) -> Bool {
   time.days_between(day, service.date) == service.offset
     and governing(editions, service.date)?.number == service.edition
-    and not service.as_usual
+    and not service.weekly_only
 }
 
 // A trip can still be running this many days after its service day.
@@ -147,7 +147,7 @@ pub spec fn was_seen(
 pub fn expected(editions: [Edition], day: ServiceDay, last_seen: Int?) -> ServiceDay? {
   // It's never a later day or another day of the week, and it takes the day's place.
   claim if result is some(earlier) {
-    is_like(earlier.date, day.date) and earlier.offset == day.offset and not earlier.as_usual
+    is_like(earlier.date, day.date) and earlier.offset == day.offset and not earlier.weekly_only
   }
 
   // Nobody is taken to have seen an edition that was imported after the one that they name.

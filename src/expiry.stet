@@ -38,10 +38,10 @@ pub spec fn has_run_out(
   not has_ride(source, day, origins, destinations)
     and last < day.date
     and last.weekday() == day.date.weekday()
-    and has_ride(source, ServiceDay { ..day, date: last, as_usual: true }, origins, destinations)
+    and has_ride(source, ServiceDay { ..day, date: last, weekly_only: true }, origins, destinations)
     and every date: Date {
       if last < date and date.weekday() == day.date.weekday() {
-        not has_ride(source, ServiceDay { ..day, date, as_usual: true }, origins, destinations)
+        not has_ride(source, ServiceDay { ..day, date, weekly_only: true }, origins, destinations)
       }
     }
 }
@@ -60,7 +60,7 @@ pub fn ran_out_after(
 
   // Usually no row has ended, and then no trip need be searched.
   services = source.listing.services
-  if not services.any((_, each) => each.last_usual_day(day.date) is some(end) and end < day.date) {
+  if not services.any((_, each) => each.last_weekly_day(day.date) is some(end) and end < day.date) {
     return none
   }
 
@@ -72,7 +72,7 @@ pub fn ran_out_after(
         and found.weekday() == day.date.weekday()
         and has_ride(
           source,
-          ServiceDay { ..day, date: found, as_usual: true },
+          ServiceDay { ..day, date: found, weekly_only: true },
           origins,
           destinations,
         )
@@ -82,7 +82,7 @@ pub fn ran_out_after(
       if source.trips.get(done) is some(trip) and connects(trip, origins, destinations) {
         not source.is_running(day, done) and every date: Date {
           if date.weekday() == day.date.weekday()
-              and source.is_running(ServiceDay { ..day, date, as_usual: true }, done) {
+              and source.is_running(ServiceDay { ..day, date, weekly_only: true }, done) {
             latest is some(found) and date <= found
           }
         }
@@ -91,9 +91,9 @@ pub fn ran_out_after(
 
     if not makes_journey(source.trips[position], origins, destinations) { continue }
     service = services[label.service]
-    if not day.as_usual and service.runs_on(day.date) { return none }
+    if not day.weekly_only and service.runs_on(day.date) { return none }
 
-    last = service.last_usual_day(day.date) else continue
+    last = service.last_weekly_day(day.date) else continue
     if day.date <= last { return none }
     latest = max(latest else last, last)
   }

@@ -69,19 +69,19 @@ fn holiday_aside(
   earlier: ServiceDay,
 ) -> ServiceDay {
   require timetables.has(day.edition), timetables.has(earlier.edition)
-  claim result == ServiceDay { ..earlier, as_usual: result.as_usual }
+  claim result == ServiceDay { ..earlier, weekly_only: result.weekly_only }
 
   // A holiday, or a date that's compared with itself, is compared with what really ran.
   claim if earlier.date == day.date or timetables[day.edition].is_holiday(day.date) {
-    not result.as_usual
+    not result.weekly_only
   } else {
-    result.as_usual == timetables[earlier.edition].is_holiday(earlier.date)
+    result.weekly_only == timetables[earlier.edition].is_holiday(earlier.date)
   }
 
-  as_usual = earlier.date != day.date
+  weekly_only = earlier.date != day.date
     and timetables[earlier.edition].is_holiday(earlier.date)
     and not timetables[day.edition].is_holiday(day.date)
-  ServiceDay { ..earlier, as_usual }
+  ServiceDay { ..earlier, weekly_only }
 }
 
 // How many times a service day offers a ride from `origin` to `destination`.
@@ -244,10 +244,11 @@ pub fn compared_with(
 ) -> ServiceDay {
   claim match editions.expected(all, day, last_seen) {
     some(earlier) => result == baseline(all, timetables, day, earlier, origin, destination)
-    none => result == ServiceDay { ..day, as_usual: false }
+    none => result == ServiceDay { ..day, weekly_only: false }
   }
 
-  earlier = editions.expected(all, day, last_seen) else return ServiceDay { ..day, as_usual: false }
+  earlier = editions.expected(all, day, last_seen)
+    else return ServiceDay { ..day, weekly_only: false }
   baseline(all, timetables, day, earlier, origin, destination)
 }
 

@@ -29,11 +29,11 @@ fn Issue.is_holiday(self, day: Int) -> Bool {
 }
 
 // Each bus that sets out on a service day, and the minute at which it does.
-fn Issue.buses_on(self, day: Int, as_usual: Bool) -> List<(Bus, Int)> {
+fn Issue.buses_on(self, day: Int, weekly_only: Bool) -> List<(Bus, Int)> {
   var found = List<(Bus, Int)>()
   for bus in @feed.buses {
     calendar = @feed.calendars[bus.calendar]
-    exception = if as_usual { none } else { calendar.exceptions.get(day) }
+    exception = if weekly_only { none } else { calendar.exceptions.get(day) }
     if not (exception else runs_weekly(calendar, day)) { continue }
     if bus.frequencies.is_empty() { found.push((bus, bus.start)) }
     for row in bus.frequencies {
@@ -105,12 +105,12 @@ pub data Question { origin: Text, destination: Text, day: Int, first: Int, last:
 data Ride { leaves: Int, arrives: Int, route: Text, via: List<Text> }
 
 // A service day in one edition.
-data Source { issue: Issue, day: Int, as_usual: Bool = false }
+data Source { issue: Issue, day: Int, weekly_only: Bool = false }
 
 // Its rides, if its day begins at the minute `midnight`.
 fn Source.rides(self, question: Question, midnight: Int) -> List<Ride> {
   var found = List<Ride>()
-  for (bus, start) in @issue.buses_on(@day, @as_usual) {
+  for (bus, start) in @issue.buses_on(@day, @weekly_only) {
     for at, on in bus.calls {
       if not (on.can_board and is_meant(on.stop, question.origin)) { continue }
       later = bus.calls[at + 1..]
@@ -134,15 +134,15 @@ fn Source.ran_out_after(self, question: Question) -> Int? {
   last = try List
     .filled_by(21, week => @day + 7 * (week - 10))
     .last_where(
-      day => not Source { issue: @issue, day, as_usual: true }.rides(question, 0).is_empty()
+      day => not Source { issue: @issue, day, weekly_only: true }.rides(question, 0).is_empty()
     )
   if last < @day { last } else { none }
 }
 
 // One of its dates, as `own` is compared with it.
 fn Issue.beside(self, own: Source, day: Int) -> Source {
-  as_usual = day < own.day and @is_holiday(day) and not own.issue.is_holiday(own.day)
-  Source { issue: self, day, as_usual }
+  weekly_only = day < own.day and @is_holiday(day) and not own.issue.is_holiday(own.day)
+  Source { issue: self, day, weekly_only }
 }
 
 // Goes back a week at a time, until an edition that the rider has seen covers the day.
@@ -243,7 +243,7 @@ fn Question.wants(self, ride: Ride) -> Bool { @first <= ride.leaves <= @last }
 // How it's named, when `day` is compared with it.
 fn Source.name(self, day: Int) -> Text {
   date = if @day < day { " on {january(@day)}" } else { "" }
-  "edition {@issue.number}{date}{if @as_usual { ", as if it weren't a holiday" } else { "" }}"
+  "edition {@issue.number}{date}{if @weekly_only { ", as if it weren't a holiday" } else { "" }}"
 }
 
 fn copies_of(ride: Ride, rides: [Ride]) -> Int {
@@ -302,7 +302,7 @@ fn usual(issues: [Issue], day: Int, start: Int) -> Source? {
       issues.filter(each => each.first <= earlier <= each.last).sorted_by(each => each.rank())
     issue =
       covering.last_where(each => each.published < earlier) else covering.first() else continue
-    return Source { issue, day: earlier, as_usual: issue.is_holiday(earlier) }
+    return Source { issue, day: earlier, weekly_only: issue.is_holiday(earlier) }
   }
 
   none

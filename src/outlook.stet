@@ -43,13 +43,13 @@ pub fn usual_service(
 ) -> ServiceDay {
   // It's what was last ridden, with any holiday set aside.
   claim match editions.last_ridden(all, day, start) {
-    some(earlier) => result == ServiceDay { ..earlier, as_usual: result.as_usual }
-      and result.as_usual == timetables[earlier.edition].is_holiday(earlier.date)
+    some(earlier) => result == ServiceDay { ..earlier, weekly_only: result.weekly_only }
+      and result.weekly_only == timetables[earlier.edition].is_holiday(earlier.date)
     none => result == day
   }
 
   earlier = editions.last_ridden(all, day, start) else return day
-  ServiceDay { ..earlier, as_usual: timetables[earlier.edition].is_holiday(earlier.date) }
+  ServiceDay { ..earlier, weekly_only: timetables[earlier.edition].is_holiday(earlier.date) }
 }
 
 // How many more times a service day offers a ride than its weekday's usual service does.

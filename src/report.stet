@@ -131,7 +131,7 @@ fn baseline_name(compared: Compared) -> Text {
   Compared { day, baseline } = compared
   var text = "edition {baseline.edition}"
   if baseline.date != day.date { text.add(" on {baseline.date}") }
-  if baseline.as_usual { text.add(", as if it weren't a holiday") }
+  if baseline.weekly_only { text.add(", as if it weren't a holiday") }
   text
 }
 

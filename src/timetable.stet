@@ -38,10 +38,10 @@ pub fn stops_among(places: Map<Text, Place>, stop: Sought) -> Set<Text> {
 // Whether calendar_dates.txt removes a service that calendar.txt runs on this date.
 pub fn Timetable.is_holiday(self, date: Date) -> Bool {
   claim result == any _, service in @listing.services {
-    service.usually_runs_on(date) and service.is_removed_on(date)
+    service.runs_weekly_on(date) and service.is_removed_on(date)
   }
 
-  @listing.services.any((_, service) => service.usually_runs_on(date) and not service.runs_on(date))
+  @listing.services.any((_, service) => service.runs_weekly_on(date) and not service.runs_on(date))
 }
 
 // A vehicle that sets out on the trip at position `trip`, `start` seconds into the service day.
@@ -55,7 +55,7 @@ pub spec fn Timetable.stop_count(self, run: Run) -> Int {
 pub spec fn Timetable.is_running(self, day: ServiceDay, position: Int) -> Bool {
   label = @listing.labels.get(position) else return false
   service = @listing.services.get(label.service) else return false
-  if day.as_usual { service.usually_runs_on(day.date) } else { service.runs_on(day.date) }
+  if day.weekly_only { service.runs_weekly_on(day.date) } else { service.runs_on(day.date) }
 }
 
 // How many vehicles make a run on a service day. A trip whose service runs sets out at every
@@ -83,8 +83,8 @@ pub fn Timetable.runs_on(self, day: ServiceDay) -> List<Run> {
     }
 
     service = @listing.services[label.service]
-    is_running = if day.as_usual {
-      service.usually_runs_on(day.date)
+    is_running = if day.weekly_only {
+      service.runs_weekly_on(day.date)
     } else {
       service.runs_on(day.date)
     }

@@ -119,13 +119,13 @@ test "last week's holidays neither invent nor hide a change" (
     }
 
     for day in january(11).through(january(17)) {
-      expect output_of("festive-store changes A C {day}").replace(as_usual, "")
+      expect output_of("festive-store changes A C {day}").replace(holiday_note, "")
         == output_of("plain-store changes A C {day}")
     }
   })
 }
 
-const as_usual = ", as if it weren't a holiday"
+const holiday_note = ", as if it weren't a holiday"
 
 // A model of the calendars. Its days are within the week's calendar.
 fn runs_weekly(service: ServiceId, day: Int) -> Bool {
@@ -164,8 +164,8 @@ fn check_changes(before: Week, after: Week, overlaps: Bool, missed_one: Bool) {
   var was = List<Int>(), now = List<Int>()
   for day in 11..=17 {
     date = if day <= last_before { day } else { day - 7 }
-    is_usual = date < day and before.is_holiday(date) and not after.is_holiday(day)
-    was = was.map(minute => minute - 1440) + before.minutes(service => if is_usual {
+    weekly_only = date < day and before.is_holiday(date) and not after.is_holiday(day)
+    was = was.map(minute => minute - 1440) + before.minutes(service => if weekly_only {
       runs_weekly(service, date)
     } else {
       before.has_service(service, date)
@@ -182,7 +182,7 @@ fn check_changes(before: Week, after: Week, overlaps: Bool, missed_one: Bool) {
 
     on_date = if date < day { " on {january(date)}" } else { "" }
     expect printed.lines()[1]
-      == "Compared with edition 1{on_date}{if is_usual { as_usual } else { "" }}"
+      == "Compared with edition 1{on_date}{if weekly_only { holiday_note } else { "" }}"
   }
 }
 

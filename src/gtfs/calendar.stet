@@ -19,13 +19,13 @@ pub spec fn Service.is_removed_on(self, day: Date) -> Bool { @exceptions.get(day
 fn weekday_bit(day: Date) -> u8 { u8(1) << (day.weekday() - 1) }
 
 pub fn Service.runs_on(self, day: Date) -> Bool {
-  claim result == (@is_added_on(day) or (@usually_runs_on(day) and not @is_removed_on(day)))
+  claim result == (@is_added_on(day) or (@runs_weekly_on(day) and not @is_removed_on(day)))
 
-  @exceptions.get(day) else @usually_runs_on(day)
+  @exceptions.get(day) else @runs_weekly_on(day)
 }
 
 // Whether calendar.txt alone runs it.
-pub fn Service.usually_runs_on(self, day: Date) -> Bool {
+pub fn Service.runs_weekly_on(self, day: Date) -> Bool {
   claim result
     == (@weekly is some(row)
       and row.span.first <= day <= row.span.last
@@ -36,24 +36,22 @@ pub fn Service.usually_runs_on(self, day: Date) -> Bool {
 
 // The last date on which calendar.txt alone runs it, of those on the same day of the week as
 // `like`.
-pub fn Service.last_usual_day(self, like: Date) -> Date? {
-  claim if result is some(found) {
-    @usually_runs_on(found) and found.weekday() == like.weekday()
-  }
+pub fn Service.last_weekly_day(self, like: Date) -> Date? {
+  claim if result is some(found) { @runs_weekly_on(found) and found.weekday() == like.weekday() }
 
   claim every date: Date {
-    if @usually_runs_on(date) and date.weekday() == like.weekday() {
+    if @runs_weekly_on(date) and date.weekday() == like.weekday() {
       result is some(found) and date <= found
     }
   }
 
   end = (try @weekly).span.last
   last = try end.plus_days(-(end.weekday() - like.weekday()).floor_mod(7))
-  if @usually_runs_on(last) { last } else { none }
+  if @runs_weekly_on(last) { last } else { none }
 }
 
-// The days of the week on which it usually runs. Trips are matched by these and not by their dates,
-// which move on with every export.
+// Its days of the week in calendar.txt, or else those of its added dates. Trips are matched by
+// these and not by their dates, which move on with every export.
 pub fn Service.weekdays(self) -> u8 {
   if @weekly is some(weekly) and weekly.weekdays != 0 { return weekly.weekdays }
 
