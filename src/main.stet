@@ -5,14 +5,14 @@ import time { Date }
 import ./archive { Archive }
 import ./attribution
 import ./days { Span, Weekdays }
+import ./departures
 import ./editions { ServiceDay }
 import ./gtfs/calendar
 import ./gtfs/folders
 import ./journeys
 import ./outlook
+import ./outlook/small_shifts { Tolerance }
 import ./report
-import ./riders
-import ./small_shifts { Tolerance }
 import ./store { Export }
 import ./times { Window }
 import ./timetable { Sought, Timetable }
@@ -196,7 +196,7 @@ fn show_departures(sealed: Archive, stop: Str, day: Date) -> Text {
       and result == text
       and date == day
       and number == editions.governing(sealed.editions(), day)?.number
-      and riders.is_board(shown, sealed.editions(), loaded, sought, day)
+      and departures.is_board(shown, sealed.editions(), loaded, sought, day)
   }
 
   claim if fails Refusal.not_covered(_) { editions.governing(sealed.editions(), day) is none }
@@ -205,7 +205,7 @@ fn show_departures(sealed: Archive, stop: Str, day: Date) -> Text {
   if days.is_empty() { fail Refusal.not_covered(day) }
 
   timetables = timetables_for(sealed, days)
-  found = riders.departures(timetables, days, known_stop(sealed, timetables, stop, day))
+  found = departures.board(timetables, days, known_stop(sealed, timetables, stop, day))
   edition = editions.governing(sealed.editions(), day)
   if edition is none and found.is_empty() { fail Refusal.not_covered(day) }
   report.departures(stop, day, edition?.number, found)

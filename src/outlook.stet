@@ -1,10 +1,10 @@
 // How the coming days of a journey differ from the usual service of their weekdays.
 import time { Date }
-import ./comparisons { Comparison }
+import ./outlook/day_rides { DayRides }
 import ./difference { Difference, copies_gained, copies_lost }
 import ./editions { Edition, ServiceDay }
 import ./journeys { Ride, copies_among }
-import ./small_shifts { Tolerance }
+import ./outlook/small_shifts { Tolerance }
 import ./times { Window }
 import ./timetable { Sought, Timetable }
 
@@ -60,7 +60,7 @@ pub spec fn beyond_usual(
   day: ServiceDay,
   ride: Ride,
 ) -> Int {
-  opaque  // The proofs about `compared` only pass it along.
+  opaque  // The proofs about `by_day` only pass it along.
 
   usual = usual_service(all, timetables, day, question.start)
   journeys.offered(timetables, day, question.origin, question.destination, ride)
@@ -75,7 +75,7 @@ pub spec fn gained_from(
   day: ServiceDay,
   ride: Ride,
 ) -> Int {
-  own = comparisons.retimed(ride, day.offset) else return 0
+  own = day_rides.retimed(ride, day.offset) else return 0
   beyond_usual(all, timetables, question, day.unplaced(), own)
 }
 
@@ -212,28 +212,28 @@ pub fn prospects(
     if question.tolerance == 0 { each.shown == each.changes }
   }
 
-  var compared = Map<ServiceDay, Comparison>(), found = List<Prospect>()
+  var by_day = Map<ServiceDay, DayRides>(), found = List<Prospect>()
   for done, date in dates {
     // What's kept from earlier dates is never stale.
-    invariant is_sound(compared, all, timetables, question)
+    invariant is_sound(by_day, all, timetables, question)
     invariant found.size == done and every at, each in found {
       each.date == dates[at] and is_right(each, all, timetables, question)
     }
 
-    found.push(prospect_for(edit compared, all, timetables, question, date))
+    found.push(prospect_for(edit by_day, all, timetables, question, date))
   }
 
   found
 }
 
-// Whether each comparison is that of its service day with the usual one.
+// Whether each service day's two lists of rides differ as it does from its usual service.
 spec fn is_sound(
-  compared: Map<ServiceDay, Comparison>,
+  by_day: Map<ServiceDay, DayRides>,
   all: [Edition],
   timetables: Map<Int, Timetable>,
   question: Question,
 ) -> Bool {
-  every day, kept in compared {
+  every day, kept in by_day {
     every ride: Ride {
       copies_among(kept.now, ride) - copies_among(kept.was, ride)
         == beyond_usual(all, timetables, question, day, ride)
@@ -241,52 +241,52 @@ spec fn is_sound(
   }
 }
 
-// `compared` keeps this date's service days, since the next date shares most of them.
+// `by_day` keeps this date's service days, since the next date shares most of them.
 fn prospect_for(
-  edit compared: Map<ServiceDay, Comparison>,
+  edit by_day: Map<ServiceDay, DayRides>,
   all: [Edition],
   timetables: Map<Int, Timetable>,
   question: Question,
   date: Date,
 ) -> Prospect {
-  proved require is_sound(compared, all, timetables, question)
-  claim is_sound(compared, all, timetables, question)
+  proved require is_sound(by_day, all, timetables, question)
+  claim is_sound(by_day, all, timetables, question)
   claim result.date == date and is_right(result, all, timetables, question)
 
   days = editions.service_days(all, date, journeys.days_after)
-  keep_only(edit compared, all, timetables, question, days)
+  keep_only(edit by_day, all, timetables, question, days)
   prove every ride: Ride {
     every day in days {
-      comparisons.gained(compared, day, ride) == gained_from(all, timetables, question, day, ride)
+      day_rides.gained(by_day, day, ride) == gained_from(all, timetables, question, day, ride)
     }
   }
 
-  changes = comparisons.changes(compared, days, question.window)
+  changes = day_rides.changes(by_day, days, question.window)
   shown = small_shifts.leave_out(changes, question.tolerance)
-  has_ride = comparisons.has_ride(compared, days, question.window)
+  has_ride = day_rides.has_ride(by_day, days, question.window)
   standing = standing_of(all, date, question.start, changes, shown, has_ride)
   Prospect { date, standing, changes: proof_only(changes), shown }
 }
 
-// Leaves `compared` with just these service days, and works out those that it lacked.
+// Leaves `by_day` with just these service days, and works out those that it lacked.
 fn keep_only(
-  edit compared: Map<ServiceDay, Comparison>,
+  edit by_day: Map<ServiceDay, DayRides>,
   all: [Edition],
   timetables: Map<Int, Timetable>,
   question: Question,
   days: [ServiceDay],
 ) {
-  proved require is_sound(compared, all, timetables, question)
-  claim is_sound(compared, all, timetables, question)
-  claim every day in days { compared.has(day.unplaced()) }
+  proved require is_sound(by_day, all, timetables, question)
+  claim is_sound(by_day, all, timetables, question)
+  claim every day in days { by_day.has(day.unplaced()) }
 
-  var earlier = replace(edit compared, Map())
+  var earlier = replace(edit by_day, Map())
   for done, day in days {
     invariant is_sound(earlier, all, timetables, question)
-    invariant every each in days[..done] { compared.has(each.unplaced()) }
+    invariant every each in days[..done] { by_day.has(each.unplaced()) }
 
     own = day.unplaced()
-    compared[own] = earlier.swap_remove(own) else compare(all, timetables, question, own)
+    by_day[own] = earlier.swap_remove(own) else compare(all, timetables, question, own)
   }
 }
 
@@ -295,14 +295,14 @@ fn compare(
   timetables: Map<Int, Timetable>,
   question: Question,
   day: ServiceDay,
-) -> Comparison {
+) -> DayRides {
   claim every ride: Ride {
     copies_among(result.now, ride) - copies_among(result.was, ride)
       == beyond_usual(all, timetables, question, day, ride)
   }
 
   Question { origin, destination, start, .. } = question
-  Comparison.of(
+  DayRides.of(
     journeys.rides(timetables, [usual_service(all, timetables, day, start)], origin, destination),
     journeys.rides(timetables, [day], origin, destination),
   )

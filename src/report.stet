@@ -7,7 +7,7 @@ import ./days { Span }
 import ./difference { Difference }
 import ./journeys { Compared, Ride }
 import ./outlook { Prospect, Standing }
-import ./riders { Departure }
+import ./departures as riders { Departure }
 import ./store { Imported }
 import ./times
 

@@ -17,21 +17,21 @@ fn around(day: Int) -> List<ServiceDay> {
   )
 }
 
-fn board(files: Files, stop: Str, day: Int) -> List<Text> {
-  departures(Map.of_pairs([(1, timetable_of(files))]), around(day), Sought { text: stop })
+fn leaving(files: Files, stop: Str, day: Int) -> List<Text> {
+  board(Map.of_pairs([(1, timetable_of(files))]), around(day), Sought { text: stop })
     .map(each => "{times.show(each.time)} {each.headsign}")
 }
 
 test "a loop departs twice, but not from its end or where nobody may board" {
   files = town("t,r1,all,", "t,8:00:00,,A,1,\nt,8:10:00,,B,2,1\nt,8:20:00,,A,3,\nt,8:30:00,,C,4,")
-  expect board(files, "A", 4) == ["08:00 Cedar", "08:20 Cedar"]
-  expect board(files, each("B", "C"), 4) == []
+  expect leaving(files, "A", 4) == ["08:00 Cedar", "08:20 Cedar"]
+  expect leaving(files, each("B", "C"), 4) == []
 }
 
 test "24:00 belongs to the next day, and a trip can run for days" {
   files =
     town("t,r1,all,Far", "t,23:59:59,,A,1,\nt,24:00:00,,A,2,\nt,99:00:00,,A,3,\nt,99:59:59,,C,4,")
-  expect [4, 5, 6, 8].map(day => board(files, "A", day))
+  expect [4, 5, 6, 8].map(day => leaving(files, "A", day))
     == [["23:59:59 Far"], ["00:00 Far"], [], ["03:00 Far"]]
 }
 
@@ -87,7 +87,7 @@ test "departures match a model, for editions that overlap" (
   for day in 6..=15 {
     found = editions.service_days(sealed.editions(), january(day), 0)
     for stop in ["A", "B", "C", "D"] {
-      expect departures(timetables, found, Sought { text: stop }).map(each => each.time / 60)
+      expect board(timetables, found, Sought { text: stop }).map(each => each.time / 60)
         == model_departures([a, b, c], stop[0], day)
     }
   }
@@ -103,8 +103,8 @@ test "a trip with a frequency runs at each interval, and not at its own times" {
   files = with_frequencies(
     "t,23:00:00,24:30:00,1800\nt,7:00:00,7:00:01,9223372036854775807\nt,8:00:00,8:00:00,60"
   )
-  expect board(files, "B", 4) == ["07:10 Far", "08:10 Far", "23:10 Far", "23:40 Far"]
-  expect board(files, "B", 5) == ["00:10 Far"]
+  expect leaving(files, "B", 4) == ["07:10 Far", "08:10 Far", "23:10 Far", "23:40 Far"]
+  expect leaving(files, "B", 5) == ["00:10 Far"]
 }
 
 test "a frequency that can't be run is refused" {
@@ -120,6 +120,6 @@ test "a frequency that can't be run is refused" {
 test "an ID's letters have to be exact, though a name's needn't" {
   var files = town("t,r1,all,", "t,8:00:00,,I,1,\nt,8:10:00,,C,2,")
   files["stops.txt"].extend("I,Ivy,\n")
-  expect board(files, "I", 4) == ["08:00 Cedar"]
-  expect board(files, each("i", "İ", "ı"), 4) == []
+  expect leaving(files, "I", 4) == ["08:00 Cedar"]
+  expect leaving(files, each("i", "İ", "ı"), 4) == []
 }

@@ -1,5 +1,4 @@
-// Answers riders' questions. Times are in seconds from the midnight that begins the day asked
-// about.
+// What leaves a stop. Times are in seconds from the midnight that begins the day asked about.
 import time { Date }
 import ./bag { copies_in }
 import ./editions { Edition, ServiceDay }
@@ -72,11 +71,7 @@ pub spec fn is_board(
 }
 
 // What a rider can board from midnight to midnight, in order. `timetables` is by edition.
-pub fn departures(
-  timetables: Map<Int, Timetable>,
-  days: [ServiceDay],
-  stop: Sought,
-) -> List<Departure> {
+pub fn board(timetables: Map<Int, Timetable>, days: [ServiceDay], stop: Sought) -> List<Departure> {
   proved require every day in days { copies_in(days, day) == 1 }
 
   // A departure is shown as often as it's scheduled if it leaves today, and otherwise not at all.

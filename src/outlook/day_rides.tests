@@ -1,4 +1,4 @@
-import ./samples { january }
+import ../samples { january }
 
 // Rides of one route that leave within an hour of a midnight, so that those of neighboring service
 // days are often the same or near each other.
@@ -19,12 +19,12 @@ fn passages(buses: [Bus], offset: Int) -> List<Passage> {
 test "leaving out the rides that cancel doesn't alter how the rest are matched" (
   service_days: [Buses; 3],
 ) {
-  var compared = Map<ServiceDay, Comparison>(), days = List<ServiceDay>()
+  var compared = Map<ServiceDay, DayRides>(), days = List<ServiceDay>()
   var before = List<Passage>(), after = List<Passage>()
   for index, Buses { kept, gone, fresh } in service_days {
     day = ServiceDay { edition: 1, date: january(4 + index), offset: index - 1 }
     days.push(day)
-    compared[day.unplaced()] = Comparison.of(passages(kept + gone, 0), passages(kept + fresh, 0))
+    compared[day.unplaced()] = DayRides.of(passages(kept + gone, 0), passages(kept + fresh, 0))
     before.append(passages(kept + gone, day.offset))
     after.append(passages(kept + fresh, day.offset))
   }

@@ -1,13 +1,13 @@
-// Service days beside those that they're compared with. Each can run into seven days, so an outlook
-// works it out once, and then gets from it what `journeys.changes_on` would work out for each day.
-import ./bag { copies_in }
-import ./difference { Difference }
-import ./editions { ServiceDay }
-import ./journeys { Passage, Ride, copies_among }
-import ./times { Window }
+// A service day's rides, beside those of its usual service. They can run into seven days, so an
+// outlook finds them once, and then works out each day's changes from them.
+import ../bag { copies_in }
+import ../difference { Difference }
+import ../editions { ServiceDay }
+import ../journeys { Passage, Ride, copies_among }
+import ../times { Window }
 
 // Times count from the service day's own midnight.
-pub type Comparison {
+pub type DayRides {
   pub readonly was: List<Passage>,
   pub readonly now: List<Passage>,
   differing: List<Int>,
@@ -17,12 +17,12 @@ pub type Comparison {
     copies_among(@was, ride) == copies_among(@now, ride) or @differing.has(ride.leaves)
   }
 
-pub fn Comparison.of(take was: List<Passage>, take now: List<Passage>) -> Comparison {
+pub fn DayRides.of(take was: List<Passage>, take now: List<Passage>) -> DayRides {
   claim result.was == old was and result.now == old now
 
   (before, after) = (was.map(each => each.ride), now.map(each => each.ride))
   unequal = bag.without(before, after) + bag.without(after, before)
-  Comparison { was, now, differing: unequal.map(ride => ride.leaves) }
+  DayRides { was, now, differing: unequal.map(ride => ride.leaves) }
 }
 
 // A ride as it's timed from the midnight `offset` days later, if those times fit in an Int.
@@ -36,53 +36,53 @@ pub spec fn retimed(ride: Ride, offset: Int) -> Ride? {
 }
 
 // How many more times a service day has a ride than the one that it's compared with.
-pub spec fn gained(compared: Map<ServiceDay, Comparison>, day: ServiceDay, ride: Ride) -> Int {
-  comparison = compared.get(day.unplaced()) else return 0
+pub spec fn gained(by_day: Map<ServiceDay, DayRides>, day: ServiceDay, ride: Ride) -> Int {
+  rides = by_day.get(day.unplaced()) else return 0
   own = retimed(ride, day.offset) else return 0
-  copies_among(comparison.now, own) - copies_among(comparison.was, own)
+  copies_among(rides.now, own) - copies_among(rides.was, own)
 }
 
-// The changes that these service days make within the window. `compared` has each, unplaced.
+// The changes that these service days make within the window. `by_day` has each, unplaced.
 pub fn changes(
-  compared: Map<ServiceDay, Comparison>,
+  by_day: Map<ServiceDay, DayRides>,
   days: [ServiceDay],
   window: Window,
 ) -> Difference<Ride> {
   claim every ride: Ride {
-    journeys.tells_of(result, window, ride, days.sum(day => gained(compared, day, ride)))
+    journeys.tells_of(result, window, ride, days.sum(day => gained(by_day, day, ride)))
   }
 
   claim journeys.touches(result, window) and journeys.has_near_shifts(result)
 
   // Rides that leave at any other time would only cancel out, so matching can do without them.
-  differing = differing_times(compared, days)
+  differing = differing_times(by_day, days)
   var before = List<Passage>(), after = List<Passage>()
   for done, day in days {
     invariant every ride: Ride {
       copies_among(after, ride) - copies_among(before, ride)
-        == days[..done].sum(each => gained(compared, each, ride))
+        == days[..done].sum(each => gained(by_day, each, ride))
     }
 
-    comparison = compared[day.unplaced()]
-    before.append(leaving_at(differing, comparison.was, day.offset))
-    after.append(leaving_at(differing, comparison.now, day.offset))
+    rides = by_day[day.unplaced()]
+    before.append(leaving_at(differing, rides.was, day.offset))
+    after.append(leaving_at(differing, rides.now, day.offset))
   }
 
   journeys.changes(journeys.in_order(before), journeys.in_order(after), window)
 }
 
-fn differing_times(compared: Map<ServiceDay, Comparison>, days: [ServiceDay]) -> Set<Int> {
+fn differing_times(by_day: Map<ServiceDay, DayRides>, days: [ServiceDay]) -> Set<Int> {
   claim every day in days {
-    every ride: Ride { gained(compared, day, ride) == 0 or result.has(ride.leaves) }
+    every ride: Ride { gained(by_day, day, ride) == 0 or result.has(ride.leaves) }
   }
 
   var found = Set<Int>()
   for done, day in days {
     invariant every each in days[..done] {
-      every ride: Ride { gained(compared, each, ride) == 0 or found.has(ride.leaves) }
+      every ride: Ride { gained(by_day, each, ride) == 0 or found.has(ride.leaves) }
     }
 
-    found.extend(compared[day.unplaced()].differing.map(time => time + day.offset * times.day))
+    found.extend(by_day[day.unplaced()].differing.map(time => time + day.offset * times.day))
   }
 
   found
@@ -120,8 +120,8 @@ fn leaving_at(wanted: Set<Int>, passages: [Passage], offset: Int) -> List<Passag
 }
 
 // Whether one of these service days has a ride that leaves within the window.
-pub fn has_ride(compared: Map<ServiceDay, Comparison>, days: [ServiceDay], window: Window) -> Bool {
+pub fn has_ride(by_day: Map<ServiceDay, DayRides>, days: [ServiceDay], window: Window) -> Bool {
   days.any(day => {
-    compared[day.unplaced()].now.any(each => window.has(each.ride.leaves + day.offset * times.day))
+    by_day[day.unplaced()].now.any(each => window.has(each.ride.leaves + day.offset * times.day))
   })
 }
