@@ -11,6 +11,16 @@ pub spec fn is_like(date: Date, day: Date) -> Bool {
   date <= day and date.weekday() == day.weekday()
 }
 
+// The last date up to and including `end` that's on the same day of the week as `like`.
+pub fn weekday_up_to(end: Date, like: Date) -> Date? {
+  claim if result is some(found) { found <= end and found.weekday() == like.weekday() }
+  claim every date: Date {
+    if date <= end and date.weekday() == like.weekday() { result is some(found) and date <= found }
+  }
+
+  end.plus_days(-(end.weekday() - like.weekday()).floor_mod(7))
+}
+
 // The span's last day that's `day` itself or a whole number of weeks before it.
 pub fn Span.last_day_like(self, day: Date) -> Date? {
   claim if result is some(found) { @first <= found <= @last and is_like(found, day) }
@@ -18,8 +28,7 @@ pub fn Span.last_day_like(self, day: Date) -> Date? {
     if @first <= date <= @last and is_like(date, day) { result is some(found) and date <= found }
   }
 
-  weeks = max(time.days_between(@last, day), 0).ceil_div(7)
-  candidate = try day.plus_days(-7 * weeks)
+  candidate = try weekday_up_to(min(@last, day), like: day)
   if @has(candidate) { candidate } else { none }
 }
 

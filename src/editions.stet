@@ -226,8 +226,7 @@ pub fn last_ridden(editions: [Edition], day: ServiceDay, start: Date) -> Service
     }
   }
 
-  days_back = 7 - (day.date.weekday() - start.weekday()).floor_mod(7)
-  latest = try start.plus_days(-days_back)
+  latest = try days.weekday_up_to(try start.plus_days(-1), like: day.date)
   date = try editions.filter_map(edition => edition.covers.last_day_like(latest)).max()
   edition = ridden(editions, date) else panic("one of them covers the date")
   ServiceDay { edition: edition.number, date, offset: day.offset }

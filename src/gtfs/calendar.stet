@@ -45,8 +45,7 @@ pub fn Service.last_weekly_day(self, like: Date) -> Date? {
     }
   }
 
-  end = (try @weekly).span.last
-  last = try end.plus_days(-(end.weekday() - like.weekday()).floor_mod(7))
+  last = try days.weekday_up_to((try @weekly).span.last, like)
   if @runs_weekly_on(last) { last } else { none }
 }
 
