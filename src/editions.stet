@@ -93,30 +93,16 @@ const longest_overrun = times.latest / times.day
 // The service days whose trips can run on `day`, or in the `days_after` it, each with the edition
 // that governs it. Those that no edition covers are left out.
 pub fn service_days(editions: [Edition], day: Date, days_after: Size) -> List<ServiceDay> {
-  claim every each in result { is_in_force(each, editions, day) }
+  // It has each governed day once, back to one whose trips could run until 99:59:59, and no other.
   claim every each: ServiceDay {
     copies_in(result, each)
       == Int(is_in_force(each, editions, day) and -4 <= each.offset <= days_after)
   }
 
-  // No governed day is missed or repeated, back to one whose trips could run until 99:59:59.
-  claim every offset in -4..=days_after {
-    if day.plus_days(offset) is some(date) and governing(editions, date) is not none {
-      result.count(each => each.offset == offset) == 1
-    }
-  }
-
   var found = List<ServiceDay>()
   for offset in -longest_overrun..days_after + 1 {
-    invariant every each in found { each.offset < offset }
     invariant every each: ServiceDay {
       copies_in(found, each) == Int(is_in_force(each, editions, day) and -4 <= each.offset < offset)
-    }
-
-    invariant every done in -4..offset {
-      if day.plus_days(done) is some(earlier) and governing(editions, earlier) is not none {
-        found.count(each => each.offset == done) == 1
-      }
     }
 
     date = day.plus_days(offset) else continue
