@@ -91,7 +91,8 @@ pub fn import_export<E>(
     }
   }
 
-  (step, counts) = history.step_to(replay(store, store.size()), export.timetable.trips)
+  previous = replay(store, history.no_trips(), 0, store.size())
+  (step, counts) = history.step_to(previous, export.timetable.trips)
   var draft = store.draft(), files = Map<Text, archive.Part>()
   for name, contents in export.files {
     files[name] = draft.add(if name == stop_times.file { export.stencil[..] } else { contents[..] })
@@ -142,19 +143,25 @@ spec fn reads_gave(store: Archive, steps: [Step]) -> Bool {
     }
 }
 
-// Returns the trips of edition `last`, by applying each difference up to its own.
-fn replay(store: Archive, last: Int) -> Bag<Trip> {
+// Turns the trips of edition `reached` into those of edition `last`, by applying each difference
+// between them. Edition 0 has no trips.
+fn replay(store: Archive, take current: Bag<Trip>, reached: Int, last: Int) -> Bag<Trip> {
+  require 0 <= reached <= last
   claim every steps: List<Step> {
-    if succeeds and last <= steps.size and reads_gave(store, steps) {
+    if succeeds
+        and last <= steps.size
+        and reads_gave(store, steps)
+        and identical(history.replayed(steps, reached), some(old current)) {
       identical(history.replayed(steps, last), some(result))
     }
   }
 
-  var current = history.no_trips()
-  for number in 1..last + 1 {
+  for number in reached + 1..last + 1 {
     // It has to be identical, since the saved positions rely on the order within the bag.
     invariant every steps: List<Step> {
-      if last <= steps.size and reads_gave(store, steps) {
+      if last <= steps.size
+          and reads_gave(store, steps)
+          and identical(history.replayed(steps, reached), some(old current)) {
         identical(history.replayed(steps, number - 1), some(current))
       }
     }
@@ -193,15 +200,15 @@ pub fn timetables(store: Archive, numbers: [Int]) -> Map<Int, Timetable> {
     }
   }
 
-  var found = Map<Int, Timetable>(), current = history.no_trips()
+  var found = Map<Int, Timetable>(), current = history.no_trips(), reached = 0
   for number in 1..(numbers.max() else 0) + 1 {
     invariant every each in numbers {
       if each < number { found.has(each) }
     }
 
     invariant every steps: List<Step> {
-      if number - 1 <= steps.size and reads_gave(store, steps) {
-        identical(history.replayed(steps, number - 1), some(current))
+      if reached <= steps.size and reads_gave(store, steps) {
+        identical(history.replayed(steps, reached), some(current))
       }
     }
 
@@ -217,9 +224,9 @@ pub fn timetables(store: Archive, numbers: [Int]) -> Map<Int, Timetable> {
       }
     }
 
-    difference = store.read(store.header(number).difference)
-    current = history.advanced(current, difference) else fail unreadable(number)
     if not numbers.has(number) { continue }
+    current = replay(store, current, reached, number)
+    reached = number
 
     positions = store.read(store.header(number).positions)
     listed = history.in_order(current, positions) else fail unreadable(number)
