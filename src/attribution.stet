@@ -2,7 +2,8 @@
 import ./bag { Bag }
 import ./difference { Difference, copies_gained, copies_lost }
 import ./journeys { Compared, Ride }
-import ./timetable { Sought, Timetable }
+import ./stops { Sought }
+import ./timetable { Timetable }
 
 // The service days that themselves lost or gained a ride that's shown, apart from any with the
 // editions of `named`.

@@ -2,15 +2,16 @@
 import time { Date }
 import ./bag { copies_in }
 import ./editions { Edition, ServiceDay }
+import ./stops { Sought }
 import ./times
-import ./timetable { Sought, Timetable }
+import ./timetable { Timetable }
 
 pub data Departure { time: Int, route: Text, headsign: Text, stop: Text, service_day: ServiceDay }
 
 // How many times the timetable of its own service day has a departure from this stop.
 pub spec fn scheduled(timetables: Map<Int, Timetable>, stop: Sought, departure: Departure) -> Int {
   source = timetables.get(departure.service_day.edition) else return 0
-  wanted = source.stops_called(stop)
+  wanted = stop.ids_among(source.listing.places)
   source.runs_on(departure.service_day).sum(run => times_made(source, run, wanted, departure))
 }
 
@@ -110,7 +111,7 @@ fn departures_on(
   }
 
   source = timetables[day.edition]
-  (runs, wanted) = (source.runs_on(day), source.stops_called(stop))
+  (runs, wanted) = (source.runs_on(day), stop.ids_among(source.listing.places))
   var found = List<Departure>()
   for done, run in runs {
     invariant every each: Departure {

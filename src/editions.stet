@@ -60,19 +60,6 @@ pub proof fn an_import_leaves_other_days_alone(
   }
 }
 
-// The order in which editions are asked what a stop's name means on `day`: those that have started,
-// from the latest published, and then the rest, from the first imported. So a new edition that
-// starts later is asked last. It isn't asked at all if the question could be answered before its
-// import, from edition `answered_by`, which may have the name only as an ID.
-pub fn naming_order(editions: [Edition], day: Date, answered_by: Int?) -> List<Edition> {
-  var started = editions.filter(edition => edition.covers.first <= day)
-  started.sort_with((a, b) => b.is_before(a))
-
-  var upcoming = editions.filter(edition => day < edition.covers.first)
-  if answered_by is some(number) { upcoming.retain(edition => edition.number <= number) }
-  started + upcoming
-}
-
 // The trips that an edition runs on a date, placed `offset` days after the day that's asked about.
 // With `weekly_only`, they're those that its calendar.txt alone runs, as if it weren't a holiday.
 pub data ServiceDay { edition: Int, date: Date, offset: Int, weekly_only: Bool = false }

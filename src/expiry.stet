@@ -1,7 +1,8 @@
 // Whether a rider's journey has run out in an edition whose dates go on.
 import time { Date }
 import ./editions { ServiceDay }
-import ./timetable { Sought, Timetable }
+import ./stops { Sought }
+import ./timetable { Timetable }
 import ./trips { Trip }
 
 // Whether a trip lets riders on at one of `origins`, and later off at one of `destinations`.
@@ -33,8 +34,8 @@ pub spec fn has_run_out(
   destination: Sought,
   last: Date,
 ) -> Bool {
-  origins = timetable.stops_among(source.listing.places, origin)
-  destinations = timetable.stops_among(source.listing.places, destination)
+  origins = origin.ids_among(source.listing.places)
+  destinations = destination.ids_among(source.listing.places)
   not has_ride(source, day, origins, destinations)
     and last < day.date
     and last.weekday() == day.date.weekday()
@@ -64,7 +65,8 @@ pub fn ran_out_after(
     return none
   }
 
-  (origins, destinations) = (source.stops_called(origin), source.stops_called(destination))
+  origins = origin.ids_among(source.listing.places)
+  destinations = destination.ids_among(source.listing.places)
   var latest: Date? = none
   for position, label in source.listing.labels {
     invariant if latest is some(found) {

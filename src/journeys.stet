@@ -6,8 +6,9 @@ import ./bag { copies_in }
 import ./difference { Difference, copies_gained, copies_lost }
 import ./editions { Edition, ServiceDay }
 import ./expiry
+import ./stops { Sought }
 import ./times { Window }
-import ./timetable { Sought, Timetable }
+import ./timetable { Timetable }
 import ./trips { Offset, Trip }
 
 // A window can reach into the next day, and a ride can be shifted into it from the day after that.
@@ -93,8 +94,8 @@ pub spec fn offered(
   ride: Ride,
 ) -> Int {
   source = timetables.get(day.edition) else return 0
-  origins = timetable.stops_among(source.listing.places, origin)
-  destinations = timetable.stops_among(source.listing.places, destination)
+  origins = origin.ids_among(source.listing.places)
+  destinations = destination.ids_among(source.listing.places)
   source.runs_on(day).sum(run => times_given(source, day, run, origins, destinations, ride))
 }
 
@@ -176,7 +177,8 @@ fn rides_on(
   }
 
   source = timetables[day.edition]
-  (origins, destinations) = (source.stops_called(origin), source.stops_called(destination))
+  origins = origin.ids_among(source.listing.places)
+  destinations = destination.ids_among(source.listing.places)
   runs = source.runs_on(day)
   var found = List<Passage>()
   for done, run in runs {

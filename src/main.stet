@@ -13,9 +13,10 @@ import ./journeys
 import ./outlook
 import ./outlook/small_shifts { Tolerance }
 import ./report
+import ./stops
 import ./store { Export }
 import ./times { Window }
-import ./timetable { Sought, Timetable }
+import ./timetable { Timetable }
 
 // None of these calls can change or remove a file that's already there. `folders.save` is let off
 // whole, so a test checks that of it.
@@ -104,7 +105,6 @@ pub type Refusal =
   | not_covered(Date)
   | none_covered
   | past_last_date
-  | no_stop(Text)
 
 pub Refusal is Shown {
   fn text(self) -> LogLine {
@@ -118,7 +118,6 @@ pub Refusal is Shown {
       :not_covered(day) => "no edition covers {day}"
       :none_covered => "no edition covers the days asked about"
       :past_last_date => "no edition covers the days after 9999-12-31, so ask about earlier ones"
-      :no_stop(name) => "that day's timetable has no stop with the ID or name {name}"
     }
   }
 }
@@ -160,38 +159,11 @@ fn timetables_for(sealed: Archive, days: [ServiceDay]) -> Map<Int, Timetable> {
   store.timetables(sealed, days.map(day => day.edition))
 }
 
-// Checks that one of the timetables has a rider's stop. If any lacks it, it may have been renamed.
-// That depends on the order of imports, where `ignores_republishing` gives a republished edition
-// its original's place.
-fn known_stop(
-  sealed: Archive,
-  timetables: Map<Int, Timetable>,
-  text: Str,
-  day: Date,
-  ignores_republishing: Bool = false,
-) -> Sought {
-  var stop = Sought { text }
-  having = timetables.keys().filter(number => not timetables[number].stops_called(stop).is_empty())
-  if having.size < timetables.size {
-    answered_by = if ignores_republishing {
-      having.map(number => store.first_like(sealed, number)).min()
-    } else {
-      having.min()
-    }
-
-    sources = editions.naming_order(sealed.editions(), day, answered_by)
-    stop.known_ids = store.ids_named(sealed, sources, text)
-  }
-
-  if timetables.all((_, each) => each.stops_called(stop).is_empty()) { fail Refusal.no_stop(text) }
-  stop
-}
-
 fn show_departures(sealed: Archive, stop: Str, day: Date) -> Text {
   // Each departure is shown once, on the day that it leaves, under its own service day's edition.
   claim if succeeds {
     last store.timetables returned loaded
-      and last known_stop(text: stop) returned sought
+      and last stops.find(text: stop) returned sought
       and last report.departures(_, date, number, shown) returned text
       and result == text
       and date == day
@@ -205,7 +177,7 @@ fn show_departures(sealed: Archive, stop: Str, day: Date) -> Text {
   if days.is_empty() { fail Refusal.not_covered(day) }
 
   timetables = timetables_for(sealed, days)
-  found = departures.board(timetables, days, known_stop(sealed, timetables, stop, day))
+  found = departures.board(timetables, days, stops.find(sealed, timetables, stop, day))
   edition = editions.governing(sealed.editions(), day)
   if edition is none and found.is_empty() { fail Refusal.not_covered(day) }
   report.departures(stop, day, edition?.number, found)
@@ -221,14 +193,14 @@ fn show_changes(
   // What's printed is the report of the changes that the rider asked for, and of their editions.
   claim if succeeds {
     last store.timetables returned loaded
-      and last known_stop(text: destination) returned to
+      and last stops.find(text: destination) returned to
       and last report.changes(_, date, number, heading, lines, told) returned text
       and result == text
       and date == day
       and number == editions.governing(sealed.editions(), day)?.number
       and last journeys.compared_days returned around
       and (if heading is some(first) { around.has(first) and first.day.date == day })
-      and any known_stop(_, _, name, _, _) returned from {
+      and any stops.find(_, _, name, _) returned from {
         name == origin
           and around
             == journeys.compared_days(sealed.editions(), loaded, from, to, day, options.since)
@@ -247,7 +219,7 @@ fn show_changes(
   expected = now.filter_map(each => editions.expected(all, each, last_seen))
   timetables = timetables_for(sealed, now + expected)
   (start, end) =
-    (known_stop(sealed, timetables, origin, day), known_stop(sealed, timetables, destination, day))
+    (stops.find(sealed, timetables, origin, day), stops.find(sealed, timetables, destination, day))
   compared = journeys.compared_days(all, timetables, start, end, day, last_seen)
   found = journeys.changes_on(timetables, compared, start, end, options.between)
 
@@ -276,7 +248,7 @@ fn show_outlook(
   // What's printed is the report on each day of those weeks that the rider asked about.
   claim if succeeds {
     last store.timetables returned loaded
-      and last known_stop(text: destination) returned to
+      and last stops.find_for_outlook(text: destination) returned to
       and last report.outlook(_, _, told) returned text
       and result == text
       and last outlook.prospects(listed, used, asked, chosen) returned worked_out
@@ -287,7 +259,7 @@ fn show_outlook(
       and asked.start == day
       and asked.window == options.between
       and asked.tolerance == options.tolerance
-      and (any known_stop(_, _, name, _, _) returned from {
+      and (any stops.find_for_outlook(_, _, name, _) returned from {
         name == origin and asked.origin == from
       })
       and every date: Date {
@@ -313,8 +285,8 @@ fn show_outlook(
 
   timetables = timetables_for(sealed, outlook.service_days(all, dates, day))
   question = outlook.Question {
-    origin: known_stop(sealed, timetables, origin, day, ignores_republishing: true),
-    destination: known_stop(sealed, timetables, destination, day, ignores_republishing: true),
+    origin: stops.find_for_outlook(sealed, timetables, origin, day),
+    destination: stops.find_for_outlook(sealed, timetables, destination, day),
     start: day,
     window: options.between,
     tolerance: options.tolerance,

@@ -5,8 +5,9 @@ import ./difference { Difference, copies_gained, copies_lost }
 import ./editions { Edition, ServiceDay }
 import ./journeys { Ride, copies_among }
 import ./outlook/small_shifts { Tolerance }
+import ./stops { Sought }
 import ./times { Window }
-import ./timetable { Sought, Timetable }
+import ./timetable { Timetable }
 
 // What's usual is what was ridden before `start`.
 pub data Question {

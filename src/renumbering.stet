@@ -124,16 +124,16 @@ pub proof fn renumbering_changes_no_ride(
   require is_only_renumbered(timetables, was, now, moved)
   require timetables[was.edition].runs_on(was) returns _,
     timetables[now.edition].runs_on(now) returns _
-  require timetable.stops_among(timetables[now.edition].listing.places, origin) returns _
-  require timetable.stops_among(timetables[now.edition].listing.places, destination) returns _
+  require origin.ids_among(timetables[now.edition].listing.places) returns _
+  require destination.ids_among(timetables[now.edition].listing.places) returns _
   claim offered(timetables, was, origin, destination, ride)
     == offered(timetables, now, origin, destination, ride)
 
   (before, after) = (timetables[was.edition], timetables[now.edition])
   (ran, runs) = (before.runs_on(was), after.runs_on(now))
   runs_are_moved(before, was, ran, after, now, runs, moved)
-  origins = timetable.stops_among(after.listing.places, origin)
-  destinations = timetable.stops_among(after.listing.places, destination)
+  origins = origin.ids_among(after.listing.places)
+  destinations = destination.ids_among(after.listing.places)
   permutation_sum(
     runs,
     ran.map(run => moved_run(run, moved)),

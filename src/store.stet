@@ -250,36 +250,16 @@ fn listing_of(store: Archive, number: Int) -> listing.Listing {
   listing.load(files)
 }
 
-// The IDs of the stops that bear a name in the first of `sources` that has it, if any does.
-pub fn ids_named(store: Archive, sources: [Edition], name: Str) -> Set<Text> {
-  var searched = Set<Digest>()
-  for edition in sources {
-    // Editions tend to share their stops, and a name that's mistyped is looked for in all of them.
-    part = store.header(edition.number).files[listing.stops_file]
-    if searched.has(part.digest) { continue }
-    searched.add(part.digest)
-
-    var files: Files = Map()
-    files[listing.stops_file] = store.read(part)
-    ids = listing.ids_named(listing.load_places(files), name)
-    if not ids.is_empty() { return ids }
-  }
-
-  Set()
+// An edition's stops, without the cost of reading its trips.
+pub fn places_of(store: Archive, number: Int) -> Map<Text, listing.Place> {
+  var files: Files = Map()
+  files[listing.stops_file] = store.read(store.header(number).files[listing.stops_file])
+  listing.load_places(files)
 }
 
-// The first edition that has this one's dates and stops.txt, which this one may only republish.
-pub fn first_like(store: Archive, number: Int) -> Int {
-  own = store.header(number)
-  for earlier in 1..number {
-    other = store.header(earlier)
-    if other.edition.covers == own.edition.covers
-        and other.files[listing.stops_file].digest == own.files[listing.stops_file].digest {
-      return earlier
-    }
-  }
-
-  number
+// Editions have the same one if they have the same stops.txt.
+pub fn stops_digest(store: Archive, number: Int) -> Digest {
+  store.header(number).files[listing.stops_file].digest
 }
 
 // Returns the export that an edition was imported from.

@@ -2,38 +2,11 @@
 import time { Date }
 import ./bag { copies_in }
 import ./editions { ServiceDay }
-import ./gtfs/listing { Headway, Listing, Place }
+import ./gtfs/listing { Headway, Listing }
 import ./trips { Trip }
 
 // `trips` has a trip for each of the listing's labels.
 pub data Timetable { listing: Listing, trips: List<Trip> }
-
-// A stop as a rider gave it, by ID or by name. An edition that has no such stop uses `known_ids`,
-// which bear the name in another edition.
-pub data Sought { text: Text, known_ids: Set<Text> = Set() }
-
-pub fn Timetable.stops_called(self, stop: Sought) -> Set<Text> {
-  stops_among(@listing.places, stop)
-}
-
-// The IDs of the stop with this ID, or else of those with this name, or else those of its known IDs
-// that this edition has. A station stands for its stops.
-pub fn stops_among(places: Map<Text, Place>, stop: Sought) -> Set<Text> {
-  var ids = Set<Text>()
-  if places.has(stop.text) {
-    ids.add(stop.text)
-  } else {
-    ids = listing.ids_named(places, stop.text)
-  }
-
-  if ids.is_empty() {
-    ids.extend(stop.known_ids.keys().filter(id => places.has(id)))
-  }
-
-  ids.extend(places.filter_map((id, place) => if ids.has(place.station) { id } else { none }))
-
-  ids
-}
 
 // Whether calendar_dates.txt removes a service that calendar.txt runs on this date.
 pub fn Timetable.is_holiday(self, date: Date) -> Bool {

@@ -7,6 +7,7 @@ import /src/days { Weekdays }
 import /src/gtfs/tables { Files }
 import /src/main { Refusal, ask_changes, ask_departures, ask_outlook, gained_at, seal_week }
 import /src/samples { january, town }
+import /src/stops { NoStop }
 
 // A week's stops, which may be missing. A bus leaves the stop "elm" for C at 08:00, and one leaves
 // "B" at 10:00. The station "S" holds B. One of the names is also an ID.
@@ -97,7 +98,7 @@ fn check_stops_against_model(weeks: [Stops]) {
       friday = january(8 + 7 * index)
       places = meant_by(weeks, week, name, [index])
       if places.is_empty() {
-        expect ask_departures(sealed, name.name, friday) fails Refusal.no_stop(_)
+        expect ask_departures(sealed, name.name, friday) fails NoStop { .. }
         continue
       }
 
@@ -152,11 +153,11 @@ fn answers_before(until: Int) -> Map<Text, Text> {
     for name in Name.all {
       {
         answers["departures {name} {day}"] = ask_departures(sealed, name.name, january(day))
-      } catch Refusal(_) {}
+      } catch Refusal(_) | NoStop(_) {}
 
       {
         answers["changes {name} {day}"] = ask_changes(sealed, name.name, "Cedar", january(day))
-      } catch Refusal(_) {}
+      } catch Refusal(_) | NoStop(_) {}
     }
   }
 
@@ -191,7 +192,7 @@ const fridays = Weekdays { numbers: [5] }
 // The outlook on Fridays from the second week on. A Friday's service days are all in its own week.
 fn friday_outlook(name: Name, weeks: Int) -> Text? {
   sealed = archive.open("store")
-  ask_outlook(sealed, name.name, "Cedar", january(11), weeks, fridays) catch Refusal.no_stop(_) {
+  ask_outlook(sealed, name.name, "Cedar", january(11), weeks, fridays) catch NoStop(_) {
     return none
   }
 }

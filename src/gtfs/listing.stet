@@ -1,7 +1,6 @@
 // All that an export says of its stops and trips, apart from the trips' stop times.
 //
 // Sealed editions are read through this module too, so it mustn't come to refuse what it once took.
-import unicode
 import ./calendar { Service }
 import ./tables { Files }
 
@@ -97,25 +96,6 @@ pub fn load_places(files: Files) -> Map<Text, Place> {
   }
 
   places
-}
-
-// The IDs of the places that bear this name.
-pub fn ids_named(places: Map<Text, Place>, name: Str) -> Set<Text> {
-  key = name_key(name)
-  var ids = Set<Text>()
-  for id, place in places {
-    if name_key(place.name) == key { ids.add(id) }
-  }
-
-  ids
-}
-
-// Unicode's key, but with I, i, İ and ı as one letter. It makes İ an i with a separate dot, and
-// accents are set apart so that ı can take the same ones as i.
-fn name_key(name: Str) -> Text {
-  key = unicode.name_key(name)
-  if key.is_ascii() { return key }
-  unicode.nfd(key).replace("ı", "i").replace("i\u{307}", "i")
 }
 
 fn load_route_names(files: Files) -> Map<Text, Text> {
