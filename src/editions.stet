@@ -1,7 +1,7 @@
 // Which edition governs a service day.
 import time { Date }
 import ./bag { copies_in }
-import ./days { Span, is_like }
+import ./days { Span }
 import ./times
 
 // Editions are numbered from 1, in the order of their imports.
@@ -98,65 +98,6 @@ pub fn service_days(editions: [Edition], day: Date, days_after: Size) -> List<Se
   }
 
   found
-}
-
-// Whether a rider knew an edition: it's the last that they saw, or was both published and imported
-// before that. If they name none, it was published before the day's own.
-pub spec fn was_seen(
-  edition: Edition,
-  editions: [Edition],
-  day: ServiceDay,
-  last_seen: Int?,
-) -> Bool {
-  limit = editions.get((last_seen else day.edition) - 1) else return false
-  if last_seen is not none and edition.number > limit.number { return false }
-  if edition.published != limit.published { return edition.published < limit.published }
-  edition.number < limit.number or (edition.number == limit.number and last_seen is not none)
-}
-
-// What a rider expected of a service day, from the editions that `was_seen` says they knew. If none
-// of them covers the date, it's the latest day before it that they cover and that falls on the same
-// day of the week.
-pub fn expected(editions: [Edition], day: ServiceDay, last_seen: Int?) -> ServiceDay? {
-  // It's never a later day or another day of the week, and it takes the day's place.
-  claim if result is some(earlier) {
-    is_like(earlier.date, day.date) and earlier.offset == day.offset and not earlier.weekly_only
-  }
-
-  // Nobody is taken to have seen an edition that was imported after the one that they name.
-  claim if last_seen is some(number) and result is some(earlier) {
-    earlier.edition <= editions[number - 1].number
-  }
-
-  // If the rider has seen any such day, there's one to compare with, and it's the latest.
-  claim every edition in editions {
-    every date: Date {
-      if was_seen(edition, editions, day, last_seen)
-          and edition.covers.has(date)
-          and is_like(date, day.date) {
-        result is some(earlier) and date <= earlier.date
-      }
-    }
-  }
-
-  // Its edition is the one that would govern it, if there were only those that the rider has seen.
-  claim if result is some(earlier) {
-    governing(
-      editions.filter(each => was_seen(each, editions, day, last_seen)),
-      earlier.date,
-    )?.number == earlier.edition
-  }
-
-  seen = if last_seen is some(number) {
-    named = editions[number - 1]
-    editions.filter(edition => edition.number <= named.number and not named.is_before(edition))
-  } else {
-    editions.filter(edition => edition.is_before(editions[day.edition - 1]))
-  }
-
-  date = try seen.filter_map(edition => edition.covers.last_day_like(day.date)).max()
-  edition = governing(seen, date) else panic("one of them covers the date")
-  ServiceDay { edition: edition.number, date, offset: day.offset }
 }
 
 // The edition that riders had on a past date: the latest that was published before it, of those

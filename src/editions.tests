@@ -1,6 +1,6 @@
 import ./samples { january }
 
-fn edition(number: Int, published: Int, first: Int, last: Int) -> Edition {
+pub fn edition(number: Int, published: Int, first: Int, last: Int) -> Edition {
   Edition {
     number,
     published: january(published),
@@ -29,28 +29,6 @@ test "a correction on the same day wins, in a list of any order" {
 }
 
 expect governing([], january(1)) is none
-
-// The edition and the day of January that a day is compared with.
-fn compared_with(editions: [Edition], day: Int, last_seen: Int? = none) -> (Int, Int)? {
-  found = try expected(editions, try service_days(editions, january(day), 0).last(), last_seen)
-  (found.edition, Int(found.date.day))
-}
-
-test "a day is compared with what governed it before, or with the last such weekday" {
-  editions = [edition(1, 1, 4, 12), edition(2, 2, 11, 31)]
-  expect compared_with(editions, 12) == (1, 12)
-  expect compared_with(editions, 13) == (1, 6)
-  expect compared_with(editions, 26) == (1, 12)
-  expect compared_with(editions, 5) is none
-  expect compared_with([edition(1, 1, 4, 8), edition(2, 2, 9, 31)], 9) is none
-}
-
-test "a rider who missed an edition can look further back" {
-  editions = [edition(1, 2, 4, 31), edition(2, 3, 4, 31), edition(3, 1, 4, 31)]
-  expect compared_with(editions, 20) == (1, 20)
-  expect compared_with(editions, 20, last_seen: 3) == (3, 20)
-  expect compared_with(editions, 20, last_seen: 2) == (2, 20)
-}
 
 // The edition and the day of January that were last ridden on `day`'s weekday, before `start`.
 fn last_rode(editions: [Edition], day: Int, start: Int) -> (Int, Int)? {

@@ -1,11 +1,10 @@
-// The changes to a rider's journey. Times are in seconds from the midnight that begins their day.
+// Finds the rides on a journey, and matches the old with the new, for `changes` and `outlook`.
+// Times are in seconds from the midnight that begins the day asked about.
 part renumbering
 
-import time { Date }
 import ./bag { copies_in }
 import ./difference { Difference, copies_gained, copies_lost }
-import ./editions { Edition, ServiceDay }
-import ./expiry
+import ./editions { ServiceDay }
 import ./stops { Sought }
 import ./times { Window }
 import ./timetable { Timetable }
@@ -25,64 +24,6 @@ pub data Passage { ride: Ride, via: List<Text> }
 
 pub spec fn copies_among(passages: [Passage], ride: Ride) -> Int {
   passages.count(each => each.ride == ride)
-}
-
-// What `day` is compared with, given the `earlier` service day that a rider expected. If only the
-// earlier one's journey has run out, it's the last such weekday on which that edition ran it.
-pub fn baseline(
-  all: [Edition],
-  timetables: Map<Int, Timetable>,
-  day: ServiceDay,
-  earlier: ServiceDay,
-  origin: Sought,
-  destination: Sought,
-) -> ServiceDay {
-  claim result == holiday_aside(timetables, day, ServiceDay { ..earlier, date: result.date })
-
-  // It goes back exactly when the journey has run out there, but not in the day's own edition, and
-  // only to a date that's covered.
-  claim every last: Date {
-    was = holiday_aside(timetables, day, earlier)
-    goes_back = expiry.has_run_out(timetables[earlier.edition], was, origin, destination, last)
-      and all[earlier.edition - 1].covers.has(last)
-      and every end: Date {
-        not expiry.has_run_out(timetables[day.edition], day, origin, destination, end)
-      }
-
-    (result.date == last and last != earlier.date) == goes_back
-  }
-
-  // This comes first, or a holiday's extra bus would hide that the regular ones had run out.
-  expected = holiday_aside(timetables, day, earlier)
-  if expiry.ran_out_after(timetables[earlier.edition], expected, origin, destination) is some(last)
-      and all[earlier.edition - 1].covers.has(last)
-      and expiry.ran_out_after(timetables[day.edition], day, origin, destination) is none {
-    return holiday_aside(timetables, day, ServiceDay { ..earlier, date: last })
-  }
-
-  expected
-}
-
-// A holiday on another date says nothing of an ordinary day, so it's set aside.
-fn holiday_aside(
-  timetables: Map<Int, Timetable>,
-  day: ServiceDay,
-  earlier: ServiceDay,
-) -> ServiceDay {
-  require timetables.has(day.edition), timetables.has(earlier.edition)
-  claim result == ServiceDay { ..earlier, weekly_only: result.weekly_only }
-
-  // A holiday, or a date that's compared with itself, is compared with what really ran.
-  claim if earlier.date == day.date or timetables[day.edition].is_holiday(day.date) {
-    not result.weekly_only
-  } else {
-    result.weekly_only == timetables[earlier.edition].is_holiday(earlier.date)
-  }
-
-  weekly_only = earlier.date != day.date
-    and timetables[earlier.edition].is_holiday(earlier.date)
-    and not timetables[day.edition].is_holiday(day.date)
-  ServiceDay { ..earlier, weekly_only }
 }
 
 // How many times a service day offers a ride from `origin` to `destination`.
@@ -235,25 +176,6 @@ fn rides_of(
   found
 }
 
-// What a service day is compared with. One with nothing to be compared with stands for itself.
-pub fn compared_with(
-  all: [Edition],
-  timetables: Map<Int, Timetable>,
-  day: ServiceDay,
-  last_seen: Int?,
-  origin: Sought,
-  destination: Sought,
-) -> ServiceDay {
-  claim match editions.expected(all, day, last_seen) {
-    some(earlier) => result == baseline(all, timetables, day, earlier, origin, destination)
-    none => result == ServiceDay { ..day, weekly_only: false }
-  }
-
-  earlier = editions.expected(all, day, last_seen)
-    else return ServiceDay { ..day, weekly_only: false }
-  baseline(all, timetables, day, earlier, origin, destination)
-}
-
 // Whether `found` tells of a ride that now runs `more` times than it did, or fewer if that's
 // negative. Outside the window it may say less, but it never says more.
 pub spec fn tells_of(found: Difference<Ride>, window: Window, ride: Ride, more: Int) -> Bool {
@@ -345,90 +267,4 @@ fn within(all: Difference<Ride>, window: Window) -> Difference<Ride> {
       shift => window.has(shift.was.leaves) or window.has(shift.now.leaves)
     ),
   }
-}
-
-// A service day, and what it's compared with.
-pub data Compared { day: ServiceDay, baseline: ServiceDay }
-
-pub fn Compared.editions(self) -> (Int, Int) { (@day.edition, @baseline.edition) }
-
-// Whether it lost or gained a ride.
-pub spec fn Compared.alters(
-  self,
-  timetables: Map<Int, Timetable>,
-  origin: Sought,
-  destination: Sought,
-  ride: Ride,
-) -> Bool {
-  offered(timetables, @baseline, origin, destination, ride)
-    != offered(timetables, @day, origin, destination, ride)
-}
-
-// The service days around `day`, in order, for a rider who has seen the editions up to `last_seen`.
-pub fn compared_days(
-  all: [Edition],
-  timetables: Map<Int, Timetable>,
-  origin: Sought,
-  destination: Sought,
-  day: Date,
-  last_seen: Int?,
-) -> List<Compared> {
-  claim result.map(each => each.day) == editions.service_days(all, day, 2)
-  claim every each in result {
-    each.baseline == compared_with(all, timetables, each.day, last_seen, origin, destination)
-  }
-
-  editions.service_days(all, day, days_after).map(each => Compared {
-    day: each,
-    baseline: compared_with(all, timetables, each, last_seen, origin, destination),
-  })
-}
-
-// The changes that these service days make to a journey.
-pub fn changes_on(
-  timetables: Map<Int, Timetable>,
-  days: [Compared],
-  origin: Sought,
-  destination: Sought,
-  window: Window,
-) -> Difference<Ride> {
-  // It has every change that the timetables make to the journey, and no other.
-  claim every ride: Ride {
-    runs = days.sum(each => offered(timetables, each.day, origin, destination, ride))
-    ran = days.sum(each => offered(timetables, each.baseline, origin, destination, ride))
-    tells_of(result, window, ride, runs - ran)
-  }
-
-  // So a ride is only shown if one of the service days itself lost or gained it.
-  claim every ride: Ride {
-    if copies_lost(result, ride) + copies_gained(result, ride) > 0 {
-      any each in days { each.alters(timetables, origin, destination, ride) }
-    }
-  }
-
-  // And it's empty if each service day offers the rides of the one that it's compared with.
-  claim if every ride: Ride {
-    every each in days { not each.alters(timetables, origin, destination, ride) }
-  } {
-    result.is_empty()
-  }
-
-  claim touches(result, window) and has_near_shifts(result)
-
-  (was, now) = (days.map(each => each.baseline), days.map(each => each.day))
-  prove every ride: Ride {
-    if every at in 0..now.size {
-      offered(timetables, was[at], origin, destination, ride)
-        == offered(timetables, now[at], origin, destination, ride)
-    } {
-      was.sum(each => offered(timetables, each, origin, destination, ride))
-        == now.sum(each => offered(timetables, each, origin, destination, ride))
-    }
-  }
-
-  changes(
-    rides(timetables, was, origin, destination),
-    rides(timetables, now, origin, destination),
-    window,
-  )
 }

@@ -3,7 +3,8 @@ import cli
 import io
 import time { Date }
 import ./archive { Archive }
-import ./attribution
+import ./changes
+import ./changes/baselines
 import ./days { Span, Weekdays }
 import ./departures
 import ./editions { ServiceDay }
@@ -198,14 +199,14 @@ fn show_changes(
       and result == text
       and date == day
       and number == editions.governing(sealed.editions(), day)?.number
-      and last journeys.compared_days returned around
+      and last changes.compared_days returned around
       and (if heading is some(first) { around.has(first) and first.day.date == day })
       and any stops.find(_, _, name, _) returned from {
         name == origin
           and around
-            == journeys.compared_days(sealed.editions(), loaded, from, to, day, options.since)
-          and told == journeys.changes_on(loaded, around, from, to, options.between)
-          and lines == attribution.others_behind(told, around, heading, loaded, from, to)
+            == changes.compared_days(sealed.editions(), loaded, from, to, day, options.since)
+          and told == changes.changes_on(loaded, around, from, to, options.between)
+          and lines == changes.others_behind(told, around, heading, loaded, from, to)
       }
   }
 
@@ -216,12 +217,12 @@ fn show_changes(
   now = editions.service_days(all, day, journeys.days_after)
   if now.is_empty() { fail Refusal.not_covered(day) }
 
-  expected = now.filter_map(each => editions.expected(all, each, last_seen))
+  expected = now.filter_map(each => baselines.expected(all, each, last_seen))
   timetables = timetables_for(sealed, now + expected)
   (start, end) =
     (stops.find(sealed, timetables, origin, day), stops.find(sealed, timetables, destination, day))
-  compared = journeys.compared_days(all, timetables, start, end, day, last_seen)
-  found = journeys.changes_on(timetables, compared, start, end, options.between)
+  compared = changes.compared_days(all, timetables, start, end, day, last_seen)
+  found = changes.changes_on(timetables, compared, start, end, options.between)
 
   prove if editions.governing(all, day) is some(edition) {
     now.has(ServiceDay { edition: edition.number, date: day, offset: 0 })
@@ -231,9 +232,9 @@ fn show_changes(
   if own is none and found.is_empty() { fail Refusal.not_covered(day) }
 
   named = compared.first_where(
-    each => each.day == own and editions.expected(all, each.day, last_seen) is not none
+    each => each.day == own and baselines.expected(all, each.day, last_seen) is not none
   )
-  others = attribution.others_behind(found, compared, named, timetables, start, end)
+  others = changes.others_behind(found, compared, named, timetables, start, end)
   subject = "Changes from {origin} to {destination}"
   report.changes(subject, day, own?.edition, named, others, found)
 }

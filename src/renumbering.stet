@@ -111,7 +111,7 @@ spec fn moved_run(run: timetable.Run, moved: [Size]) -> timetable.Run {
   timetable.Run { ..run, trip: moved.get(run.trip) else run.trip }
 }
 
-// With `changes_on`'s third claim, this says that a rider is told of no change.
+// With the third claim on `changes.changes_on`, this says that a rider is told of no change.
 pub proof fn renumbering_changes_no_ride(
   timetables: Map<Int, Timetable>,
   was: ServiceDay,

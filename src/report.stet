@@ -3,9 +3,10 @@ import printf
 import time { Date }
 import unicode
 import ./archive { Header }
+import ./changes { Compared }
 import ./days { Span }
 import ./difference { Difference }
-import ./journeys { Compared, Ride }
+import ./journeys { Ride }
 import ./outlook { Prospect, Standing }
 import ./departures as riders { Departure }
 import ./store { Imported }

@@ -1,10 +1,10 @@
 // A service day's rides, beside those of its usual service. They can run into seven days, so an
 // outlook finds them once, and then works out each day's changes from them.
-import ../bag { copies_in }
-import ../difference { Difference }
-import ../editions { ServiceDay }
-import ../journeys { Passage, Ride, copies_among }
-import ../times { Window }
+import /src/bag { copies_in }
+import /src/difference { Difference }
+import /src/editions { ServiceDay }
+import /src/journeys { Passage, Ride, copies_among }
+import /src/times { Window }
 
 // Times count from the service day's own midnight.
 pub type DayRides {

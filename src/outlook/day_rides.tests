@@ -1,4 +1,4 @@
-import ../samples { january }
+import /src/samples { january }
 
 // Rides of one route that leave within an hour of a midnight, so that those of neighboring service
 // days are often the same or near each other.

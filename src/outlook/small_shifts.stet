@@ -1,6 +1,6 @@
 // The shifts that a rider would rather not be told of.
-import ../difference { Difference, Shift }
-import ../journeys { Ride }
+import /src/difference { Difference, Shift }
+import /src/journeys { Ride }
 
 // In minutes.
 pub type Tolerance = Int where 0 <= it <= 30

@@ -1,4 +1,4 @@
-import ./samples { calendar_header, exceptions_of, gtfs_date, january, timetable_of, town }
+import /src/samples { calendar_header, exceptions_of, gtfs_date, january, timetable_of, town }
 
 // Where A to C stands on Tuesday the 19th. Its weekday bus ends on a day of January, and "other"
 // runs a night bus on these weekdays from the 25th. The bus back runs all month.

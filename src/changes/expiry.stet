@@ -1,9 +1,9 @@
 // Whether a rider's journey has run out in an edition whose dates go on.
 import time { Date }
-import ./editions { ServiceDay }
-import ./stops { Sought }
-import ./timetable { Timetable }
-import ./trips { Trip }
+import /src/editions { ServiceDay }
+import /src/stops { Sought }
+import /src/timetable { Timetable }
+import /src/trips { Trip }
 
 // Whether a trip lets riders on at one of `origins`, and later off at one of `destinations`.
 pub spec fn connects(trip: Trip, origins: Set<Text>, destinations: Set<Text>) -> Bool {
