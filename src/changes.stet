@@ -9,86 +9,129 @@ import ./stops { Sought }
 import ./times { Window }
 import ./timetable { Timetable }
 
-// A service day, and what it's compared with.
-pub data Compared { day: ServiceDay, baseline: ServiceDay }
-
-pub fn Compared.editions(self) -> (Int, Int) { (@day.edition, @baseline.edition) }
-
-// Whether it lost or gained a ride.
-pub spec fn Compared.alters(
-  self,
-  timetables: Map<Int, Timetable>,
-  origin: Sought,
-  destination: Sought,
-  ride: Ride,
-) -> Bool {
-  offered(timetables, @baseline, origin, destination, ride)
-    != offered(timetables, @day, origin, destination, ride)
-}
-
-// The service days around `day`, in order, for a rider who has seen the editions up to `last_seen`.
-pub fn compared_days(
-  all: [Edition],
-  timetables: Map<Int, Timetable>,
+// The rider has seen the editions up to `last_seen`, or else those before each service day's own.
+pub data Question {
   origin: Sought,
   destination: Sought,
   day: Date,
+  window: Window,
   last_seen: Int?,
-) -> List<Compared> {
-  claim result.map(each => each.day) == editions.service_days(all, day, 2)
+}
+
+pub data Answer {
+  own: ComparedDay?,          // the day asked about, if an edition covers it
+  others: List<ComparedDay>,  // the service days that bring changes from other editions
+  shown: Difference<Ride>,
+}
+
+// A service day, and what it's compared with, if anything.
+pub data ComparedDay { day: ServiceDay, baseline: ServiceDay? }
+
+// A day with nothing to be compared with stands for itself, and so has no changes.
+pub fn ComparedDay.was(self) -> ServiceDay { @baseline else @day }
+
+fn ComparedDay.editions(self) -> (Int, Int?) { (@day.edition, @baseline?.edition) }
+
+// Whether it lost or gained a ride.
+pub spec fn ComparedDay.alters(
+  self,
+  timetables: Map<Int, Timetable>,
+  question: Question,
+  ride: Ride,
+) -> Bool {
+  offered(timetables, @was(), question.origin, question.destination, ride)
+    != offered(timetables, @day, question.origin, question.destination, ride)
+}
+
+// The service days whose editions an answer about `day` reads.
+pub fn service_days(all: [Edition], day: Date, last_seen: Int?) -> List<ServiceDay> {
+  claim if editions.governing(all, day) is not none { not result.is_empty() }
+
+  now = editions.service_days(all, day, journeys.days_after)
+  now + now.filter_map(each => baselines.expected(all, each, last_seen))
+}
+
+// `timetables` is by edition.
+pub fn answer(all: [Edition], timetables: Map<Int, Timetable>, question: Question) -> Answer {
+  // It has the changes that the rider asked for, and their editions.
+  claim last compared_days returned around
+    and around == compared_days(all, timetables, question)
+    and (if result.own is some(own) { around.has(own) and own.day.date == question.day })
+    and result.shown == changes_on(timetables, question, around)
+    and result.others == others_behind(timetables, question, around, result.own, result.shown)
+
+  claim result.own?.day.edition == editions.governing(all, question.day)?.number
+
+  days = compared_days(all, timetables, question)
+  own = days.first_where(each => each.day.date == question.day)
+  shown = changes_on(timetables, question, days)
+  Answer { own, others: others_behind(timetables, question, days, own, shown), shown }
+}
+
+// The service days around the day asked about, in order.
+pub fn compared_days(
+  all: [Edition],
+  timetables: Map<Int, Timetable>,
+  question: Question,
+) -> List<ComparedDay> {
+  claim result.map(each => each.day) == editions.service_days(all, question.day, 2)
   claim every each in result {
-    each.baseline
-      == baselines.compared_with(all, timetables, each.day, last_seen, origin, destination)
+    each.baseline == baselines.choose(
+      all, timetables, each.day, question.last_seen, question.origin, question.destination,
+    )
   }
 
-  editions.service_days(all, day, journeys.days_after).map(each => Compared {
-    day: each,
-    baseline: baselines.compared_with(all, timetables, each, last_seen, origin, destination),
+  Question { origin, destination, last_seen, .. } = question
+  editions.service_days(all, question.day, journeys.days_after).map(day => ComparedDay {
+    day,
+    baseline: baselines.choose(all, timetables, day, last_seen, origin, destination),
   })
 }
 
 // The changes that these service days make to a journey.
 pub fn changes_on(
   timetables: Map<Int, Timetable>,
-  days: [Compared],
-  origin: Sought,
-  destination: Sought,
-  window: Window,
+  question: Question,
+  days: [ComparedDay],
 ) -> Difference<Ride> {
   // It has every change that the timetables make to the journey, and no other.
   claim every ride: Ride {
-    runs = days.sum(each => offered(timetables, each.day, origin, destination, ride))
-    ran = days.sum(each => offered(timetables, each.baseline, origin, destination, ride))
-    journeys.tells_of(result, window, ride, runs - ran)
+    runs =
+      days.sum(each => offered(timetables, each.day, question.origin, question.destination, ride))
+    ran = days.sum(
+      each => offered(timetables, each.was(), question.origin, question.destination, ride)
+    )
+    journeys.tells_of(result, question.window, ride, runs - ran)
   }
 
   // So a ride is only shown if one of the service days itself lost or gained it.
   claim every ride: Ride {
     if copies_lost(result, ride) + copies_gained(result, ride) > 0 {
-      any each in days { each.alters(timetables, origin, destination, ride) }
+      any each in days { each.alters(timetables, question, ride) }
     }
   }
 
   // And it's empty if each service day offers the rides of the one that it's compared with.
   claim if every ride: Ride {
-    every each in days { not each.alters(timetables, origin, destination, ride) }
+    every each in days { not each.alters(timetables, question, ride) }
   } {
     result.is_empty()
   }
 
-  claim journeys.touches(result, window) and journeys.has_near_shifts(result)
+  claim journeys.touches(result, question.window) and journeys.has_near_shifts(result)
 
-  (was, now) = (days.map(each => each.baseline), days.map(each => each.day))
+  (was, now) = (days.map(each => each.was()), days.map(each => each.day))
   prove every ride: Ride {
     if every at in 0..now.size {
-      offered(timetables, was[at], origin, destination, ride)
-        == offered(timetables, now[at], origin, destination, ride)
+      offered(timetables, was[at], question.origin, question.destination, ride)
+        == offered(timetables, now[at], question.origin, question.destination, ride)
     } {
-      was.sum(each => offered(timetables, each, origin, destination, ride))
-        == now.sum(each => offered(timetables, each, origin, destination, ride))
+      was.sum(each => offered(timetables, each, question.origin, question.destination, ride))
+        == now.sum(each => offered(timetables, each, question.origin, question.destination, ride))
     }
   }
 
+  Question { origin, destination, window, .. } = question
   journeys.changes(
     journeys.rides(timetables, was, origin, destination),
     journeys.rides(timetables, now, origin, destination),
@@ -97,23 +140,21 @@ pub fn changes_on(
 }
 
 // The service days that themselves lost or gained a ride that's shown, apart from any with the
-// editions of `named`.
+// editions of `own`, the day asked about.
 pub fn others_behind(
-  shown: Difference<Ride>,
-  days: [Compared],
-  named: Compared?,
   timetables: Map<Int, Timetable>,
-  origin: Sought,
-  destination: Sought,
-) -> List<Compared> {
-  claim every each: Compared {
-    is_unnamed = days.has(each)
-      and (named?.day.edition != each.day.edition
-        or named?.baseline.edition != each.baseline.edition)
+  question: Question,
+  days: [ComparedDay],
+  own: ComparedDay?,
+  shown: Difference<Ride>,
+) -> List<ComparedDay> {
+  claim every each: ComparedDay {
+    is_other = days.has(each)
+      and (own?.day.edition != each.day.edition or own?.baseline?.edition != each.baseline?.edition)
     result.has(each)
-      == (is_unnamed and any ride: Ride {
+      == (is_other and any ride: Ride {
         copies_lost(shown, ride) + copies_gained(shown, ride) > 0
-          and each.alters(timetables, origin, destination, ride)
+          and each.alters(timetables, question, ride)
       })
   }
 
@@ -121,8 +162,7 @@ pub fn others_behind(
 
   rides = rides_in(shown)
   days.filter(
-    each => named?.editions() != each.editions()
-      and alters_any(each, rides, timetables, origin, destination)
+    each => own?.editions() != each.editions() and each.alters_any(timetables, question, rides)
   )
 }
 
@@ -137,20 +177,16 @@ fn rides_in(shown: Difference<Ride>) -> List<Ride> {
     + shown.shifted.map(shift => shift.now)
 }
 
-fn alters_any(
-  compared: Compared,
-  rides: [Ride],
+fn ComparedDay.alters_any(
+  self,
   timetables: Map<Int, Timetable>,
-  origin: Sought,
-  destination: Sought,
+  question: Question,
+  rides: [Ride],
 ) -> Bool {
-  claim result == any ride in rides { compared.alters(timetables, origin, destination, ride) }
+  claim result == any ride in rides { @alters(timetables, question, ride) }
 
-  was = Bag.of(
-    journeys.rides(timetables, [compared.baseline], origin, destination).map(each => each.ride)
-  )
-  now = Bag.of(
-    journeys.rides(timetables, [compared.day], origin, destination).map(each => each.ride)
-  )
+  Question { origin, destination, .. } = question
+  was = Bag.of(journeys.rides(timetables, [@was()], origin, destination).map(each => each.ride))
+  now = Bag.of(journeys.rides(timetables, [@day], origin, destination).map(each => each.ride))
   rides.any(ride => was.count(ride) != now.count(ride))
 }

@@ -4,13 +4,11 @@ import io
 import time { Date }
 import ./archive { Archive }
 import ./changes
-import ./changes/baselines
 import ./days { Span, Weekdays }
 import ./departures
 import ./editions { ServiceDay }
 import ./gtfs/calendar
 import ./gtfs/folders
-import ./journeys
 import ./outlook
 import ./outlook/small_shifts { Tolerance }
 import ./report
@@ -191,52 +189,43 @@ fn show_changes(
   day: Date,
   options: Changes,
 ) -> Text {
-  // What's printed is the report of the changes that the rider asked for, and of their editions.
+  // What's printed is the report on the answer to the rider's question.
   claim if succeeds {
     last store.timetables returned loaded
       and last stops.find(text: destination) returned to
-      and last report.changes(_, date, number, heading, lines, told) returned text
+      and last report.changes(_, date, told) returned text
       and result == text
       and date == day
-      and number == editions.governing(sealed.editions(), day)?.number
-      and last changes.compared_days returned around
-      and (if heading is some(first) { around.has(first) and first.day.date == day })
-      and any stops.find(_, _, name, _) returned from {
-        name == origin
-          and around
-            == changes.compared_days(sealed.editions(), loaded, from, to, day, options.since)
-          and told == changes.changes_on(loaded, around, from, to, options.between)
-          and lines == changes.others_behind(told, around, heading, loaded, from, to)
-      }
+      and last changes.answer(listed, used, asked) returned worked_out
+      and told == worked_out
+      and listed == sealed.editions()
+      and identical(used, loaded)
+      and asked.destination == to
+      and asked.day == day
+      and asked.window == options.between
+      and asked.last_seen == options.since
+      and any stops.find(_, _, name, _) returned from { name == origin and asked.origin == from }
   }
 
   claim if fails Refusal.not_covered(_) { editions.governing(sealed.editions(), day) is none }
 
   last_seen = options.since.map(number => known_edition(sealed, number))
   all = sealed.editions()
-  now = editions.service_days(all, day, journeys.days_after)
-  if now.is_empty() { fail Refusal.not_covered(day) }
+  days = changes.service_days(all, day, last_seen)
+  if days.is_empty() { fail Refusal.not_covered(day) }
 
-  expected = now.filter_map(each => baselines.expected(all, each, last_seen))
-  timetables = timetables_for(sealed, now + expected)
-  (start, end) =
-    (stops.find(sealed, timetables, origin, day), stops.find(sealed, timetables, destination, day))
-  compared = changes.compared_days(all, timetables, start, end, day, last_seen)
-  found = changes.changes_on(timetables, compared, start, end, options.between)
-
-  prove if editions.governing(all, day) is some(edition) {
-    now.has(ServiceDay { edition: edition.number, date: day, offset: 0 })
+  timetables = timetables_for(sealed, days)
+  question = changes.Question {
+    origin: stops.find(sealed, timetables, origin, day),
+    destination: stops.find(sealed, timetables, destination, day),
+    day,
+    window: options.between,
+    last_seen,
   }
 
-  own = now.first_where(each => each.date == day)
-  if own is none and found.is_empty() { fail Refusal.not_covered(day) }
-
-  named = compared.first_where(
-    each => each.day == own and baselines.expected(all, each.day, last_seen) is not none
-  )
-  others = changes.others_behind(found, compared, named, timetables, start, end)
-  subject = "Changes from {origin} to {destination}"
-  report.changes(subject, day, own?.edition, named, others, found)
+  answer = changes.answer(all, timetables, question)
+  if answer.own is none and answer.shown.is_empty() { fail Refusal.not_covered(day) }
+  report.changes("Changes from {origin} to {destination}", day, answer)
 }
 
 fn show_outlook(

@@ -3,12 +3,13 @@ import printf
 import time { Date }
 import unicode
 import ./archive { Header }
-import ./changes { Compared }
+import ./changes { Answer }
 import ./days { Span }
+import ./departures { Departure }
 import ./difference { Difference }
+import ./editions { ServiceDay }
 import ./journeys { Ride }
 import ./outlook { Prospect, Standing }
-import ./departures as riders { Departure }
 import ./store { Imported }
 import ./times
 
@@ -95,43 +96,37 @@ spec fn shows(row: [Text], clock: Str, each: Departure) -> Bool {
     and row[3] == each.stop
 }
 
-// `own` is the day's own service, if it was compared with anything. Each of `others` gets a line.
-pub fn changes(
-  subject: Str,
-  day: Date,
-  edition: Int?,
-  own: Compared?,
-  others: [Compared],
-  found: Difference<Ride>,
-) -> Text {
-  claim if not found.is_empty() { result.ends_with(change_table(found)) }
-  claim if found.is_empty() and own is not none { result.ends_with("No changes.\n") }
+pub fn changes(subject: Str, day: Date, answer: Answer) -> Text {
+  claim if not answer.shown.is_empty() { result.ends_with(change_table(answer.shown)) }
+  claim if answer.shown.is_empty() and answer.own?.baseline is not none {
+    result.ends_with("No changes.\n")
+  }
 
-  var text = "{heading(subject, day, edition)}\n"
-  if own is some(compared) {
-    text.add("Compared with {baseline_name(compared)}\n")
-  } else if edition is not none {
+  Answer { own, others, shown } = answer
+  var text = "{heading(subject, day, own?.day.edition)}\n"
+  if own?.baseline is some(baseline) {
+    text.add("Compared with {baseline_name(baseline, day)}\n")
+  } else if own is not none {
     text.add("No earlier edition has a {weekday_of(day)} to compare with.\n")
   }
 
   for other in others {
     text.add("{weekday_of(other.day.date)}'s service is from edition {other.day.edition}, ")
-    text.add("compared with {baseline_name(other)}\n")
+    text.add("compared with {baseline_name(other.was(), other.day.date)}\n")
   }
 
-  if not found.is_empty() {
-    text.add(change_table(found))
-  } else if own is not none {
+  if not shown.is_empty() {
+    text.add(change_table(shown))
+  } else if own?.baseline is not none {
     text.add("No changes.\n")
   }
 
   text
 }
 
-fn baseline_name(compared: Compared) -> Text {
-  Compared { day, baseline } = compared
+fn baseline_name(baseline: ServiceDay, day: Date) -> Text {
   var text = "edition {baseline.edition}"
-  if baseline.date != day.date { text.add(" on {baseline.date}") }
+  if baseline.date != day { text.add(" on {baseline.date}") }
   if baseline.weekly_only { text.add(", as if it weren't a holiday") }
   text
 }

@@ -6,22 +6,21 @@ import /src/stops { Sought }
 import /src/timetable { Timetable }
 import ./expiry
 
-// What a service day is compared with. One with nothing to be compared with stands for itself.
-pub fn compared_with(
+// None if the rider has seen nothing to compare it with.
+pub fn choose(
   all: [Edition],
   timetables: Map<Int, Timetable>,
   day: ServiceDay,
   last_seen: Int?,
   origin: Sought,
   destination: Sought,
-) -> ServiceDay {
+) -> ServiceDay? {
   claim match expected(all, day, last_seen) {
-    some(earlier) => result == baseline(all, timetables, day, earlier, origin, destination)
-    none => result == ServiceDay { ..day, weekly_only: false }
+    some(earlier) => result == adjusted(all, timetables, day, earlier, origin, destination)
+    none => result is none
   }
 
-  earlier = expected(all, day, last_seen) else return ServiceDay { ..day, weekly_only: false }
-  baseline(all, timetables, day, earlier, origin, destination)
+  adjusted(all, timetables, day, try expected(all, day, last_seen), origin, destination)
 }
 
 // Whether a rider knew an edition: it's the last that they saw, or was both published and imported
@@ -85,7 +84,7 @@ pub fn expected(editions: [Edition], day: ServiceDay, last_seen: Int?) -> Servic
 
 // What `day` is compared with, given the `earlier` service day that a rider expected. If only the
 // earlier one's journey has run out, it's the last such weekday on which that edition ran it.
-pub fn baseline(
+pub fn adjusted(
   all: [Edition],
   timetables: Map<Int, Timetable>,
   day: ServiceDay,
