@@ -1,3 +1,5 @@
+import random { Rng }
+
 test "a time goes to its nearest, in lists that aren't sorted" {
   expect pairs([30, 10], [12, 90, 29], 5)
     == [Pair { before: 0, after: 2 }, Pair { before: 1, after: 0 }]
@@ -43,4 +45,44 @@ test "of intervals that start together, the closest lengths go first, and then t
 test "lengths don't outweigh a nearer start, or an earlier one that's as near" {
   expect paired_lengths([(0, 10)], [(2, 10), (each(1, -2), 30)]) == [(10, 30)]
   expect paired_lengths([(0, 10), (0, 30)], [(1, 12), (2, 10)]) == [(10, 12), (30, 10)]
+}
+
+// A slow model, which looks through all the pairs that are left for the best one.
+fn model_pairs(
+  take before: List<Interval>,
+  take after: List<Interval>,
+) -> List<(Interval, Interval)> {
+  var found = List<(Interval, Interval)>()
+  loop {
+    var ranked = List<(List<Int>, Int, Int)>()
+    for i, a in before {
+      for j, b in after {
+        (gap, stretch) = ((a.start - b.start).abs(), (a.length - b.length).abs())
+        rank: List<Int> = [gap, min(a.start, b.start), stretch, min(a.length, b.length)]
+        if gap <= 5 { ranked.push((rank, i, j)) }
+      }
+    }
+
+    best = ranked.min() else return found
+    found.push((before.remove(best.1), after.remove(best.2)))
+  }
+}
+
+// They may all start together, or be spread thinly, so that a large group meets many small ones.
+fn draw_intervals(edit rng: Rng) -> List<Interval> {
+  (first, starts) = (rng.below(6), [1, 2, 12][rng.below(3)])
+  (shortest, lengths) = (rng.below(20), [2, 8, 40][rng.below(3)])
+  List.filled_by(rng.below(25), _ => Interval {
+    start: first + rng.below(starts),
+    length: shortest + rng.below(lengths),
+  })
+}
+
+test "intervals are paired as a model says" (seed: u64) {
+  var rng = random.new(seed)
+  for _ in 0..10 {
+    (before, after) = (draw_intervals(edit rng), draw_intervals(edit rng))
+    expect interval_pairs(before, after, 5).map(pair => (before[pair.before], after[pair.after]))
+      == model_pairs(before, after)
+  }
 }
