@@ -30,14 +30,12 @@ pub spec fn copies_gained<T: Equal>(difference: Difference<T>, item: T) -> Int {
   copies_in(difference.added, item) + difference.shifted.count(shift => shift.now == item)
 }
 
-// Leaves out what's in both lists, and matches the rest by their nearest `start` within a `series`.
-// Among those that start together, it goes by the nearest `length`.
+// Leaves out what's in both lists, and matches the rest by the nearest `interval` in a `series`.
 pub fn between<T: Key + Copy + Owned, K: Key + Copy + Owned>(
   before: [T],
   after: [T],
   series: pure fn(T) -> K,
-  start: pure fn(T) -> Int,
-  length: pure fn(T) -> Int,
+  interval: pure fn(T) -> Interval,
 ) -> Difference<T> {
   // It has all that changed, and nothing else.
   claim every item: T {
@@ -53,12 +51,13 @@ pub fn between<T: Key + Copy + Owned, K: Key + Copy + Owned>(
 
   // A shift stays in its series, and is of half an hour at most.
   claim every shift in result.shifted {
-    series(shift.was) == series(shift.now) and -1800 <= start(shift.now) - start(shift.was) <= 1800
+    series(shift.was) == series(shift.now)
+      and -1800 <= interval(shift.now).start - interval(shift.was).start <= 1800
   }
 
   gone = bag.without(before, after)
   fresh = bag.without(after, before)
-  shifted = nearest_shifts(gone, fresh, series, start, length)
+  shifted = nearest_shifts(gone, fresh, series, interval)
   added = unmatched(fresh, shifted.map(shift => shift.now))
   removed = unmatched(gone, shifted.map(shift => shift.was))
 
@@ -76,21 +75,18 @@ fn nearest_shifts<T: Copy + Owned, K: Key + Copy + Owned>(
   gone: [T],
   fresh: [T],
   series: pure fn(T) -> K,
-  start: pure fn(T) -> Int,
-  length: pure fn(T) -> Int,
+  interval: pure fn(T) -> Interval,
 ) -> List<Shift<T>> {
   claim every shift in result {
     series(shift.was) == series(shift.now)
-      and -max_shift <= start(shift.now) - start(shift.was) <= max_shift
+      and -max_shift <= interval(shift.now).start - interval(shift.was).start <= max_shift
   }
 
   fresh_by_series = fresh.group_by(series)
   var shifts = List<Shift<T>>()
   for key, was in gone.group_by(series) {
     now = fresh_by_series.get(key) else continue
-    before = was.map(item => Interval { start: start(item), length: length(item) })
-    after = now.map(item => Interval { start: start(item), length: length(item) })
-    for pair in nearest.interval_pairs(before, after, max_shift) {
+    for pair in nearest.pairs(was.map(interval), now.map(interval), max_shift) {
       shifts.push(Shift { was: was[pair.before], now: now[pair.after] })
     }
   }
@@ -133,12 +129,11 @@ pub fn leads_to_after<T: Key + Copy + Owned, K: Key + Copy + Owned>(
   before: [T],
   after: [T],
   series: pure fn(T) -> K,
-  start: pure fn(T) -> Int,
-  length: pure fn(T) -> Int,
+  interval: pure fn(T) -> Interval,
 ) -> ProofOnly<Bool> {
   claim result
 
   var items = Bag.of(before)
-  fits = between(before, after, series, start, length).apply_to(edit items)
+  fits = between(before, after, series, interval).apply_to(edit items)
   proof_only(fits and every item: T { items.count(item) == copies_in(after, item) })
 }

@@ -2,7 +2,12 @@ type Line = red | blue
 data Train { line: Line, minute: u8 }
 
 fn compare(before: [Train], after: [Train]) -> Difference<Train> {
-  between(before, after, train => train.line, train => Int(train.minute) * 60, _ => 0)
+  between(
+    before,
+    after,
+    train => train.line,
+    train => Interval { start: Int(train.minute) * 60, length: 600 },
+  )
 }
 
 fn red(minute: u8) -> Train { Train { line: :red, minute } }

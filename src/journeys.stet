@@ -5,6 +5,7 @@ part renumbering
 import ./bag { copies_in }
 import ./difference { Difference, copies_gained, copies_lost }
 import ./editions { ServiceDay }
+import ./nearest { Interval }
 import ./stops { Sought }
 import ./times { Window }
 import ./timetable { Timetable }
@@ -16,7 +17,7 @@ pub const days_after = 2
 // One way to make the journey without changing vehicles. It holds nothing that an export numbers.
 pub data Ride { route: Text, leaves: Int, arrives: Int }
 
-fn Ride.length(self) -> Int { @arrives - @leaves }
+fn Ride.interval(self) -> Interval { Interval { start: @leaves, length: @arrives - @leaves } }
 
 // A ride with the IDs of the stops on its way. They tell an express from a local when rides are
 // matched, but other stops at the same times are no change to the journey.
@@ -236,16 +237,9 @@ fn compare(before: [Passage], after: [Passage]) -> Difference<Ride> {
     before.map(each => each.ride),
     after.map(each => each.ride),
     ride => (ride.route, via.get(ride)),
-    ride => ride.leaves,
-    ride => ride.length(),
+    ride => ride.interval(),
   )
-  rest = difference.between(
-    alike.removed,
-    alike.added,
-    ride => ride.route,
-    ride => ride.leaves,
-    ride => ride.length(),
-  )
+  rest = difference.between(alike.removed, alike.added, ride => ride.route, ride => ride.interval())
   Difference { ..rest, shifted: alike.shifted + rest.shifted }
 }
 

@@ -1,52 +1,168 @@
-// Pairs the times in one list with the nearest times in another.
-import ./bag
+// Pairs the intervals in one list with the nearest in another, by their starts and then by their
+// lengths.
+
+pub data Interval { start: Int, length: Int }
 
 // A position in each list.
 pub data Pair { before: Size, after: Size }
 
-type Side = before | after
-data Point { time: Int, side: Side, index: Size }
+// Pairs the two intervals whose starts are nearest, then the nearest of the rest, and so on while
+// they're at most `max_gap` apart. Of equally near pairs, the earlier goes first. Where intervals
+// that start together leave a choice, their lengths are paired by the same rule.
+pub fn pairs(before: [Interval], after: [Interval], max_gap: Int) -> List<Pair> {
+  claim every pair in result {
+    before.get(pair.before) is some(a)
+      and after.get(pair.after) is some(b)
+      and -max_gap <= a.start - b.start <= max_gap
+  }
 
-// Two points from different sides, with no unpaired point between them.
+  var was = by_start(before), now = by_start(after), found = List<Pair>()
+  old_starts = was.map((start, group) => Pile { value: start, size: group.size })
+  new_starts = now.map((start, group) => Pile { value: start, size: group.size })
+  for near in meetings(old_starts, new_starts, max_gap) {
+    invariant is_by_start(was, before) and is_by_start(now, after)
+
+    (from, to) = (old_starts[near.before].value, new_starts[near.after].value)
+    found.append(take_by_length(edit was[from], edit now[to]))
+  }
+
+  found
+}
+
+// The interval at position `index`. A group has the unpaired ones that start together, shortest
+// first.
+data Member { index: Size, length: Int }
+
+spec fn is_by_start(groups: Map<Int, List<Member>>, intervals: [Interval]) -> Bool {
+  every start, group in groups {
+    every member in group { intervals.get(member.index)?.start == start }
+  }
+}
+
+fn by_start(intervals: [Interval]) -> Map<Int, List<Member>> {
+  claim is_by_start(result, intervals)
+
+  var members =
+    List.filled_by(intervals.size, at => Member { index: at, length: intervals[at].length })
+  members.sort_by_int(member => member.length)
+  members.group_by(member => intervals[member.index].start)
+}
+
+// Takes pairs out of two groups, the closest in length first, until one of them is empty.
+fn take_by_length(edit was: List<Member>, edit now: List<Member>) -> List<Pair> {
+  claim every member in was { (old was).has(member) }
+  claim every member in now { (old now).has(member) }
+  claim every pair in result {
+    (any member in old was { member.index == pair.before })
+      and any member in old now { member.index == pair.after }
+  }
+
+  // Usually there's no choice to make.
+  if was.size == 1 and now.size == 1 {
+    return [Pair { before: was.remove(0).index, after: now.remove(0).index }]
+  }
+
+  (in_was, in_now) = (contenders(was, now), contenders(now, was))
+  closest = meetings(
+    in_was.map(at => Pile { value: was[at].length, size: 1 }),
+    in_now.map(at => Pile { value: now[at].length, size: 1 }),
+    Int.max_value(),
+  ).map(pair => Pair { before: in_was[pair.before], after: in_now[pair.after] })
+
+  found = closest.map(pair => Pair { before: was[pair.before].index, after: now[pair.after].index })
+  was = without(was, closest.map(pair => pair.before))
+  now = without(now, closest.map(pair => pair.after))
+  found
+}
+
+// The positions in `group` that could be paired with one of `others`. A large group can meet
+// thousands of small ones, so it mustn't be searched whole each time.
+//
+// Each of `others` would take the nearest member on one side of it that's still free. So it marks
+// one on each side, and passes over those that the rest have marked on that side.
+fn contenders(group: [Member], others: [Member]) -> List<Size> {
+  if group.size <= 2 * others.size { return List.filled_by(group.size, at => at) }
+
+  splits = others.map(other => group.partition_point(member => member.length < other.length))
+  var marked = Set<Size>(), above = -1, below: Int = group.size
+  for split in splits {
+    above = max(split, above + 1)
+    if above < group.size { marked.add(above) }
+  }
+
+  for split in reverse splits {
+    below = min(split, below) - 1
+    if below >= 0 { marked.add(below) }
+  }
+
+  marked.keys()
+}
+
+fn without(group: [Member], positions: [Size]) -> List<Member> {
+  claim every member in result { group.has(member) }
+
+  var rest = List<Member>(), from = 0
+  rest.reserve(group.size - positions.size)
+  for at in positions.sorted() {
+    rest.extend(group[from..at])
+    from = at + 1
+  }
+
+  rest.extend(group[from..])
+  rest
+}
+
+// Some things that have the same start, or the same length.
+data Pile { value: Int, size: Size }
+
+type Side = before | after
+data Point { value: Int, size: Size, side: Side, index: Size }
+
+// Two points from different sides, with nothing unpaired between them.
 data Gap { width: Int, left: Size, right: Size }
 
 fn is_narrower(a: Gap, b: Gap) -> Bool { (a.width, a.left) < (b.width, b.left) }
 
-pub spec fn is_within(pair: Pair, before: [Int], after: [Int], max_gap: Int) -> Bool {
-  before.get(pair.before) is some(a)
-    and after.get(pair.after) is some(b)
-    and -max_gap <= a - b <= max_gap
-}
-
-spec fn is_from(point: Point, before: [Int], after: [Int]) -> Bool {
-  (if point.side == :before { before } else { after }).get(point.index) == point.time
+spec fn is_from(point: Point, before: [Pile], after: [Pile]) -> Bool {
+  (if point.side == :before { before } else { after }).get(point.index)?.value == point.value
 }
 
 spec fn lies_between(gap: Gap, points: [Point]) -> Bool {
   points.get(gap.left) is some(a)
     and points.get(gap.right) is some(b)
     and a.side != b.side
-    and gap.width == b.time - a.time
+    and gap.width == b.value - a.value
     and gap.left < gap.right
 }
 
-// Pairs the two nearest times, then the nearest of the rest, and so on while they're at most
-// `max_gap` apart. Of equally near pairs, the earlier goes first.
+// The piles that meet, in order: the two nearest, then the nearest of the rest, and so on while
+// they're at most `max_gap` apart. Of equally near ones, the lower go first. A meeting uses up the
+// smaller pile, and as much of the larger.
 //
-// The nearest pair are always neighbors in time, so this keeps the unpaired points in a linked list
-// and considers only the gaps between neighbors.
-pub fn pairs(before: [Int], after: [Int], max_gap: Int) -> List<Pair> {
-  claim every pair in result { is_within(pair, before, after, max_gap) }
+// The nearest are always neighbors, so this keeps the piles that are left in a linked list, and
+// considers only the gaps between neighbors.
+fn meetings(before: [Pile], after: [Pile], max_gap: Int) -> List<Pair> {
+  claim every pair in result {
+    before.get(pair.before) is some(a)
+      and after.get(pair.after) is some(b)
+      and -max_gap <= a.value - b.value <= max_gap
+  }
 
   var points = List<Point>()
-  for index, time in before { points.push(Point { time, side: :before, index }) }
-  for index, time in after { points.push(Point { time, side: :after, index }) }
+  for index, Pile { value, size } in before {
+    points.push(Point { value, size, side: :before, index })
+  }
+
+  for index, Pile { value, size } in after {
+    points.push(Point { value, size, side: :after, index })
+  }
+
   prove every point in points { is_from(point, before, after) }
-  points.sort_by_int(point => point.time)
+  points.sort_by_int(point => point.value)
 
   var previous = List.filled_by(points.size, at => at - 1)
   var next = List.filled_by(points.size, at => at + 1)
-  var is_paired = List.filled(points.size, false)
+  var unpaired = points.map(point => point.size)
   var gaps = Heap<Gap>()
   for at in 1..points.size { consider(edit gaps, points, at - 1, at) }
 
@@ -54,12 +170,14 @@ pub fn pairs(before: [Int], after: [Int], max_gap: Int) -> List<Pair> {
   while gaps.pop(is_narrower) is some(gap) and gap.width <= max_gap {
     invariant every each in gaps.items() { lies_between(each, points) }
 
-    if is_paired[gap.left] or is_paired[gap.right] { continue }
-    is_paired[gap.left] = true
-    is_paired[gap.right] = true
+    used = min(unpaired[gap.left], unpaired[gap.right])
+    if used == 0 { continue }
+    unpaired[gap.left] -= used
+    unpaired[gap.right] -= used
     found.push(pair_of(points[gap.left], points[gap.right]))
 
-    (left, right) = (previous[gap.left], next[gap.right])
+    left = if unpaired[gap.left] > 0 { gap.left } else { previous[gap.left] }
+    right = if unpaired[gap.right] > 0 { gap.right } else { next[gap.right] }
     if left >= 0 { next[left] = right }
     if right < points.size { previous[right] = left }
     if left >= 0 and right < points.size { consider(edit gaps, points, left, right) }
@@ -73,7 +191,7 @@ fn consider(edit gaps: Heap<Gap>, points: [Point], left: Size, right: Size) {
   claim every gap in gaps.items() { (old gaps).items().has(gap) or lies_between(gap, points) }
 
   if points[left].side == points[right].side { return }
-  gaps.push(Gap { width: points[right].time - points[left].time, left, right }, is_narrower)
+  gaps.push(Gap { width: points[right].value - points[left].value, left, right }, is_narrower)
 }
 
 fn pair_of(a: Point, b: Point) -> Pair {
@@ -81,50 +199,4 @@ fn pair_of(a: Point, b: Point) -> Pair {
     :before => Pair { before: a.index, after: b.index }
     :after => Pair { before: b.index, after: a.index }
   }
-}
-
-pub data Interval { start: Int, length: Int }
-
-// Pairs the same starts as `pairs` does, in the same order. Where intervals that start together
-// leave a choice, it pairs their lengths by that rule too.
-pub fn interval_pairs(before: [Interval], after: [Interval], max_gap: Int) -> List<Pair> {
-  claim every pair in result {
-    is_within(pair, before.map(each => each.start), after.map(each => each.start), max_gap)
-  }
-
-  var unpaired_before = positions_by_start(before), unpaired_after = positions_by_start(after)
-  var found = List<Pair>()
-  for near in pairs(before.map(each => each.start), after.map(each => each.start), max_gap) {
-    invariant is_by_start(unpaired_before, before) and is_by_start(unpaired_after, after)
-
-    edit was = unpaired_before[before[near.before].start]
-    edit now = unpaired_after[after[near.after].start]
-
-    // The first pair with these two starts settled all of them.
-    if was.is_empty() or now.is_empty() { continue }
-
-    closest = pairs(
-      was.map(at => before[at].length),
-      now.map(at => after[at].length),
-      Int.max_value(),
-    ).map(pair => Pair { before: was[pair.before], after: now[pair.after] })
-    was = bag.without(was, closest.map(pair => pair.before))
-    now = bag.without(now, closest.map(pair => pair.after))
-    found.append(closest)
-  }
-
-  found
-}
-
-spec fn is_by_start(groups: Map<Int, List<Size>>, intervals: [Interval]) -> Bool {
-  every start, positions in groups {
-    every at in positions { intervals.get(at)?.start == start }
-  }
-}
-
-fn positions_by_start(intervals: [Interval]) -> Map<Int, List<Size>> {
-  claim is_by_start(result, intervals)
-
-  positions: List<Size> = List.filled_by(intervals.size, at => at)
-  positions.group_by(at => intervals[at].start)
 }

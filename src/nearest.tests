@@ -1,12 +1,18 @@
 import random { Rng }
 
+fn time_pairs(before: [Int], after: [Int], max_gap: Int) -> List<Pair> {
+  was = before.map(start => Interval { start, length: 0 })
+  now = after.map(start => Interval { start, length: 0 })
+  pairs(was, now, max_gap)
+}
+
 test "a time goes to its nearest, in lists that aren't sorted" {
-  expect pairs([30, 10], [12, 90, 29], 5)
+  expect time_pairs([30, 10], [12, 90, 29], 5)
     == [Pair { before: 0, after: 2 }, Pair { before: 1, after: 0 }]
 }
 
 test "a tie goes to the earlier time" {
-  expect pairs([10], [15, 5], 5) == [Pair { before: 0, after: 1 }]
+  expect time_pairs([10], [15, 5], 5) == [Pair { before: 0, after: 1 }]
 }
 
 type Minute = Int where 0 <= it <= 40
@@ -17,7 +23,7 @@ test "no two times are nearer to each other than to their partners" (
 ) {
   // An unpaired time counts as just too far from a partner.
   var gaps_before = List.filled(before.size, 11), gaps_after = List.filled(after.size, 11)
-  for pair in pairs(before.map(time => Int(time)), after.map(time => Int(time)), 10) {
+  for pair in time_pairs(before.map(time => Int(time)), after.map(time => Int(time)), 10) {
     gap = (before[pair.before] - after[pair.after]).abs()
     expect gap <= 10 and gaps_before[pair.before] == 11 and gaps_after[pair.after] == 11
     gaps_before[pair.before] = gap
@@ -33,7 +39,7 @@ test "no two times are nearer to each other than to their partners" (
 fn paired_lengths(before: [(Int, Int)], after: [(Int, Int)]) -> List<(Int, Int)> {
   was = before.map(((start, length)) => Interval { start, length })
   now = after.map(((start, length)) => Interval { start, length })
-  interval_pairs(was, now, 5).map(pair => (was[pair.before].length, now[pair.after].length))
+  pairs(was, now, 5).map(pair => (was[pair.before].length, now[pair.after].length))
 }
 
 test "of intervals that start together, the closest lengths go first, and then the shortest" {
@@ -82,7 +88,7 @@ test "intervals are paired as a model says" (seed: u64) {
   var rng = random.new(seed)
   for _ in 0..10 {
     (before, after) = (draw_intervals(edit rng), draw_intervals(edit rng))
-    expect interval_pairs(before, after, 5).map(pair => (before[pair.before], after[pair.after]))
+    expect pairs(before, after, 5).map(pair => (before[pair.before], after[pair.after]))
       == model_pairs(before, after)
   }
 }

@@ -1,5 +1,6 @@
 // A trip as riders know it: where it stops, on which days and when. It has no ID.
 import ./difference { Difference }
+import ./nearest { Interval }
 
 pub data Stop { id: Text, can_board: Bool, can_alight: Bool }
 
@@ -13,7 +14,11 @@ pub data Offset { arrives: Int, departs: Int }
 // and running times than trips, so trips share them.
 pub data Trip { pattern: Frozen<Pattern>, start: Int, offsets: Frozen<List<Offset>> }
 
-// It ignores their lengths, since an import only tells how many trips were matched, and not which.
+// From its first departure to its last arrival. A trip with no stops takes no time.
+fn Trip.interval(self) -> Interval {
+  Interval { start: @start, length: @offsets.value.last()?.arrives else 0 }
+}
+
 pub fn compare(before: [Trip], after: [Trip]) -> Difference<Trip> {
-  difference.between(before, after, trip => trip.pattern, trip => trip.start, _ => 0)
+  difference.between(before, after, trip => trip.pattern, trip => trip.interval())
 }
