@@ -28,7 +28,11 @@ pub data Answer {
 pub data ComparedDay { day: ServiceDay, baseline: ServiceDay? }
 
 // A day with nothing to be compared with stands for itself, and so has no changes.
-pub fn ComparedDay.was(self) -> ServiceDay { @baseline else @day }
+pub fn ComparedDay.was(self) -> ServiceDay {
+  claim if @baseline is some(earlier) { result == earlier } else { result == @day }
+
+  @baseline else @day
+}
 
 fn ComparedDay.editions(self) -> (Int, Int?) { (@day.edition, @baseline?.edition) }
 
@@ -63,6 +67,13 @@ pub fn answer(all: [Edition], timetables: Map<Int, Timetable>, question: Questio
   claim result.own?.day.edition == editions.governing(all, question.day)?.number
 
   days = compared_days(all, timetables, question)
+  prove every each in days { editions.is_in_force(each.day, all, question.day) }
+  prove if editions.governing(all, question.day) is some(edition) {
+    days
+      .map(each => each.day)
+      .has(ServiceDay { edition: edition.number, date: question.day, offset: 0 })
+  }
+
   own = days.first_where(each => each.day.date == question.day)
   shown = changes_on(timetables, question, days)
   Answer { own, others: others_behind(timetables, question, days, own, shown), shown }

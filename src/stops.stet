@@ -35,8 +35,7 @@ pub fn find(sealed: Archive, used: Map<Int, Timetable>, text: Str, day: Date) ->
   follow(sealed, used, text, day, dates_from: number => number)
 }
 
-// Republishing an edition mustn't change an outlook, so there a copy's stops date from the
-// original.
+// Republishing an edition mustn't change an outlook, so a copy's stops date from its original.
 pub fn find_for_outlook(
   sealed: Archive,
   used: Map<Int, Timetable>,
