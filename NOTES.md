@@ -1,43 +1,36 @@
 # Notes
 
 ## Rules that must always hold
-1. Every export that I imported comes back byte for byte.
+A name in italics is one of the [limits in README.md](README.md#limits), which qualifies the rule.
+
+1. Every export that I imported comes back byte for byte, and one that's replaced during its import is never sealed as a mix. See *Bad downloads*.
 2. A sealed edition never changes, and an import that's cut short leaves all of its edition or none.
-3. I'm never told of a change when the trips were only renumbered.
-4. I'm told of every change to my journey between the editions that are compared, apart from the small shifts that I ask an outlook to leave out.
-5. Each service day is governed by the latest published edition that covers it, so one that's published ahead changes nothing before it starts. The holidays that it lists don't move its start, apart from those that it adds when no row of its calendar.txt runs on any day of the week.
+3. I'm never told of a change when the trips were only renumbered, even if my journey ran out during the earlier edition. Republishing the latest published edition with only its trips renumbered never changes my outlook. See *Expired rides*.
+4. I'm told of every ride in my hours that's added, removed or moved between the timetables that are compared, apart from the shifts within a tolerance that I give an outlook. See *Transfers*, *Tolerance* and *Unreported changes*.
+5. Each service day is governed by the latest published edition that covers it. So one that's published ahead changes nothing before it starts, and no import changes the departures that I could already see for a day before its start, whatever it calls my stop. The holidays that it lists don't move its start, apart from those that it adds when no row of its calendar.txt runs on any day of the week. See *Early starts* and *No withdrawal*.
 6. A trip that runs past midnight follows the edition of the day on which its service began.
-7. A damaged store gives me an error, and never a wrong timetable.
-8. Last week's holiday neither invents nor hides a change to my regular weekday bus.
-9. Giving my stop a new name that no other stop has had never tells me that my buses changed.
+7. A damaged store gives me an error, and never a wrong timetable. See *Lost files* and *No repair*.
+8. Last week's holiday neither invents nor hides a change to my regular weekday bus. See *Missed holidays* and *False holidays*.
+9. Giving my stop a new name that no other stop has had never tells me that my buses changed. See *Renamed stops*.
 10. An export with a trip that has no stop times is never sealed unless I allow it.
 11. `--since` never takes me to have seen an edition that was imported after the one I name.
-12. Importing an edition never changes the departures that I could already see for a day before it starts, whatever it calls my stop.
-13. An outlook accounts for every day that I ask about, and never calls one usual if a ride in my hours differs from the usual service.
-14. Republishing the latest published edition with only its trips renumbered never changes my outlook.
-15. My outlook shows every ride in my hours that's added, removed, or moved by more than my tolerance. Without `--tolerance`, it leaves nothing out.
-16. My journey running out during one edition doesn't make the next one's renumbered buses look added.
-17. An export that's replaced during its import is never sealed as a mix.
-18. `changes` names the editions behind every change that it shows.
+12. An outlook accounts for every day that I ask about, and never calls one usual if a ride in my hours differs from the usual service. See *Uncovered nights* and *False holidays*.
+13. `changes` names the editions behind every change that it shows.
 
 ## Other rules
 Importing
-- An export is unzipped GTFS, and is published on the date given at its import. Of two with the same date, the later import counts as later.
-- The publication date only orders editions. It isn't compared with today's, and an edition counts from its import.
-- An import seals nothing if its files and dates are those of the last edition with its publication date. It fails if that edition is damaged, and doesn't repair it.
-- An export is refused if it has a subfolder, a link that leads out of it, a file whose name begins with `.partial-tree-of-`, a repeated ID, an unknown one other than a parent station, or a trip that goes back in time or runs past 99:59:59.
-- An export counts as changed during its import even if a file was only touched, or given new permissions. If that's a store's first import, it may leave the store's folder, empty.
-- If a link is switched in the very instant that the import follows it, the refusal can say that access is denied.
+- Of two editions with the same publication date, the later import counts as later.
+- The publication date isn't compared with today's, and an edition counts from its import.
+- An import seals nothing if its files and dates are those of the last edition with its publication date. It fails if that edition is damaged.
+- An export is refused if it has no dates and is given none. So is one that has a subfolder, a link that leads out of it, a file whose name begins with `.partial-tree-of-`, a repeated ID, an unknown one other than a parent station, or a trip that goes back in time or runs past 99:59:59.
+- An export counts as changed during its import even if a file was only touched, or given new permissions. If that's a store's first import, it may leave the store's folder, empty. If a link is switched in the very instant that the import follows it, the refusal can say that access is denied.
 - Repeating an import of trips with no stop times needs `--allow-empty-trips` again. Such trips never run.
 - A file needs its columns even if it has no rows. An optional file that's blank counts as missing.
 - An import refuses a store that's the export's folder or inside it. An export may be inside the store.
-- Trips are matched if they have the same stops, with the same rules for boarding and alighting, and the same days of the week. Identical ones go first, and then the nearest starts, up to 30 minutes apart.
-- An import's counts are of trips' stops, weekdays and times. A change to holidays, frequencies or a trip's route isn't counted there, but riders' questions do see it.
-- `rebuild` refuses a folder that already exists.
-- A store that has lost its newest files reads as it did before those imports.
+- An import's counts match trips that have the same stops, with the same rules for boarding and alighting, and the same days of the week. Identical ones go first, and then the nearest starts, up to 30 minutes apart. A change to holidays, frequencies or a trip's route isn't counted there, but riders' questions do see it.
 
 Departures
-- A day runs from midnight to midnight. Times are the export's own, with no allowance for a change of clocks.
+- A day runs from midnight to midnight.
 - An edition governs a day that it covers even if it runs nothing then.
 - A day that no edition covers is an error, unless a trip from an earlier day runs into it.
 - Nothing departs from a trip's last stop, or where nobody may board.
@@ -46,25 +39,19 @@ Departures
 - The To column is the trip's headsign, or else its last stop. A stop_headsign isn't used.
 
 Changes
-- `changes` compares editions, not weeks.
-- A journey is one ride, so one that needs a transfer always has no changes.
-- Rides are matched by their route's name and nearest departures, up to 30 minutes apart. Those that serve the same stops on the way are matched first, so an express stays an express. Of equally near pairs, the earlier goes first.
+- Rides are matched by their route's name and nearest departures, up to 30 minutes apart. Those that serve the same stops on the way are matched first, so an express stays an express (but see *Renumbered stops*). Of equally near pairs, the earlier goes first.
 - Where rides that leave together leave a choice, the old and new ride whose lengths differ least are matched first. Of equally close pairs, the one with the shortest ride goes first. Lengths never alter which times of departure are paired, even if an earlier and a later one are equally near.
 - Other stops on the way, with the same departure and arrival, are no change. In matching, such rides all count as serving the stops whose IDs sort last.
 - A route's name is its short name, or else its long one, or else its ID. So if it has neither name, a new ID shows its rides as removed and added.
-- If no earlier edition covers the day, it's compared with the last such weekday that one covers. A service day with no such weekday has no changes.
 - A journey runs out on each day of the week by itself, so Sunday rides that go on don't keep it running on Tuesdays. A ride past midnight counts for the day on which its service began.
 - Where `changes` sets a past holiday aside, a ride that the holiday added doesn't keep the journey from having run out.
-- A day that's itself a holiday, or that's compared with the same date in an earlier edition, is compared with what really ran. One removed service makes a holiday, even if it has no trips on the rider's journey.
 - `--between` includes both ends, and goes on into the next day if its end is before its start. A shift is shown if its old or its new time is inside.
 
 Outlook
-- Each weekday's usual service is that of the latest covered date before the outlook's first day that falls on it. Of the editions that cover that date, it's from the latest published before the date, or else the earliest published. A holiday there is always set aside.
-- Each service day is compared with its weekday's usual service, even one that isn't asked about or comes before the first day. One that's uncovered, or has no usual service, has no changes.
+- Each service day that can reach a day asked about is compared with its weekday's usual service, even one that isn't itself asked about or comes before the first day. An outlook uses the editions of just those service days and their usual services.
 - A ride is in the rider's hours whichever service day it belongs to, even one with no usual service.
-- The editions that an outlook uses are those that govern from four days before each day asked about to two days after it, and those of these service days' usual services.
 - Rides are matched and kept to the rider's hours before small shifts are left out. So a tolerance never changes which rides make a shift, and a small shift into or out of those hours is left out too.
-- `Only small shifts:` comes before `As usual:`. It lists a day even if the shift took its only ride out of the rider's hours. A day that's uncovered or has nothing to compare with is never on it, and stays on its own line.
+- `Only small shifts:` comes before `As usual:`. It lists a day even if the shift took its only ride out of the rider's hours.
 - `--days` takes its names in lower case, with no spaces. Repeating one makes no difference.
 - An outlook is refused if no day asked about is covered, even if a night trip runs into one. So is one whose weeks go past 9999-12-31.
 
@@ -73,6 +60,5 @@ Stops
 - Headings repeat what the rider typed, and the From column gives each edition's own name.
 - A stop is refused if none of the editions that the question uses has it, under its name or its IDs. One that lacks it, when another has it, runs nothing from there, so its rides show as added or removed.
 - Only one edition says which IDs a name means where it's missing, even if those IDs are gone and another edition's aren't.
-- An edition that hasn't started doesn't turn a stop's ID into another stop's name. If a question uses an edition that has the ID `X`, no edition that was imported after it and starts after the day asked about says what `X` means where it's missing.
-- In an outlook, the day asked about is its first day. An edition that has a stop under the rider's ID or name still uses its own, even if it starts later.
-- For an outlook's stops, an edition counts as imported when the first with its dates and its stops.txt was. Otherwise republishing it could let a future edition take a stop's ID, against rule 14.
+- An edition that hasn't started doesn't turn a stop's ID into another stop's name. If a question uses an edition that has the ID `X`, no edition that was imported after it and starts after the day asked about says what `X` means where it's missing. In an outlook, the edition with the ID counts as imported when the first with its dates and its stops.txt was, so that republishing it keeps rule 3.
+- For an outlook's stops, the day asked about is its first day. An edition that has a stop under the rider's ID or name still uses its own, even if it starts later.
