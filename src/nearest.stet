@@ -17,35 +17,50 @@ pub fn pairs(before: [Interval], after: [Interval], max_gap: Int) -> List<Pair> 
   }
 
   var was = by_start(before), now = by_start(after), found = List<Pair>()
-  old_starts = was.map((start, group) => Pile { value: start, size: group.size })
-  new_starts = now.map((start, group) => Pile { value: start, size: group.size })
+  old_starts = was.map(group => Pile { value: group.start, size: group.members.size })
+  new_starts = now.map(group => Pile { value: group.start, size: group.members.size })
   for near in meetings(old_starts, new_starts, max_gap) {
-    invariant is_by_start(was, before) and is_by_start(now, after)
+    invariant every at, group in was {
+      group.is_of(before) and old_starts.get(at)?.value == group.start
+    }
 
-    (from, to) = (old_starts[near.before].value, new_starts[near.after].value)
-    found.append(take_by_length(edit was[from], edit now[to]))
+    invariant every at, group in now {
+      group.is_of(after) and new_starts.get(at)?.value == group.start
+    }
+
+    found.append(take_by_length(edit was[near.before].members, edit now[near.after].members))
   }
 
   found
 }
 
-// The interval at position `index`. A group has the unpaired ones that start together, shortest
-// first.
+// The unpaired intervals that start together, shortest first.
+data Group { start: Int, members: List<Member> }
+
+// The interval at position `index` in its list.
 data Member { index: Size, length: Int }
 
-spec fn is_by_start(groups: Map<Int, List<Member>>, intervals: [Interval]) -> Bool {
-  every start, group in groups {
-    every member in group { intervals.get(member.index)?.start == start }
-  }
+spec fn Group.is_of(self, intervals: [Interval]) -> Bool {
+  every member in @members { intervals.get(member.index)?.start == @start }
 }
 
-fn by_start(intervals: [Interval]) -> Map<Int, List<Member>> {
-  claim is_by_start(result, intervals)
+fn by_start(intervals: [Interval]) -> List<Group> {
+  claim every group in result { group.is_of(intervals) }
 
-  var members =
-    List.filled_by(intervals.size, at => Member { index: at, length: intervals[at].length })
-  members.sort_by_int(member => member.length)
-  members.group_by(member => intervals[member.index].start)
+  var order: List<Size> = List.filled_by(intervals.size, at => at)
+  order.sort_by(at => (intervals[at].start, intervals[at].length))
+
+  var groups = List<Group>()
+  for index in order {
+    Interval { start, length } = intervals[index]
+    if groups.last()?.start == start {
+      groups[groups.size - 1].members.push(Member { index, length })
+    } else {
+      groups.push(Group { start, members: [Member { index, length }] })
+    }
+  }
+
+  groups
 }
 
 // Takes pairs out of two groups, the closest in length first, until one of them is empty.
